@@ -95,3 +95,35 @@ proof fn weights_are_at_least_one(strata: [Stratum]) {
 
   if not strata.is_empty() { weights_are_at_least_one(strata[..strata.size - 1]) }
 }
+
+// A store is no worse than its worst department. `most` is in hundredths of a percent.
+pub proof fn stays_within(strata: [Stratum], most: Int) {
+  require most >= 0
+
+  claim if every stratum in strata { 10_000 * stratum.error <= most * stratum.units } {
+    if estimate(strata) returns found { found.error_percent.units <= most }
+  }
+
+  sums_stay_within(strata, most)
+}
+
+proof fn sums_stay_within(strata: [Stratum], most: Int) {
+  claim if every stratum in strata { 10_000 * stratum.error <= most * stratum.units } {
+    10_000 * weighted_error(strata) <= most * weighted_units(strata)
+  }
+
+  if not strata.is_empty() { sums_stay_within(strata[..strata.size - 1], most) }
+}
+
+// For a department by itself the weights cancel out, and rounding never moves it across a limit.
+pub proof fn is_exact_alone(stratum: Stratum, most: Int) {
+  require 0 <= most < 10_000
+
+  claim if estimate([stratum]) returns found {
+    (found.error_percent.units > most) == (10_000 * stratum.error > most * stratum.units)
+  }
+
+  prove scale_of([stratum]) == stratum.sampled
+  prove weighted_error([stratum]) == stratum.error * stratum.shelves
+  prove weighted_units([stratum]) == stratum.units * stratum.shelves
+}

@@ -1,0 +1,105 @@
+// Decides whether a store's count can be accepted, and which departments to count again.
+import json { Json }
+import ./estimate { Estimate, Percent, Stratum, is_exact_alone, stays_within }
+import ./tally { Count, Shelves, sample_of }
+
+// The largest error that a client accepts.
+pub type Tolerance = Percent where 0 <= it < 100
+
+// `counts` has one for each shelf that has been counted.
+pub data Department { shelves: Shelves, required_sample: Shelves, counts: List<Count> }
+  where counts.size <= shelves
+
+pub fn Department.is_counted(self) -> Bool { @counts.size == @shelves }
+
+pub fn Department.is_sampled(self) -> Bool { sample_of(@counts).size >= @required_sample }
+
+fn Department.stratum(self) -> Stratum? {
+  claim (result is none) == (sample_of(@counts).size == 0)
+  claim if result is some(stratum) {
+    stratum.shelves == @shelves
+      and stratum.sampled == sample_of(@counts).size
+      and stratum.units == sample_of(@counts).units
+      and stratum.error == sample_of(@counts).error
+  }
+
+  sample = sample_of(@counts)
+  if sample.size == 0 { return none }
+  Stratum { shelves: @shelves, sampled: sample.size, units: sample.units, error: sample.error }
+}
+
+// There is no estimate until a shelf has been sampled.
+pub fn Department.estimate(self) -> Estimate? { estimate.estimate([try @stratum()]) }
+
+// A department is judged only by its whole sample.
+pub fn Department.needs_recount(self, tolerance: Tolerance) -> Bool {
+  claim result == (@is_sampled() and is_over(@counts, tolerance))
+
+  if not @is_sampled() { return false }
+  found = @estimate() else panic("a department requires at least one sampled shelf")
+  proof is_exact_alone(@stratum() else never, tolerance.units)
+  found.error_percent > tolerance
+}
+
+// Within one department, every recount has the same weight.
+spec fn is_over(counts: [Count], tolerance: Tolerance) -> Bool {
+  10_000 * sample_of(counts).error > tolerance.units * sample_of(counts).units
+}
+
+pub type Obstacle = uncounted_shelves | short_sample | over_tolerance
+pub Obstacle is Json
+
+// There is no estimate until every department has a sampled shelf.
+pub data Verdict { estimate: Estimate?, obstacles: List<Obstacle> }
+
+pub fn Verdict.can_accept(self) -> Bool { @obstacles.is_empty() }
+
+pub fn judge(departments: [Department], tolerance: Tolerance) -> Verdict {
+  claim result.can_accept()
+    == (departments.all(department => is_complete(department))
+      and result.estimate is some(found)
+      and found.error_percent <= tolerance)
+  claim (result.estimate is none) == departments.any(department => sampled_shelves(department) == 0)
+  claim if result.estimate is some(found) { found == estimate.estimate(strata_of(departments)) }
+
+  // An error within the tolerance never makes up for a missing sample.
+  claim every department in departments {
+    if sampled_shelves(department) < department.required_sample { not result.can_accept() }
+  }
+
+  strata = strata_of(departments)
+  store = if strata.size == departments.size { some(estimate.estimate(strata)) } else { none }
+
+  var obstacles = List<Obstacle>()
+  if not departments.all(each => each.is_counted()) { obstacles.push(:uncounted_shelves) }
+  if not departments.all(each => each.is_sampled()) { obstacles.push(:short_sample) }
+  if store is some(found) and found.error_percent > tolerance { obstacles.push(:over_tolerance) }
+  Verdict { estimate: store, obstacles }
+}
+
+fn strata_of(departments: [Department]) -> List<Stratum> {
+  departments.filter_map(department => department.stratum())
+}
+
+spec fn sampled_shelves(department: Department) -> Int {
+  department.counts.count(count => count.recounts.any(recount => recount.kind == :random))
+}
+
+spec fn is_complete(department: Department) -> Bool {
+  department.counts.size == department.shelves
+    and sampled_shelves(department) >= department.required_sample
+}
+
+// A crew is never left with a store that's over the tolerance, and nothing to count again.
+pub proof fn a_refused_store_has_a_department_to_recount(
+  departments: [Department],
+  tolerance: Tolerance,
+) {
+  require every department in departments { is_complete(department) }
+
+  claim if judge(departments, tolerance) returns verdict {
+    verdict.can_accept() or any department in departments { is_over(department.counts, tolerance) }
+  }
+
+  stays_within(strata_of(departments), tolerance.units)
+}

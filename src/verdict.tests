@@ -1,0 +1,41 @@
+import ./tally { Recount }
+
+fn unchecked() -> Count { Count { units: 100 } }
+
+// A shelf that has 100 units on it.
+fn recounted(kind: tally.Kind, counted: tally.Units) -> Count {
+  Count { units: counted, recounts: [Recount { kind, units: 100 }] }
+}
+
+fn three_shelves(counts: [Count]) -> Department {
+  Department { shelves: 3, required_sample: 2, counts: copy counts }
+}
+
+fn sampled_as(first: tally.Units, second: tally.Units) -> Department {
+  three_shelves([recounted(:random, first), recounted(:random, second), unchecked()])
+}
+
+test "an error of exactly the tolerance is accepted, and one above it isn't" {
+  department = sampled_as(102, 98)
+  expect judge([department], 2).can_accept() and not department.needs_recount(2)
+  expect judge([department], 1.99).obstacles == [:over_tolerance] and department.needs_recount(1.99)
+}
+
+test "recounts on suspicion don't fill a sample" {
+  short = three_shelves([recounted(:random, 100), recounted(:suspicion, 100), unchecked()])
+  expect judge([sampled_as(100, 100), short], 50).obstacles == [:short_sample]
+}
+
+test "a department isn't sent back on part of its sample" {
+  expect not three_shelves([recounted(:random, 0), unchecked(), unchecked()]).needs_recount(1)
+}
+
+test "a store has no estimate while a department has no sample" {
+  verdict = judge([sampled_as(0, 0), three_shelves([])], 1)
+  expect verdict == Verdict { estimate: none, obstacles: [:uncounted_shelves, :short_sample] }
+}
+
+test "a store can pass though one department is over" {
+  poor = sampled_as(103, 100)
+  expect judge([poor, sampled_as(100, 100)], 1).can_accept() and poor.needs_recount(1)
+}
