@@ -1,12 +1,17 @@
 // Who is calling, and which rows they may reach. A statement takes each table from one of these
 // functions, so a handler can't forget the rule.
 
+import error
 import json { Json }
 import keys
 import sql { Row }
+import time { Date }
 import server/auth
-import server/http { Staff }
+import server/db { Tx }
+import server/http { SignedIn, Staff }
 import server/tables
+import server/verbs { NoDatabase }
+import ./verdict { Tolerance }
 
 // ## Callers
 
@@ -36,6 +41,27 @@ pub fn sign_in(request: http.SignInRequest, admin_token: keys.Key) -> auth.SignI
   })
 }
 
+// Anyone who is signed in with one of the roles that `R` allows.
+pub check Caller<R> { pub id: Int, pub role: Role }
+
+pub trait Roles { const allowed: List<Role> }
+
+pub Caller<R: Roles> is verbs.Caller<Text> {
+  checks = Role.all.filter(role => not R.allowed.has(role)).map(role => role.name)
+
+  fn admit(take by: SignedIn<Text>, _given: (), edit _tx: NoDatabase) -> Caller<R> {
+    role = Role.all[by.role]
+    if not R.allowed.has(role) { fail error.forbidden() }
+    Caller { id: by.id.to_int() else panic("sign_in gives an account's id"), role }
+  }
+}
+
+pub type Everyone {}
+pub Everyone is Roles { allowed = [:client, :counter, :auditor, :supervisor, :admin] }
+
+pub type Supervisors {}
+pub Supervisors is Roles { allowed = [:supervisor, :admin] }
+
 // ## Accounts
 
 pub type Accounts {}
@@ -49,4 +75,78 @@ Accounts is tables.Shared {
 // The admin's own row is left out, so that it can't be given a second token.
 pub fn managed_accounts(_: Staff<Text>) -> sql.Writable<Accounts, sql.Everyone> {
   Accounts.rows().where("role <> 'admin'")
+}
+
+pub fn accounts(_: Caller<Supervisors>) -> sql.Rows<Accounts> {
+  Accounts.rows().where("role <> 'admin'").read_only()
+}
+
+// ## Stocktakes
+
+pub data Stocktake is Json, Row {
+  id: Int,
+  store: Text,
+  day: Date,
+  client_id: Int,
+  tolerance_percent: Tolerance,
+}
+
+pub type Stocktakes {}
+
+Stocktakes is tables.Shared {
+  name = "stocktake"
+  fixed = ["client_id", "tolerance_percent"]
+}
+
+pub type Departments {}
+
+Departments is tables.Shared {
+  name = "department"
+  fixed = ["shelves", "required_sample"]
+}
+
+pub type Shelves {}
+
+Shelves is tables.Shared {
+  name = "shelf"
+  fixed = ["department_id"]
+}
+
+// A client sees their own stores, and the crew sees them all.
+pub fn stocktakes<R>(caller: Caller<R>) -> sql.Rows<Stocktakes> {
+  rows = Stocktakes.rows().read_only()
+  if caller.role == :client { rows.where("client_id = {caller.id}") } else { rows }
+}
+
+pub fn new_stocktakes(_: Caller<Supervisors>) -> sql.Writable<Stocktakes, sql.Everyone> {
+  Stocktakes.rows()
+}
+
+// A stocktake that the caller may read.
+pub check Seen { pub stocktake: Stocktake }
+
+pub fn see<R>(edit tx: Tx, caller: Caller<R>, id: Int) -> Seen {
+  Seen { stocktake: error.found(tx.find<Stocktake>(stocktakes(caller), id)) }
+}
+
+pub fn Seen.departments(self) -> sql.Rows<Departments> {
+  Departments.rows().where("stocktake_id = {@stocktake.id}").read_only()
+}
+
+// A stocktake that this transaction has locked. Its rows can only be written through this, so its
+// writers take turns, and what one of them has checked is still true when it commits.
+pub check Locked { pub seen: Seen }
+
+pub fn lock<R>(edit tx: Tx, caller: Caller<R>, id: Int) -> Locked {
+  if caller.role == :client { fail error.forbidden() }
+  stocktake = error.found(tx.find_for_update<Stocktake>(Stocktakes.rows(), id))
+  Locked { seen: Seen { stocktake } }
+}
+
+pub fn Locked.departments(self) -> sql.Writable<Departments, sql.Everyone> {
+  Departments.rows().restrict_to("stocktake_id = {@seen.stocktake.id}")
+}
+
+pub fn Locked.shelves(self) -> sql.Writable<Shelves, sql.Everyone> {
+  Shelves.rows().restrict_to("stocktake_id = {@seen.stocktake.id}")
 }

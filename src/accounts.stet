@@ -8,7 +8,7 @@ import server/http { Created, Staff }
 import server/owned
 import server/row
 import server/verbs { Verbs }
-import ./access { Role }
+import ./access { Caller, Role, Supervisors }
 
 pub fn add_routes(edit router: http.Router<Text>) {
   router.read("GET /accounts", list_accounts)
@@ -24,12 +24,12 @@ pub type Name = Text
 
 data Account is Json, Row { id: Int, name: Text, role: Role }
 
-fn list_accounts(admin: Staff<Text>, paging: owned.Wanted<100>) -> Page<Account> {
-  db.page<Account>(access.managed_accounts(admin), "id", paging.page())
+fn list_accounts(caller: Caller<Supervisors>, paging: owned.Wanted<100>) -> Page<Account> {
+  db.page<Account>(access.accounts(caller), "id", paging.page())
 }
 
 data NewAccount is Json { name: Name, role: Role }
-data Added is Json, Row { id: Int }
+pub data Added is Json, Row { id: Int }
 
 fn add_account(admin: Staff<Text>, edit tx: Tx, new: NewAccount) -> Created<Added> {
   if new.role == :admin { fail error.bad_request("There is only one admin.") }

@@ -21,5 +21,34 @@ pub Migrations is db.Schema {
         insert into account (name, role) values ('admin', 'admin')
         """,
     ),
+    db.step(
+      "create_stocktake",
+      """
+        create table stocktake (
+          id bigserial primary key,
+          store text not null,
+          day date not null,
+          client_id bigint not null references account,
+          tolerance_percent numeric(4, 2) not null check (tolerance_percent >= 0));
+        create index stocktake_by_client on stocktake (client_id, id);
+
+        create table department (
+          id bigserial primary key,
+          stocktake_id bigint not null references stocktake,
+          name text not null,
+          goods text not null,
+          shelves integer not null,
+          required_sample integer not null check (required_sample between 1 and shelves),
+          unique (stocktake_id, name));
+
+        create table shelf (
+          id bigserial primary key,
+          stocktake_id bigint not null references stocktake,
+          department_id bigint not null references department,
+          label text not null,
+          unique (stocktake_id, label));
+        create index shelf_by_stocktake on shelf (stocktake_id, id)
+        """,
+    ),
   ]
 }

@@ -11,9 +11,11 @@ import server/http
 import ./access { Role }
 import ./accounts
 import ./database
+import ./stocktakes
 
 fn add_routes(edit router: http.Router<Text>) {
   accounts.add_routes(edit router)
+  stocktakes.add_routes(edit router)
   router.health("/healthz", () => true)
 }
 
@@ -32,7 +34,9 @@ pub fn main() {
   // Check the settings first, since a migration can't be undone.
   http_config.validate(host)
 
-  var opened = db.open_from_settings(db.all_serializable())
+  // A whole crew writes to one stocktake at once. Waiting for its lock (`access.lock`) suits that
+  // better than the retries of serializable transactions.
+  var opened = db.open_from_settings(db.all_read_committed())
   opened.migrate<database.Migrations>()
 
   cores.each(config.core_count(port), _ => {

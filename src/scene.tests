@@ -2,7 +2,7 @@
 import json
 import keys { FakeKeys }
 import server/db { Schema }
-import server/scenarios { TestClient, as_user }
+import server/scenarios { Reply, TestClient, as_user }
 import server/test_db
 import ./database
 import ./main
@@ -31,3 +31,47 @@ pub fn signed_in(name: Str, id: Int) -> TestClient {
 }
 
 pub fn hire(name: Str, role: Str) -> TestClient { signed_in(name, open_account(name, role)) }
+
+pub data Crew {
+  sue: TestClient,
+  ann: TestClient,
+  al: TestClient,
+  client: TestClient,
+  client_id: Int,
+}
+
+// Sue supervises, Ann counts and Al audits.
+pub fn hire_crew() -> Crew {
+  client_id = open_account("acme", "client")
+  Crew {
+    sue: hire("sue", "supervisor"),
+    ann: hire("ann", "counter"),
+    al: hire("al", "auditor"),
+    client: signed_in("acme", client_id),
+    client_id,
+  }
+}
+
+// Its shelves are labeled with its name and a number from 1.
+pub fn department(name: Str, shelves: Size, required_sample: Int, goods: Str = "grocery") -> Text {
+  json.object()
+    .put("name", name)
+    .put("goods", goods)
+    .put("required_sample", required_sample)
+    .put("shelves", List.filled_by(shelves, i => "{name}{i + 1}"))
+    .finish()
+}
+
+pub fn layout(client_id: Int, departments: [Text], store: Str = "High Street") -> Text {
+  `{"day":"2027-03-01","tolerance_percent":2,`
+    + "\"store\":\"{store}\",\"client_id\":{client_id},\"departments\":[{departments.join(",")}]}"
+}
+
+// Returns the path of a new stocktake, whose tolerance is 2%.
+pub fn Crew.begin(self, departments: [Text]) -> Text {
+  "/stocktakes/{@sue.post("/stocktakes", layout(@client_id, departments)).int_at("id")}"
+}
+
+pub fn is_refused(reply: Reply, code: Str) -> Bool {
+  reply.status() == 409 and reply.text_at("code") == code
+}

@@ -1,0 +1,119 @@
+// A supervisor sets out a store's departments and shelves, before the crew begins.
+import error
+import format { Flat }
+import json { Json }
+import sql { Row }
+import time { Date }
+import server/db { Page, Tx }
+import server/http { Created }
+import server/owned
+import server/row
+import server/verbs { Verbs }
+import ./access { Caller, Everyone, Locked, Seen, Stocktake, Supervisors }
+import ./accounts { Added, Name }
+import ./tally { Shelves, max_shelves }
+import ./verdict { Tolerance }
+
+pub fn add_routes(edit router: http.Router<Text>) {
+  router.read("GET /stocktakes", list_stocktakes)
+  router.query("GET /stocktakes/:id", show_stocktake)
+  router.with(http.Options { max_body: 4 << 20, cpu: 2s }, large => {
+    large.change("POST /stocktakes", add_stocktake)
+  })
+}
+
+const max_departments = 200
+
+pub type Label = Text
+  where not it.is_blank() and it.char_count() <= 40, "must have 1 to 40 characters"
+
+// Counters are compared within a kind of goods, so "Toys" and "toys " mustn't become two kinds.
+pub type Goods = Text
+  where 1 <= it.size <= 40 and it.bytes.all(byte => byte is 'a'..='z' | '0'..='9' | '-'),
+    "must have 1 to 40 lower-case letters, digits and hyphens"
+
+data NewDepartment is Json {
+  name: Name,
+  goods: Goods,
+  required_sample: Shelves,
+  shelves: List<Label>,
+}
+
+data NewStocktake is Json {
+  store: Name,
+  day: Date,
+  client_id: Int,
+  tolerance_percent: Tolerance,
+  departments: List<NewDepartment>,
+}
+
+fn check_layout(departments: [NewDepartment]) {
+  if not 1 <= departments.size <= max_departments {
+    fail error.bad_request("A store has 1 to 200 departments.")
+  }
+
+  labels = departments.flat_map(department => department.shelves)
+  if labels.size > max_shelves {
+    fail error.bad_request("A store has at most 20,000 shelves.")
+  }
+
+  if Set.of(labels).size < labels.size { fail error.bad_request("Two shelves have one label.") }
+  if Set.of(departments.map(department => department.name)).size < departments.size {
+    fail error.bad_request("Two departments have one name.")
+  }
+
+  if departments.any(department => department.required_sample > department.shelves.size) {
+    fail error.bad_request("A department has fewer shelves than its required sample.")
+  }
+}
+
+fn add_stocktake(caller: Caller<Supervisors>, edit tx: Tx, new: NewStocktake) -> Created<Added> {
+  check_layout(new.departments)
+  client_id = tx.one<Int>(
+    "select id from {access.accounts(caller)} where id = {new.client_id} and role = 'client'"
+  ) else fail error.bad_request("client_id isn't a client's account.")
+
+  added = row.required(tx.execute_one<Added>("""
+    insert into {access.new_stocktakes(caller)} (store, day, client_id, tolerance_percent)
+    values ({new.store}, {new.day}, {client_id}, {new.tolerance_percent}) returning id
+    """))
+  locked = access.lock(edit tx, caller, added.id)
+  for department in new.departments { add_department(edit tx, locked, department) }
+  Created(added)
+}
+
+data NewShelf is Row { stocktake_id: Int, department_id: Int, label: Text }
+
+fn add_department(edit tx: Tx, locked: Locked, new: NewDepartment) {
+  stocktake_id = locked.seen.stocktake.id
+  department_id = row.required(tx.execute_one<Int>("""
+    insert into {locked.departments()} (stocktake_id, name, goods, shelves, required_sample)
+    values ({stocktake_id}, {new.name}, {new.goods}, {new.shelves.size}, {new.required_sample})
+    returning id
+    """))
+  shelves = new.shelves.map(label => NewShelf { stocktake_id, department_id, label })
+  _ = tx.insert_all(locked.shelves(), shelves)
+}
+
+fn list_stocktakes(caller: Caller<Everyone>, paging: owned.Wanted<100>) -> Page<Stocktake> {
+  db.page<Stocktake>(access.stocktakes(caller), "id desc", paging.page())
+}
+
+pub data Plan is Json, Row {
+  id: Int,
+  name: Text,
+  goods: Text,
+  shelves: Shelves,
+  required_sample: Shelves,
+}
+
+pub fn plans(edit tx: Tx, seen: Seen) -> List<Plan> {
+  tx.all<Plan>("select * from {seen.departments()} order by id")
+}
+
+data Layout is Json { stocktake: Flat<Stocktake>, departments: List<Plan> }
+
+fn show_stocktake(caller: Caller<Everyone>, edit tx: Tx, id: Int) -> Layout {
+  seen = access.see(edit tx, caller, id)
+  Layout { stocktake: Flat(seen.stocktake), departments: plans(edit tx, seen) }
+}
