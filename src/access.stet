@@ -62,6 +62,12 @@ pub Everyone is Roles { allowed = [:client, :counter, :auditor, :supervisor, :ad
 pub type Supervisors {}
 pub Supervisors is Roles { allowed = [:supervisor, :admin] }
 
+pub type Counters {}
+pub Counters is Roles { allowed = [:counter] }
+
+pub type Crew {}
+pub Crew is Roles { allowed = [:counter, :auditor, :supervisor, :admin] }
+
 // ## Accounts
 
 pub type Accounts {}
@@ -112,6 +118,13 @@ Shelves is tables.Shared {
   fixed = ["department_id"]
 }
 
+pub type Counts {}
+
+Counts is tables.Shared {
+  name = "shelf_count"
+  fixed = ["shelf_id", "counter_id", "units", "seconds"]
+}
+
 // A client sees their own stores, and the crew sees them all.
 pub fn stocktakes<R>(caller: Caller<R>) -> sql.Rows<Stocktakes> {
   rows = Stocktakes.rows().read_only()
@@ -133,6 +146,14 @@ pub fn Seen.departments(self) -> sql.Rows<Departments> {
   Departments.rows().where("stocktake_id = {@stocktake.id}").read_only()
 }
 
+pub fn Seen.shelves(self) -> sql.Rows<Shelves> {
+  Shelves.rows().where("stocktake_id = {@stocktake.id}").read_only()
+}
+
+pub fn Seen.counts(self) -> sql.Rows<Counts> {
+  Counts.rows().where("stocktake_id = {@stocktake.id}").read_only()
+}
+
 // A stocktake that this transaction has locked. Its rows can only be written through this, so its
 // writers take turns, and what one of them has checked is still true when it commits.
 pub check Locked { pub seen: Seen }
@@ -149,4 +170,8 @@ pub fn Locked.departments(self) -> sql.Writable<Departments, sql.Everyone> {
 
 pub fn Locked.shelves(self) -> sql.Writable<Shelves, sql.Everyone> {
   Shelves.rows().restrict_to("stocktake_id = {@seen.stocktake.id}")
+}
+
+pub fn Locked.counts(self) -> sql.Writable<Counts, sql.Everyone> {
+  Counts.rows().restrict_to("stocktake_id = {@seen.stocktake.id}")
 }

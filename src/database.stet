@@ -50,5 +50,23 @@ pub Migrations is db.Schema {
         create index shelf_by_stocktake on shelf (stocktake_id, id)
         """,
     ),
+    db.step(
+      "create_shelf_count",
+      """
+        create table shelf_count (
+          id bigserial primary key,
+          stocktake_id bigint not null references stocktake,
+          department_id bigint not null references department,
+          shelf_id bigint not null references shelf,
+          counter_id bigint not null references account,
+          units integer not null check (units >= 0),
+          seconds integer not null check (seconds > 0),
+          counted_at timestamptz not null default now(),
+          is_drawn boolean not null default false);
+        create unique index counted_once on shelf_count (shelf_id);
+        create index count_by_stocktake on shelf_count (stocktake_id, id);
+        create index count_by_department on shelf_count (department_id)
+        """,
+    ),
   ]
 }

@@ -10,12 +10,14 @@ import server/db { Db, Tx }
 import server/http
 import ./access { Role }
 import ./accounts
+import ./counting
 import ./database
 import ./stocktakes
 
 fn add_routes(edit router: http.Router<Text>) {
   accounts.add_routes(edit router)
   stocktakes.add_routes(edit router)
+  counting.add_routes(edit router)
   router.health("/healthz", () => true)
 }
 

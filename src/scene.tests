@@ -75,3 +75,22 @@ pub fn Crew.begin(self, departments: [Text]) -> Text {
 pub fn is_refused(reply: Reply, code: Str) -> Bool {
   reply.status() == 409 and reply.text_at("code") == code
 }
+
+pub fn count(counter: TestClient, path: Str, shelf: Str, units: Int, seconds: Int = 60) -> Reply {
+  body = json.object().put("shelf", shelf).put("units", units).put("seconds", seconds).finish()
+  counter.post("{path}/counts", body)
+}
+
+// Submits the same figure for each of a department's shelves.
+pub fn count_all(counter: TestClient, path: Str, name: Str, shelves: Int, units: Int) {
+  for number in 1..=shelves {
+    expect count(counter, path, "{name}{number}", units).status() == 201
+  }
+}
+
+pub fn Crew.labels(self, path: Str, status: Str) -> List<Text> {
+  reply = @al.get("{path}/shelves?status={status}")
+  var labels = List<Text>()
+  for i in 0..reply.int_at("items.size") { labels.push(reply.text_at("items.{i}.label")) }
+  labels
+}

@@ -1,0 +1,85 @@
+// Counters submit shelf totals, and a department's last one has its random sample drawn.
+import error
+import json { Json }
+import random
+import sql { Row }
+import server/db { Page, Tx }
+import server/http { Created }
+import server/owned
+import server/row
+import server/verbs { Verbs }
+import ./access { Caller, Counters, Crew, Locked, Seen }
+import ./accounts { Added }
+import ./stocktakes { Label, Plan }
+import ./tally { Units }
+
+pub fn add_routes(edit router: http.Router<Text>) {
+  router.change("POST /stocktakes/:id/counts", submit_count)
+  router.query("GET /stocktakes/:id/shelves", list_shelves)
+}
+
+pub data Shelf is Row { id: Int, department_id: Int }
+
+pub fn find_shelf(edit tx: Tx, seen: Seen, label: Str) -> Shelf {
+  tx.one<Shelf>("select * from {seen.shelves()} where label = {label}")
+    else fail error.new(404, "This store has no such shelf.", code: "unknown_shelf")
+}
+
+type Seconds = Int where 1 <= it <= 86_400
+data NewCount is Json { shelf: Label, units: Units, seconds: Seconds }
+
+fn submit_count(counter: Caller<Counters>, edit tx: Tx, id: Int, new: NewCount) -> Created<Added> {
+  locked = access.lock(edit tx, counter, id)
+  shelf = find_shelf(edit tx, locked.seen, new.shelf)
+  added = tx.execute_one<Added>("""
+    insert into {locked.counts()} (stocktake_id, department_id, shelf_id, counter_id, units, seconds)
+    values ({id}, {shelf.department_id}, {shelf.id}, {counter.id}, {new.units}, {new.seconds})
+    on conflict do nothing returning id
+    """)
+    else fail error.conflict("That shelf has been counted.", code: "already_counted")
+
+  plan = row.required(tx.find<Plan>(locked.seen.departments(), shelf.department_id))
+  counted = row.required(
+    tx.one<Int>("select count(*) from {locked.counts()} where department_id = {plan.id}")
+  )
+  if counted == plan.shelves { draw_sample(edit tx, locked, plan) }
+  Created(added)
+}
+
+// This waits for the department's last count, so that no counter knows which shelves are checked.
+// A shelf that was recounted on suspicion has the same chance as any other. Leaving those out would
+// keep the worst counts from the estimate.
+fn draw_sample(edit tx: Tx, locked: Locked, plan: Plan) {
+  ids = tx.all<Int>("select id from {locked.counts()} where department_id = {plan.id} order by id")
+  var rng = random.new(Random.bytes(8).load_le64(0))
+  drawn = rng.sample(ids, plan.required_sample)
+  tx.must_change("update {locked.counts()} set is_drawn = true where id = any({drawn})")
+}
+
+type Status = to_count | to_recount | done
+Status is Json
+Status is Row
+
+// This has no figures, so that an auditor recounts blind.
+data Progress is Json, Row { id: Int, department_id: Int, label: Text, status: Status }
+data Filter is http.Query { department_id: Int? = none, status: Status? = none }
+
+fn list_shelves(
+  caller: Caller<Crew>,
+  edit tx: Tx,
+  id: Int,
+  filter: Filter,
+  paging: owned.Wanted<1000>,
+) -> Page<Progress> {
+  seen = access.see(edit tx, caller, id)
+  var rows: sql.Rows<Progress> = """
+    select shelf.id, shelf.department_id, shelf.label,
+      case when shelf_count.id is null then 'to_count'
+        when shelf_count.is_drawn then 'to_recount'
+        else 'done' end as status
+    from {seen.shelves()} left join {seen.counts()} on shelf_count.shelf_id = shelf.id
+    """
+  if filter.department_id is some(wanted) { rows = rows.where("department_id = {wanted}") }
+  if filter.status is some(wanted) { rows = rows.where("status = {wanted}") }
+  tx.page<Progress>(rows, "id", paging.page())
+}

@@ -1,0 +1,74 @@
+import keys
+import tasks
+import server/scenarios
+import ./scene {
+  count, count_all, department, hire, hire_crew, is_refused, server_keys, with_server,
+}
+
+with scenarios
+with Keys, keys.KeyChecks = server_keys()
+
+test "a counter counts each shelf once" {
+  with_server(() => {
+    crew = hire_crew()
+    path = crew.begin([department("A", 2, 1)])
+    for other in [crew.al, crew.sue, crew.client] {
+      expect count(other, path, "A1", 5).status() == 403
+    }
+
+    for units in [-1, 1_000_001] { expect count(crew.ann, path, "A1", units).status() == 400 }
+    expect count(crew.ann, path, "A1", 5, seconds: 0).status() == 400
+    expect count(crew.ann, path, "Z9", 5).text_at("code") == "unknown_shelf"
+    expect count(crew.ann, "/stocktakes/9", "A1", 5).status() == 404
+
+    expect count(crew.ann, path, "A1", 0).status() == 201
+    expect is_refused(count(crew.ann, path, "A1", 6), "already_counted")
+    expect crew.labels(path, "to_count") == ["A2"] and crew.labels(path, "done") == ["A1"]
+  })
+}
+
+test "a department's sample is drawn by its last count" {
+  with_server(() => {
+    crew = hire_crew()
+    path = crew.begin([department("A", 5, 3), department("B", 2, 1)])
+    count_all(crew.ann, path, "A", 4, 10)
+    count_all(crew.ann, path, "B", 1, 10)
+    expect crew.labels(path, "to_recount").is_empty()
+
+    expect count(crew.ann, path, "A5", 10).status() == 201
+    drawn = crew.labels(path, "to_recount")
+    expect drawn.size == 3 and drawn.all(label => label.starts_with("A"))
+    expect crew.al.get("{path}/shelves?department_id=2").int_at("items.size") == 2
+  })
+}
+
+test "any shelf can be drawn" {
+  with_server(() => {
+    crew = hire_crew()
+    path = crew.begin(List.filled_by(30, i => department("D{i}-", 2, 1)))
+    for i in 0..30 { count_all(crew.ann, path, "D{i}-", 2, 10) }
+    drawn = crew.labels(path, "to_recount")
+    expect drawn.any(label => label.ends_with("-1")) and drawn.any(label => label.ends_with("-2"))
+  })
+}
+
+test "counters who finish a department at once draw one sample" {
+  with_server(() => {
+    crew = hire_crew()
+    (path, counters) = (crew.begin([department("A", 3, 2)]), [crew.ann, hire("bo", "counter")])
+    statuses = tasks.map_index(6, i => count(counters[i % 2], path, "A{i / 2 + 1}", 10).status())
+    expect statuses.sorted() == [201, 201, 201, 409, 409, 409]
+    expect crew.labels(path, "to_recount").size == 2
+  })
+}
+
+test "a count whose reply was lost can be sent again" {
+  with_server(() => {
+    crew = hire_crew()
+    (path, ann) =
+      (crew.begin([department("A", 1, 1)]), crew.ann.with_header("idempotency-key", "k"))
+    _ = simulate(only: [:lost_reply], () => count(ann, path, "A1", 10))
+    expect count(ann, path, "A1", 10).status() == 201
+    expect crew.labels(path, "to_recount") == ["A1"]
+  })
+}
