@@ -65,6 +65,9 @@ pub Supervisors is Roles { allowed = [:supervisor, :admin] }
 pub type Counters {}
 pub Counters is Roles { allowed = [:counter] }
 
+pub type Auditors {}
+pub Auditors is Roles { allowed = [:auditor] }
+
 pub type Crew {}
 pub Crew is Roles { allowed = [:counter, :auditor, :supervisor, :admin] }
 
@@ -125,6 +128,13 @@ Counts is tables.Shared {
   fixed = ["shelf_id", "counter_id", "units", "seconds"]
 }
 
+pub type Recounts {}
+
+Recounts is tables.Shared {
+  name = "recount"
+  fixed = ["count_id", "kind", "units"]
+}
+
 // A client sees their own stores, and the crew sees them all.
 pub fn stocktakes<R>(caller: Caller<R>) -> sql.Rows<Stocktakes> {
   rows = Stocktakes.rows().read_only()
@@ -154,6 +164,10 @@ pub fn Seen.counts(self) -> sql.Rows<Counts> {
   Counts.rows().where("stocktake_id = {@stocktake.id}").read_only()
 }
 
+pub fn Seen.recounts(self) -> sql.Rows<Recounts> {
+  Recounts.rows().where("stocktake_id = {@stocktake.id}").read_only()
+}
+
 // A stocktake that this transaction has locked. Its rows can only be written through this, so its
 // writers take turns, and what one of them has checked is still true when it commits.
 pub check Locked { pub seen: Seen }
@@ -174,4 +188,8 @@ pub fn Locked.shelves(self) -> sql.Writable<Shelves, sql.Everyone> {
 
 pub fn Locked.counts(self) -> sql.Writable<Counts, sql.Everyone> {
   Counts.rows().restrict_to("stocktake_id = {@seen.stocktake.id}")
+}
+
+pub fn Locked.recounts(self) -> sql.Writable<Recounts, sql.Everyone> {
+  Recounts.rows().restrict_to("stocktake_id = {@seen.stocktake.id}")
 }

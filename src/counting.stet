@@ -75,9 +75,11 @@ fn list_shelves(
   var rows: sql.Rows<Progress> = """
     select shelf.id, shelf.department_id, shelf.label,
       case when shelf_count.id is null then 'to_count'
-        when shelf_count.is_drawn then 'to_recount'
+        when shelf_count.is_drawn and recount.id is null then 'to_recount'
         else 'done' end as status
-    from {seen.shelves()} left join {seen.counts()} on shelf_count.shelf_id = shelf.id
+    from {seen.shelves()}
+    left join {seen.counts()} on shelf_count.shelf_id = shelf.id
+    left join {seen.recounts()} on recount.count_id = shelf_count.id and recount.kind = 'random'
     """
   if filter.department_id is some(wanted) { rows = rows.where("department_id = {wanted}") }
   if filter.status is some(wanted) { rows = rows.where("status = {wanted}") }

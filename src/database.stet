@@ -1,5 +1,6 @@
 // The tables.
 import server/db
+import server/db_rules
 import server/idempotency_sql
 
 pub type Migrations {}
@@ -67,6 +68,27 @@ pub Migrations is db.Schema {
         create index count_by_stocktake on shelf_count (stocktake_id, id);
         create index count_by_department on shelf_count (department_id)
         """,
+    ),
+    db.step(
+      "create_recount",
+      """
+        create table recount (
+          id bigserial primary key,
+          stocktake_id bigint not null references stocktake,
+          count_id bigint not null references shelf_count,
+          auditor_id bigint not null references account,
+          kind text not null check (kind in ('random', 'suspicion')),
+          units integer not null check (units >= 0),
+          recounted_at timestamptz not null default now());
+        create unique index sampled_once on recount (count_id) where kind = 'random';
+        create index recount_by_count on recount (count_id, id);
+        create index recount_by_stocktake on recount (stocktake_id, id)
+        """,
+    ),
+    db_rules.on_insert(
+      "only_drawn_shelves_are_sampled",
+      "recount",
+      "new.kind = 'suspicion' or (select is_drawn from shelf_count where id = new.count_id)",
     ),
   ]
 }

@@ -12,12 +12,14 @@ import ./access { Role }
 import ./accounts
 import ./counting
 import ./database
+import ./recounts
 import ./stocktakes
 
 fn add_routes(edit router: http.Router<Text>) {
   accounts.add_routes(edit router)
   stocktakes.add_routes(edit router)
   counting.add_routes(edit router)
+  recounts.add_routes(edit router)
   router.health("/healthz", () => true)
 }
 

@@ -94,3 +94,8 @@ pub fn Crew.labels(self, path: Str, status: Str) -> List<Text> {
   for i in 0..reply.int_at("items.size") { labels.push(reply.text_at("items.{i}.label")) }
   labels
 }
+
+pub fn Crew.recount(self, path: Str, shelf: Str, kind: Str, units: Int) -> Reply {
+  body = json.object().put("shelf", shelf).put("kind", kind).put("units", units).finish()
+  @al.post("{path}/recounts", body)
+}

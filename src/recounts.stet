@@ -1,0 +1,98 @@
+// Auditors recount the shelves that were drawn, and any that they suspect.
+import error
+import json { Json }
+import sql { Row }
+import server/db { Page, Tx }
+import server/http { Created }
+import server/owned
+import server/verbs { Verbs }
+import ./access { Auditors, Caller, Seen, Supervisors }
+import ./accounts { Added }
+import ./counting
+import ./stocktakes { Label }
+import ./tally { Count, Kind, Recount, Units }
+
+pub fn add_routes(edit router: http.Router<Text>) {
+  router.change("POST /stocktakes/:id/recounts", submit_recount)
+  router.query("GET /stocktakes/:id/counts", list_counts)
+}
+
+data NewRecount is Json { shelf: Label, kind: Kind, units: Units }
+data Target is Row { id: Int, is_drawn: Bool }
+
+fn submit_recount(
+  auditor: Caller<Auditors>,
+  edit tx: Tx,
+  id: Int,
+  new: NewRecount,
+) -> Created<Added> {
+  locked = access.lock(edit tx, auditor, id)
+  shelf = counting.find_shelf(edit tx, locked.seen, new.shelf)
+  count = tx.one<Target>("select * from {locked.counts()} where shelf_id = {shelf.id}")
+    else fail error.conflict("That shelf hasn't been counted.", code: "not_counted")
+  if new.kind == :random and not count.is_drawn {
+    fail error.conflict("That shelf isn't in the random sample.", code: "not_drawn")
+  }
+
+  added = tx.execute_one<Added>("""
+    insert into {locked.recounts()} (stocktake_id, count_id, auditor_id, kind, units)
+    values ({id}, {count.id}, {auditor.id}, {new.kind}, {new.units})
+    on conflict do nothing returning id
+    """)
+    else fail error.conflict("That shelf has had its random recount.", code: "already_sampled")
+  Created(added)
+}
+
+data StoredRecount is Row { count_id: Int, kind: Kind, units: Units }
+
+// The recounts of each count, oldest first. They're added under the stocktake's lock, so their ids
+// are in that order.
+pub fn by_count(edit tx: Tx, rows: sql.Rows<access.Recounts>) -> Map<Int, List<Recount>> {
+  var found = Map<Int, List<Recount>>()
+  for stored in tx.all<StoredRecount>("select count_id, kind, units from {rows} order by id") {
+    found.get_or_insert(stored.count_id, [])
+      .push(Recount { kind: stored.kind, units: stored.units })
+  }
+
+  found
+}
+
+data StoredCount is Row { id: Int, shelf: Text, counter_id: Int, units: Units, seconds: Int }
+
+data Figures is Json {
+  shelf: Text,
+  counter_id: Int,
+  seconds: Int,
+  counted_units: Units,
+  recounts: List<Recount>,
+  corrected_units: Units,
+}
+
+fn list_counts(
+  caller: Caller<Supervisors>,
+  edit tx: Tx,
+  id: Int,
+  paging: owned.Wanted<1000>,
+) -> Page<Figures> {
+  seen = access.see(edit tx, caller, id)
+  rows: sql.Rows<StoredCount> = """
+    select shelf_count.id, shelf.label as shelf, counter_id, units, seconds
+    from {seen.counts()} join {seen.shelves()} on shelf.id = shelf_count.shelf_id
+    """
+  page = tx.page<StoredCount>(rows, "id", paging.page())
+  ids = page.items.map(stored => stored.id)
+  recounts = by_count(edit tx, seen.recounts().where("count_id = any({ids})"))
+  items = page.items.map(stored => {
+    count = Count { units: stored.units, recounts: recounts.get(stored.id) else [] }
+    Figures {
+      shelf: stored.shelf,
+      counter_id: stored.counter_id,
+      seconds: stored.seconds,
+      counted_units: count.units,
+      recounts: count.recounts,
+      corrected_units: count.total(),
+    }
+  })
+
+  Page { items, next: page.next }
+}
