@@ -68,6 +68,9 @@ pub Counters is Roles { allowed = [:counter] }
 pub type Auditors {}
 pub Auditors is Roles { allowed = [:auditor] }
 
+pub type Reviewers {}
+pub Reviewers is Roles { allowed = [:client, :supervisor, :admin] }
+
 pub type Crew {}
 pub Crew is Roles { allowed = [:counter, :auditor, :supervisor, :admin] }
 
@@ -92,13 +95,16 @@ pub fn accounts(_: Caller<Supervisors>) -> sql.Rows<Accounts> {
 
 // ## Stocktakes
 
-pub data Stocktake is Json, Row {
+pub data Stocktake is Row {
   id: Int,
   store: Text,
   day: Date,
   client_id: Int,
   tolerance_percent: Tolerance,
+  accepted_at: Moment?,
 }
+
+pub Stocktake is Json { writes_null = true }
 
 pub type Stocktakes {}
 
@@ -142,7 +148,7 @@ pub fn stocktakes<R>(caller: Caller<R>) -> sql.Rows<Stocktakes> {
 }
 
 pub fn new_stocktakes(_: Caller<Supervisors>) -> sql.Writable<Stocktakes, sql.Everyone> {
-  Stocktakes.rows()
+  Stocktakes.rows().restrict_to("accepted_at is null")
 }
 
 // A stocktake that the caller may read.
@@ -168,14 +174,23 @@ pub fn Seen.recounts(self) -> sql.Rows<Recounts> {
   Recounts.rows().where("stocktake_id = {@stocktake.id}").read_only()
 }
 
-// A stocktake that this transaction has locked. Its rows can only be written through this, so its
-// writers take turns, and what one of them has checked is still true when it commits.
+// A stocktake that this transaction has locked, and that hasn't been accepted. Its rows can only be
+// written through this, so its writers take turns, and what one of them has checked is still true
+// when it commits.
 pub check Locked { pub seen: Seen }
 
 pub fn lock<R>(edit tx: Tx, caller: Caller<R>, id: Int) -> Locked {
   if caller.role == :client { fail error.forbidden() }
   stocktake = error.found(tx.find_for_update<Stocktake>(Stocktakes.rows(), id))
+  if stocktake.accepted_at is not none {
+    fail error.conflict("This store's count has been accepted.", code: "already_accepted")
+  }
+
   Locked { seen: Seen { stocktake } }
+}
+
+pub fn Locked.stocktake(self) -> sql.Writable<Stocktakes, sql.Everyone> {
+  Stocktakes.rows().where("id = {@seen.stocktake.id}")
 }
 
 pub fn Locked.departments(self) -> sql.Writable<Departments, sql.Everyone> {

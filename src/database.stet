@@ -90,5 +90,25 @@ pub Migrations is db.Schema {
       "recount",
       "new.kind = 'suspicion' or (select is_drawn from shelf_count where id = new.count_id)",
     ),
+    db.step(
+      "add_acceptance",
+      """
+        alter table stocktake
+          add accepted_at timestamptz,
+          add accepted_by bigint references account
+        """,
+    ),
+    db_rules.on_update("acceptance_is_final", "stocktake", "old.accepted_at is null"),
+    db_rules.on_update(
+      "accepted_with_every_sample",
+      "stocktake",
+      """
+        new.accepted_at is null or not exists (
+          select 1 from department
+          where department.stocktake_id = new.id and department.required_sample > (
+            select count(*) from shelf_count join recount on recount.count_id = shelf_count.id
+            where shelf_count.department_id = department.id and recount.kind = 'random'))
+        """,
+    ),
   ]
 }

@@ -1,6 +1,7 @@
 // Estimates the error of a whole count from a random sample of each department. The arithmetic is
 // exact, and only the answer is rounded.
 import big { Integer }
+import json { Json }
 import ./tally { Shelves, TotalUnits }
 
 pub type Percent = Decimal(2)
@@ -12,7 +13,7 @@ pub data Stratum { shelves: Shelves, sampled: Shelves, units: TotalUnits, error:
 
 // The units that were miscounted on all of the shelves, and those as a share of the units that are
 // there. Both are rounded up, so an error never looks smaller than it is.
-pub data Estimate { error_units: Int, error_percent: Percent }
+pub data Estimate is Json { error_units: Int, error_percent: Percent }
 
 pub fn estimate(strata: [Stratum]) -> Estimate {
   claim is_rounded_up(result.error_units, weighted_error(strata), scale_of(strata))

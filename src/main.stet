@@ -8,6 +8,7 @@ import system
 import server/config
 import server/db { Db, Tx }
 import server/http
+import ./acceptance
 import ./access { Role }
 import ./accounts
 import ./counting
@@ -20,6 +21,7 @@ fn add_routes(edit router: http.Router<Text>) {
   stocktakes.add_routes(edit router)
   counting.add_routes(edit router)
   recounts.add_routes(edit router)
+  acceptance.add_routes(edit router)
   router.health("/healthz", () => true)
 }
 

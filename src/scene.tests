@@ -99,3 +99,12 @@ pub fn Crew.recount(self, path: Str, shelf: Str, kind: Str, units: Int) -> Reply
   body = json.object().put("shelf", shelf).put("kind", kind).put("units", units).finish()
   @al.post("{path}/recounts", body)
 }
+
+// Al finds this many units on each shelf that has been drawn.
+pub fn Crew.audit(self, path: Str, units: Int) {
+  for label in @labels(path, "to_recount") {
+    expect @recount(path, label, "random", units).status() == 201
+  }
+}
+
+pub fn Crew.accept(self, path: Str) -> Reply { @sue.post("{path}/acceptance", "") }

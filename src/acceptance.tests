@@ -1,0 +1,112 @@
+import keys
+import tasks
+import server/db
+import server/scenarios { kill, start }
+import server/test_db
+import ./scene {
+  count, count_all, department, hire, hire_crew, is_refused, server_keys, with_server,
+}
+
+with scenarios
+with Keys, keys.KeyChecks = server_keys()
+
+test "a night's count, from the first shelf to acceptance" {
+  with_server(() => {
+    crew = hire_crew()
+    path = crew.begin([department("A", 10, 2), department("B", 2, 2)])
+    count_all(crew.ann, path, "A", 10, 100)
+    crew.audit(path, 100)
+    expect is_refused(crew.accept(path), "uncounted_shelves")
+    expect crew.client.get("{path}/summary").json_at("estimate") == "null"
+
+    _ = count(crew.ann, path, "B1", 110)
+    _ = count(crew.ann, path, "B2", 90)
+    _ = crew.recount(path, "B1", "random", 100)
+    _ = crew.recount(path, "B2", "suspicion", 100)
+    expect is_refused(crew.accept(path), "short_sample")
+
+    crew.audit(path, 100)
+    expect crew.client.post("{path}/acceptance", "").status() == 403
+    expect crew.accept(path).status() == 204
+
+    // B's two mistakes leave its total right, and are still an error of 20 in the store's 1,200.
+    kill()
+    start([])
+    summary = crew.client.get("{path}/summary")
+    expect summary.json_at("estimate") == `{"error_units":20,"error_percent":1.67}`
+    expect summary.json_at("acceptable") == "true" and summary.json_at("accepted_at") != "null"
+    expect summary.int_at("counted_units") == 1200 and summary.int_at("corrected_units") == 1200
+    expect summary.json_at("departments.1")
+      == `{"id":2,"name":"B","goods":"grocery","shelves":2,"required_sample":2,"counted_shelves":2,`
+        + `"sampled_shelves":2,"counted_units":200,"corrected_units":200,`
+        + `"estimate":{"error_units":20,"error_percent":10.00}}`
+    expect hire("rival", "client").get("{path}/summary").status() == 404
+    for other in [crew.ann, crew.al] { expect other.get("{path}/summary").status() == 403 }
+  })
+}
+
+test "recounts on suspicion correct the totals, and leave the estimate alone" {
+  with_server(() => {
+    crew = hire_crew()
+    path = crew.begin([department("A", 4, 1)])
+    count_all(crew.ann, path, "A", 4, 100)
+    (drawn, other) = (crew.labels(path, "to_recount")[0], crew.labels(path, "done")[0])
+    crew.audit(path, 80)
+    before = crew.sue.get("{path}/summary")
+    expect before.json_at("estimate") == `{"error_units":80,"error_percent":25.00}`
+    expect before.int_at("corrected_units") == 380
+
+    _ = crew.recount(path, drawn, "suspicion", 100)
+    _ = crew.recount(path, other, "suspicion", 5000)
+    after = crew.sue.get("{path}/summary")
+    expect after.json_at("estimate") == before.json_at("estimate")
+    expect after.int_at("counted_units") == 400 and after.int_at("corrected_units") == 5300
+    expect after.json_at("obstacles") == `["over_tolerance"]`
+    expect is_refused(crew.accept(path), "over_tolerance")
+  })
+}
+
+test "nothing changes an accepted store, even a recount that races its acceptance" {
+  with_server(() => {
+    crew = hire_crew()
+    path = crew.begin([department("A", 1, 1)])
+    count_all(crew.ann, path, "A", 1, 100)
+    crew.audit(path, 100)
+    totals = tasks.map_index(3, i => {
+      if i == 1 { _ = crew.recount(path, "A1", "suspicion", 7) } else { _ = crew.accept(path) }
+      if i == 1 {
+        none
+      } else {
+        some(crew.client.get("{path}/summary").int_at("corrected_units"))
+      }
+    })
+
+    expect is_refused(crew.recount(path, "A1", "suspicion", 8), "already_accepted")
+    expect is_refused(count(crew.ann, path, "A1", 8), "already_accepted")
+    expect is_refused(crew.accept(path), "already_accepted")
+    final = crew.client.get("{path}/summary").int_at("corrected_units")
+    expect totals == [some(final), none, some(final)]
+  })
+}
+
+test "the database refuses an acceptance that's short of a sample, or is taken back" {
+  with_server(() => {
+    crew = hire_crew()
+    path = crew.begin([department("A", 1, 1)])
+    count_all(crew.ann, path, "A", 1, 100)
+    _ = crew.recount(path, "A1", "suspicion", 100)
+    with db.Pool = db.new_pool(), db.Db = test_db.of_scene() {
+      expect db.execute("update stocktake set accepted_at = now()") fails error.Error {
+        status: 500,
+        ..,
+      }
+
+      crew.audit(path, 100)
+      expect db.execute("update stocktake set accepted_at = now()") == 1
+      expect db.execute("update stocktake set accepted_at = null") fails error.Error {
+        status: 500,
+        ..,
+      }
+    }
+  })
+}
