@@ -166,8 +166,9 @@ pub fn Seen.shelves(self) -> sql.Rows<Shelves> {
   Shelves.rows().where("stocktake_id = {@stocktake.id}").read_only()
 }
 
+// The counts that stand. Those from before a department's restart are only kept for the standings.
 pub fn Seen.counts(self) -> sql.Rows<Counts> {
-  Counts.rows().where("stocktake_id = {@stocktake.id}").read_only()
+  Counts.rows().where("stocktake_id = {@stocktake.id} and not is_superseded").read_only()
 }
 
 pub fn Seen.recounts(self) -> sql.Rows<Recounts> {
@@ -202,7 +203,7 @@ pub fn Locked.shelves(self) -> sql.Writable<Shelves, sql.Everyone> {
 }
 
 pub fn Locked.counts(self) -> sql.Writable<Counts, sql.Everyone> {
-  Counts.rows().restrict_to("stocktake_id = {@seen.stocktake.id}")
+  Counts.rows().restrict_to("stocktake_id = {@seen.stocktake.id}").where("not is_superseded")
 }
 
 pub fn Locked.recounts(self) -> sql.Writable<Recounts, sql.Everyone> {

@@ -63,8 +63,9 @@ pub Migrations is db.Schema {
           units integer not null check (units >= 0),
           seconds integer not null check (seconds > 0),
           counted_at timestamptz not null default now(),
-          is_drawn boolean not null default false);
-        create unique index counted_once on shelf_count (shelf_id);
+          is_drawn boolean not null default false,
+          is_superseded boolean not null default false);
+        create unique index counted_once on shelf_count (shelf_id) where not is_superseded;
         create index count_by_stocktake on shelf_count (stocktake_id, id);
         create index count_by_department on shelf_count (department_id)
         """,
@@ -107,7 +108,8 @@ pub Migrations is db.Schema {
           select 1 from department
           where department.stocktake_id = new.id and department.required_sample > (
             select count(*) from shelf_count join recount on recount.count_id = shelf_count.id
-            where shelf_count.department_id = department.id and recount.kind = 'random'))
+            where shelf_count.department_id = department.id and not shelf_count.is_superseded
+              and recount.kind = 'random'))
         """,
     ),
   ]

@@ -14,6 +14,7 @@ import ./accounts
 import ./counting
 import ./database
 import ./recounts
+import ./restarts
 import ./stocktakes
 
 fn add_routes(edit router: http.Router<Text>) {
@@ -22,6 +23,7 @@ fn add_routes(edit router: http.Router<Text>) {
   counting.add_routes(edit router)
   recounts.add_routes(edit router)
   acceptance.add_routes(edit router)
+  restarts.add_routes(edit router)
   router.health("/healthz", () => true)
 }
 

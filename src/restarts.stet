@@ -1,0 +1,47 @@
+// The departments whose error is over the tolerance, and counting one of them again.
+import error
+import json { Json }
+import server/db { Tx }
+import server/http
+import server/verbs { Verbs }
+import ./acceptance { DepartmentSummary }
+import ./access { Caller, Supervisors }
+
+pub fn add_routes(edit router: http.Router<Text>) {
+  router.with(http.Options { cpu: 2s }, whole_store => {
+    whole_store.query("GET /stocktakes/:id/departments-to-recount", list_to_recount)
+    whole_store.change("POST /stocktakes/:id/departments/:department_id/restart", restart)
+  })
+}
+
+data ToRecount is Json { items: List<DepartmentSummary> }
+
+// Those that add the most to the store's error come first.
+fn list_to_recount(caller: Caller<Supervisors>, edit tx: Tx, id: Int) -> ToRecount {
+  seen = access.see(edit tx, caller, id)
+  var items = List<DepartmentSummary>()
+  for (plan, department) in acceptance.load(edit tx, seen) {
+    if department.needs_recount(seen.stocktake.tolerance_percent) {
+      items.push(acceptance.summarize(plan, department))
+    }
+  }
+
+  items.sort_by(item => -(item.estimate else panic("it's over by its estimate")).error_units)
+  ToRecount { items }
+}
+
+// A bad sample can only be put aside by counting every shelf again, for a new draw. And a sample
+// has to be finished first, so that a counter's mistakes can't go unrecorded.
+fn restart(caller: Caller<Supervisors>, edit tx: Tx, id: Int, department_id: Int) {
+  locked = access.lock(edit tx, caller, id)
+  departments = acceptance.load(edit tx, locked.seen)
+  (_, department) =
+    departments.first_where(((plan, _)) => plan.id == department_id) else fail error.not_found()
+  if not department.needs_recount(locked.seen.stocktake.tolerance_percent) {
+    fail error.conflict("That department isn't one to recount.", code: "no_recount_needed")
+  }
+
+  tx.must_change(
+    "update {locked.counts()} set is_superseded = true where department_id = {department_id}"
+  )
+}
