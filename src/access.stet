@@ -71,6 +71,9 @@ pub Auditors is Roles { allowed = [:auditor] }
 pub type Reviewers {}
 pub Reviewers is Roles { allowed = [:client, :supervisor, :admin] }
 
+pub type Ranked {}
+pub Ranked is Roles { allowed = [:counter, :supervisor, :admin] }
+
 pub type Crew {}
 pub Crew is Roles { allowed = [:counter, :auditor, :supervisor, :admin] }
 
@@ -208,4 +211,38 @@ pub fn Locked.counts(self) -> sql.Writable<Counts, sql.Everyone> {
 
 pub fn Locked.recounts(self) -> sql.Writable<Recounts, sql.Everyone> {
   Recounts.rows().restrict_to("stocktake_id = {@seen.stocktake.id}")
+}
+
+// ## Standings
+
+// One shelf that someone counted, in any store. `units` is its corrected total, and the last two
+// are none unless it had a random recount.
+pub data Work is Row {
+  goods: Text,
+  counter_id: Int,
+  units: Int,
+  seconds: Int,
+  sampled_units: Int?,
+  error: Int?,
+}
+
+pub fn recent_work(_: Caller<Ranked>, period: Duration) -> sql.Rows<Work> {
+  """
+    select department.goods, shelf_count.counter_id, shelf_count.seconds,
+      coalesce(
+        (select latest.units from {Recounts.rows()} latest
+          where latest.count_id = shelf_count.id order by latest.id desc limit 1),
+        shelf_count.units) as units,
+      recount.units as sampled_units, abs(shelf_count.units - recount.units) as error
+    from {Counts.rows()}
+    join {Departments.rows()} on department.id = shelf_count.department_id
+    left join {Recounts.rows()} on recount.count_id = shelf_count.id and recount.kind = 'random'
+    where shelf_count.counted_at > now() - {period}
+    """
+}
+
+// A counter can only put a name to their own figures.
+pub fn named_counters(caller: Caller<Ranked>) -> sql.Rows<Accounts> {
+  rows = Accounts.rows().read_only()
+  if caller.role == :counter { rows.where("id = {caller.id}") } else { rows }
 }

@@ -112,5 +112,6 @@ pub Migrations is db.Schema {
               and recount.kind = 'random'))
         """,
     ),
+    db.step("index_counts_by_time", "create index count_by_time on shelf_count (counted_at)"),
   ]
 }

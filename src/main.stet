@@ -15,6 +15,7 @@ import ./counting
 import ./database
 import ./recounts
 import ./restarts
+import ./standings
 import ./stocktakes
 
 fn add_routes(edit router: http.Router<Text>) {
@@ -24,6 +25,7 @@ fn add_routes(edit router: http.Router<Text>) {
   recounts.add_routes(edit router)
   acceptance.add_routes(edit router)
   restarts.add_routes(edit router)
+  standings.add_routes(edit router)
   router.health("/healthz", () => true)
 }
 

@@ -1,0 +1,65 @@
+import keys
+import server/scenarios { day, kill, start, wait }
+import ./scene { count, department, hire, hire_crew, server_keys, with_server }
+
+with scenarios
+with Keys, keys.KeyChecks = server_keys()
+
+test "counters are compared within a kind of goods, across stores" {
+  with_server(() => {
+    crew = hire_crew()
+    (bo, cy) = (hire("bo", "counter"), hire("cy", "counter"))
+    first = crew.begin([department("A", 2, 2), department("T", 1, 1, goods: "toys")])
+    second = crew.begin([department("A", 1, 1), department("B", 2, 1)])
+    _ = count(crew.ann, first, "A1", 110, seconds: 30)
+    _ = count(crew.ann, first, "A2", 90, seconds: 30)
+    _ = count(bo, first, "T1", 1)
+    _ = count(bo, second, "A1", 100, seconds: 120)
+    _ = count(cy, second, "B1", 100, seconds: 1)
+    for path in [first, second] { crew.audit(path, 100) }
+
+    expect crew.ann.get("/standings/grocery").json_at("items")
+      == `[{"counter_id":null,"name":null,"shelves":1,"sampled_shelves":1,"units_per_hour":3000,`
+        + `"error_percent":0.00,"rank":{"overall":1,"speed":2,"accuracy":1}},`
+        + `{"counter_id":4,"name":"ann","shelves":2,"sampled_shelves":2,"units_per_hour":12000,`
+        + `"error_percent":10.00,"rank":{"overall":2,"speed":1,"accuracy":2}},`
+        + `{"counter_id":null,"name":null,"shelves":1,"sampled_shelves":0,"units_per_hour":360000,`
+        + `"error_percent":null,"rank":null}]`
+    expect crew.sue.get("/standings/grocery").text_at("items.0.name") == "bo"
+    expect crew.ann.get("/standings").json_at("goods") == `["grocery"]`
+    expect crew.sue.get("/standings").json_at("goods") == `["grocery","toys"]`
+    for other in [crew.al, crew.client] { expect other.get("/standings/grocery").status() == 403 }
+  })
+}
+
+test "a recount on suspicion corrects a counter's speed, and not their accuracy" {
+  with_server(() => {
+    crew = hire_crew()
+    path = crew.begin([department("A", 1, 1), department("B", 2, 1)])
+    _ = count(crew.ann, path, "A1", 100, seconds: 1800)
+    _ = count(crew.ann, path, "B1", 9000, seconds: 1800)
+    crew.audit(path, 100)
+    _ = crew.recount(path, "B1", "suspicion", 80)
+    _ = crew.recount(path, "B1", "suspicion", 90)
+    standings = crew.ann.get("/standings/grocery")
+    expect standings.int_at("items.0.units_per_hour") == 190
+    expect standings.json_at("items.0.error_percent") == "0.00"
+  })
+}
+
+test "a mistake outlasts its department's restart, until the period has passed" {
+  with_server(() => {
+    crew = hire_crew()
+    path = crew.begin([department("A", 1, 1)])
+    _ = count(crew.ann, path, "A1", 4)
+    crew.audit(path, 3)
+    expect crew.sue.post("{path}/departments/1/restart", "").status() == 204
+    expect crew.ann.get("/standings/grocery").json_at("items.0.error_percent") == "33.34"
+
+    kill()
+    wait(day * 31)
+    start([])
+    expect crew.ann.get("/standings/grocery").int_at("items.size") == 0
+    expect crew.ann.get("/standings/grocery?days=32").int_at("items.size") == 1
+  })
+}
