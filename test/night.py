@@ -1,0 +1,151 @@
+#!/usr/bin/env python3
+"""A crew counts a store through two copies of the built server at once. The summary and the
+standings are compared with a plain model in exact fractions.
+
+Arguments: how many departments the store has, and how many shelves each has.
+"""
+import http.client, json, math, os, random, subprocess, sys, threading, time
+from concurrent.futures import ThreadPoolExecutor
+from fractions import Fraction
+
+ADMIN = "the admin's token for this script"
+PORTS = [int(os.environ["PORT"]), int(os.environ["PORT"]) + 1]
+local = threading.local()
+rng = random.Random(1)
+
+
+def call(token, path, body=None, status=None):
+    if not hasattr(local, "connection"):
+        local.connection = http.client.HTTPConnection("127.0.0.1", random.choice(PORTS), timeout=60)
+    local.connection.request(
+        "GET" if body is None else "POST", path, json.dumps(body, ensure_ascii=False).encode() if body else None,
+        {"authorization": f"Bearer {token}", "content-type": "application/json"})
+    reply = local.connection.getresponse()
+    text = reply.read()
+    assert reply.status == (status or (200 if body is None else 201)), (path, reply.status, text)
+    return json.loads(text, parse_float=Fraction) if text else None
+
+
+def timed(token, path, body=None, status=None):
+    vars(local).pop("connection", None)  # The server may have closed it while it was idle.
+    began = time.monotonic()
+    reply = call(token, path, body, status)
+    print(f"{time.monotonic() - began:6.2f} s  {path}")
+    return reply
+
+
+def at_once(work, items):
+    with ThreadPoolExecutor(8) as pool:
+        list(pool.map(work, items))
+
+
+def hire(name, role):
+    account = call(ADMIN, "/accounts", {"name": name, "role": role})["id"]
+    return account, call(ADMIN, f"/accounts/{account}/token", {})["token"]
+
+
+def labels(token, path):
+    page = timed(token, path)
+    found = page["items"]
+    while page.get("next"):
+        page = call(token, f"{path}&after={page['next']}")
+        found += page["items"]
+    return [shelf["label"] for shelf in found]
+
+
+def percent(error, units):
+    return Fraction(math.ceil(Fraction(error) / units * 10_000), 100)
+
+
+def layout(client_id, departments):
+    return {
+        "store": "High Street", "day": "2027-03-01", "client_id": client_id, "tolerance_percent": 50,
+        "departments": [
+            {"name": f"D{i}", "goods": "grocery", "shelves": shelves, "required_sample": rng.randint(1, len(shelves))}
+            for i, shelves in enumerate(departments)],
+    }
+
+
+def check_largest_layout(supervisor, client_id):
+    departments = [[f"{d:03}{s:03}" + "🧺" * 34 for s in range(100)] for d in range(200)]
+    added = timed(supervisor, "/stocktakes", layout(client_id, departments))
+    assert len(labels(supervisor, f"/stocktakes/{added['id']}/shelves?status=to_count")) == 20_000
+    departments[0].append("one too many")
+    call(supervisor, "/stocktakes", layout(client_id, departments), 400)
+
+
+def check_a_night(supervisor, client_id, client, department_count, shelf_count):
+    _, auditor = hire("al", "auditor")
+    counters = [hire(f"counter {i}", "counter") for i in range(5)]
+    departments = [[f"{d}-{s}" for s in range(shelf_count)] for d in range(department_count)]
+    plan = layout(client_id, departments)
+    path = f"/stocktakes/{call(supervisor, '/stocktakes', plan)['id']}"
+
+    actual = {shelf: rng.randint(1000, 999_000) for shelves in departments for shelf in shelves}
+    counted = {shelf: units + rng.randint(-1000, 1000) for shelf, units in actual.items()}
+    counter = {shelf: rng.choice(counters) for shelf in actual}
+    suspected = rng.sample(list(actual), len(actual) // 5)
+
+    def recount(kind):
+        return lambda shelf: call(auditor, f"{path}/recounts", {"shelf": shelf, "kind": kind, "units": actual[shelf]})
+
+    at_once(lambda shelf: call(counter[shelf][1], f"{path}/counts", {"shelf": shelf, "units": counted[shelf], "seconds": 90}), actual)
+    at_once(recount("suspicion"), suspected)
+    assert timed(supervisor, f"{path}/acceptance", {}, 409)["code"] == "short_sample"
+    drawn = set(labels(auditor, f"{path}/shelves?status=to_recount"))
+    at_once(recount("random"), drawn)
+
+    error = units = 0
+    for department in plan["departments"]:
+        sample = drawn.intersection(department["shelves"])
+        assert len(sample) == department["required_sample"]
+        weight = Fraction(len(department["shelves"]), len(sample))
+        error += weight * sum(abs(counted[shelf] - actual[shelf]) for shelf in sample)
+        units += weight * sum(actual[shelf] for shelf in sample)
+    corrected = counted | {shelf: actual[shelf] for shelf in drawn.union(suspected)}
+
+    assert timed(supervisor, f"{path}/departments-to-recount")["items"] == []
+    timed(supervisor, f"{path}/counts")
+    timed(supervisor, f"{path}/acceptance", {}, 204)
+    summary = timed(client, f"{path}/summary")
+    assert summary["estimate"] == {"error_units": math.ceil(error), "error_percent": percent(error, units)}
+    assert summary["counted_units"] == sum(counted.values())
+    assert summary["corrected_units"] == sum(corrected.values())
+
+    standings = timed(supervisor, "/standings/grocery")["items"]
+    assert len(standings) == len(counters)
+    for standing in standings:
+        shelves = [shelf for shelf in actual if counter[shelf][0] == standing["counter_id"]]
+        sample = drawn.intersection(shelves)
+        assert standing["units_per_hour"] == sum(corrected[shelf] for shelf in shelves) * 3600 // (90 * len(shelves))
+        assert standing["error_percent"] == percent(
+            sum(abs(counted[shelf] - actual[shelf]) for shelf in sample), sum(actual[shelf] for shelf in sample))
+
+
+def wait_until_up(port):
+    for _ in range(600):
+        try:
+            connection = http.client.HTTPConnection("127.0.0.1", port)
+            connection.request("GET", "/healthz")
+            if connection.getresponse().status == 200:
+                return
+        except OSError:
+            pass
+        time.sleep(0.1)
+    sys.exit("The server didn't start.")
+
+
+servers = [
+    subprocess.Popen([os.environ["PROGRAM"]], env=os.environ | {"PORT": str(port), "ADMIN_TOKEN": ADMIN})
+    for port in PORTS]
+try:
+    for port in PORTS:
+        wait_until_up(port)
+    _, supervisor = hire("sue", "supervisor")
+    client_id, client = hire("acme", "client")
+    check_largest_layout(supervisor, client_id)
+    check_a_night(supervisor, client_id, client, *map(int, sys.argv[1:] or [20, 23]))
+finally:
+    for server in servers:
+        server.terminate()
+        server.wait()
