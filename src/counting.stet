@@ -72,14 +72,19 @@ fn list_shelves(
   paging: owned.Wanted<1000>,
 ) -> Page<Progress> {
   seen = access.see(edit tx, caller, id)
+
+  // Postgres may take tonight's store to be empty, and would then run a join as one scan for each
+  // shelf. It runs each of these subqueries once.
   var rows: sql.Rows<Progress> = """
-    select shelf.id, shelf.department_id, shelf.label,
-      case when shelf_count.id is null then 'to_count'
-        when shelf_count.is_drawn and recount.id is null then 'to_recount'
+    select id, department_id, label,
+      case when id not in (select shelf_count.shelf_id from {seen.counts()}) then 'to_count'
+        when id in (
+          select shelf_count.shelf_id from {seen.counts()}
+          where shelf_count.is_drawn and shelf_count.id not in (
+            select recount.count_id from {seen.recounts()} where recount.kind = 'random'))
+        then 'to_recount'
         else 'done' end as status
     from {seen.shelves()}
-    left join {seen.counts()} on shelf_count.shelf_id = shelf.id
-    left join {seen.recounts()} on recount.count_id = shelf_count.id and recount.kind = 'random'
     """
   if filter.department_id is some(wanted) { rows = rows.where("department_id = {wanted}") }
   if filter.status is some(wanted) { rows = rows.where("status = {wanted}") }

@@ -57,7 +57,8 @@ pub fn by_count(edit tx: Tx, rows: sql.Rows<access.Recounts>) -> Map<Int, List<R
   found
 }
 
-data StoredCount is Row { id: Int, shelf: Text, counter_id: Int, units: Units, seconds: Int }
+data StoredCount is Row { id: Int, shelf_id: Int, counter_id: Int, units: Units, seconds: Int }
+data Labeled is Row { id: Int, label: Text }
 
 data Figures is Json {
   shelf: Text,
@@ -75,17 +76,16 @@ fn list_counts(
   paging: owned.Wanted<1000>,
 ) -> Page<Figures> {
   seen = access.see(edit tx, caller, id)
-  rows: sql.Rows<StoredCount> = """
-    select shelf_count.id, shelf.label as shelf, counter_id, units, seconds
-    from {seen.counts()} join {seen.shelves()} on shelf.id = shelf_count.shelf_id
-    """
-  page = tx.page<StoredCount>(rows, "id", paging.page())
+  page = tx.page<StoredCount>(seen.counts(), "id", paging.page())
+  shelf_ids = page.items.map(stored => stored.shelf_id)
+  shelves = tx.all<Labeled>("select id, label from {seen.shelves()} where id = any({shelf_ids})")
+  labels = Map.of(shelves, shelf => (shelf.id, shelf.label))
   ids = page.items.map(stored => stored.id)
   recounts = by_count(edit tx, seen.recounts().where("count_id = any({ids})"))
   items = page.items.map(stored => {
     count = Count { units: stored.units, recounts: recounts.get(stored.id) else [] }
     Figures {
-      shelf: stored.shelf,
+      shelf: labels.get(stored.shelf_id) else panic("a count is of one of its store's shelves"),
       counter_id: stored.counter_id,
       seconds: stored.seconds,
       counted_units: count.units,
