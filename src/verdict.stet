@@ -78,6 +78,10 @@ pub fn judge(departments: [Department], tolerance: Tolerance) -> Verdict {
 }
 
 fn strata_of(departments: [Department]) -> List<Stratum> {
+  claim if result.size == departments.size {
+    every i in 0..departments.size { departments[i].stratum() == some(result[i]) }
+  }
+
   departments.filter_map(department => department.stratum())
 }
 
