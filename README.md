@@ -1,3 +1,98 @@
 # Stocktake
 
-An HTTP service on Postgres that estimates a stocktake's error from sampled recounts.
+An HTTP service for a traveling stocktaking crew, with its data in Postgres. It estimates a store's
+counting error from random recounts, decides whether the count can be accepted, and ranks counters
+on speed and accuracy. NOTES.md has the open questions and the finer rules.
+
+1. A **supervisor** sets out the store's departments and shelves, how many shelves each department
+   must have sampled, and the error that the client tolerates.
+2. **Counters** submit each shelf's total. A department's last count draws its random sample.
+3. **Auditors** recount the drawn shelves, and any that they suspect, without seeing the first count.
+4. The supervisor restarts departments that are over the tolerance, or accepts the store. The
+   **client** reads the summary.
+
+A random recount stands for `shelves / sampled shelves` of its department. With those weights,
+
+    error_percent = 100 × Σ weight × |counted − recounted| / Σ weight × recounted
+
+## Running it
+
+`stet build` writes the server to tmp/main. It needs `ADMIN_TOKEN`, of 16 bytes or more, and
+Postgres 14 or later in `DATABASE_URL`. It listens on `HOST` and `PORT`, or 127.0.0.1:8080. To try
+it on a development database:
+
+```sh
+export ADMIN_TOKEN=$(openssl rand -hex 16)
+kit/bin/with-database tmp/main &
+```
+
+Once it says that it's ready, count a store of two shelves:
+
+```sh
+call() { token=$1 path=$2; shift 2; curl -s "127.0.0.1:8080$path" -H "Authorization: Bearer $token" "$@"; echo; }
+token() { call "$ADMIN_TOKEN" "/accounts/$1/token" -X POST | cut -d'"' -f4; }
+
+for role in client counter auditor supervisor; do
+  call "$ADMIN_TOKEN" /accounts --json "{\"name\": \"A $role\", \"role\": \"$role\"}"
+done
+client=$(token 2) counter=$(token 3) auditor=$(token 4) supervisor=$(token 5)
+
+call "$supervisor" /stocktakes --json '{"store": "High Street", "day": "2027-03-01", "client_id": 2,
+  "tolerance_percent": 1.5,
+  "departments": [{"name": "Tins", "goods": "grocery", "required_sample": 2, "shelves": ["A1", "A2"]}]}'
+call "$counter" /stocktakes/1/counts --json '{"shelf": "A1", "units": 101, "seconds": 90}'
+call "$counter" /stocktakes/1/counts --json '{"shelf": "A2", "units": 99, "seconds": 110}'
+call "$auditor" '/stocktakes/1/shelves?status=to_recount'
+call "$auditor" /stocktakes/1/recounts --json '{"shelf": "A1", "kind": "random", "units": 100}'
+call "$auditor" /stocktakes/1/recounts --json '{"shelf": "A2", "kind": "random", "units": 100}'
+call "$supervisor" /stocktakes/1/acceptance -X POST
+call "$client" /stocktakes/1/summary    # The total was right, and the error is still 1.00%.
+call "$counter" /standings/grocery
+```
+
+## Routes
+
+The admin can do all that a supervisor can. The crew is everyone but clients.
+
+| Route | Who | What |
+|-|-|-|
+| `POST /accounts` | admin | Adds an account, with a `name` and a `role` |
+| `POST`, `DELETE /accounts/:id/token` | admin | Replaces or revokes its token |
+| `GET /accounts` | supervisor | Lists the accounts |
+| `POST /stocktakes` | supervisor | Sets out a store |
+| `GET /stocktakes`, `/stocktakes/:id` | crew, its client | Lists the stores, or shows one's departments |
+| `GET /stocktakes/:id/shelves` | crew | Lists shelves, by `department_id` or by `status`: `to_count`, `to_recount` or `done` |
+| `POST /stocktakes/:id/counts` | counter | Submits a shelf's total |
+| `POST /stocktakes/:id/recounts` | auditor | Submits a recount, whose `kind` is `random` or `suspicion` |
+| `GET /stocktakes/:id/counts` | supervisor | Lists each shelf's count, recounts and corrected total |
+| `GET /stocktakes/:id/departments-to-recount` | supervisor | Lists those over the tolerance, with the most miscounted units first |
+| `POST /stocktakes/:id/departments/:department_id/restart` | supervisor | Has one of those counted and sampled afresh |
+| `GET /stocktakes/:id/summary` | supervisor, its client | Shows the totals, the estimates and any `obstacles`: `uncounted_shelves`, `short_sample` or `over_tolerance` |
+| `POST /stocktakes/:id/acceptance` | supervisor | Accepts the count for good, or answers 409 with the first obstacle as its `code` |
+| `GET /standings`, `/standings/:goods` | counter, supervisor | Lists kinds of goods, or ranks one's counters, over the last 30 `days` (1 to 366) |
+| `GET /healthz` | anyone | Says whether the server is up |
+
+A long list has a `next`, to pass as `after`. A write can be retried safely under an
+`Idempotency-Key` header, except that asking for a token always makes a new one.
+
+## What's proved, and what's only tested
+
+Proved, for any counts and recounts that the calculation is given:
+- A department's sampled error is its overcounts plus its undercounts. A store's estimate has at
+  least all of its departments' sampled errors, and is zero only if they all are.
+- Recounts on suspicion never change a department's sample, which is all that the estimate takes
+  from its counts. A shelf's total is its latest recount of either kind.
+- The estimate is the exact weighted figure, rounded up once.
+- A store is acceptable exactly when every shelf is counted, every department has its required
+  random recounts, and the estimate is within the tolerance. The route accepts only after that verdict.
+- A department needs a recount exactly when its whole sample is in and is over the tolerance. A fully
+  counted and sampled store that's refused always has one.
+- A counter who is better on speed or accuracy, and no worse on the other, ranks higher.
+
+Only tested: reading those counts from the database, the totals and the replies that are made from
+them, the random draw, each counter's speed and error, who may see and do what, that an accepted
+store never changes, and retries and simultaneous requests. test/night.py compares two copies of the
+built server with a model in exact fractions, and slow/ has scripts for the largest store.
+
+Checked at run time: Postgres itself refuses a random recount of a shelf that wasn't drawn, an
+acceptance that's short of a sample, and taking an acceptance back.
