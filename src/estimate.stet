@@ -124,7 +124,5 @@ pub proof fn is_exact_alone(stratum: Stratum, most: Int) {
     (found.error_percent.units > most) == (10_000 * stratum.error > most * stratum.units)
   }
 
-  prove scale_of([stratum]) == stratum.sampled
-  prove weighted_error([stratum]) == stratum.error * stratum.shelves
   prove weighted_units([stratum]) == stratum.units * stratum.shelves
 }
