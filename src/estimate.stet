@@ -50,7 +50,7 @@ fn divide_up(part: Integer, whole: Integer) -> Int {
   quotient.to_int() else panic("the limits on shelves and units keep an estimate within an Int")
 }
 
-spec fn is_rounded_up(quotient: Int, part: Int, whole: Int) -> Bool {
+pub spec fn is_rounded_up(quotient: Int, part: Int, whole: Int) -> Bool {
   (quotient - 1) * whole < part <= quotient * whole
 }
 

@@ -16,6 +16,18 @@ pub fn rank(scores: [Score]) -> List<Ranks> {
         == 1 + scores.count(other => other.error_percent < scores[i].error_percent)
   }
 
+  // The overall rank goes by the sum of those two, and the more accurate counter wins a tie.
+  claim every mine in result {
+    mine.overall == 1 + result.count(other => is_ahead(other, mine))
+  }
+
+  // Two counters share it only if both of their figures are the same.
+  claim every i in 0..scores.size {
+    every j in 0..scores.size {
+      (result[i].overall == result[j].overall) == (scores[i] == scores[j])
+    }
+  }
+
   // Whoever is better at one thing, and no worse at the other, is ranked higher.
   claim every i in 0..scores.size {
     every j in 0..scores.size {
@@ -29,6 +41,14 @@ pub fn rank(scores: [Score]) -> List<Ranks> {
     speed: 1 + mine.faster,
     accuracy: 1 + mine.more_accurate,
   })
+}
+
+spec fn is_ahead(a: Ranks, b: Ranks) -> Bool {
+  if a.speed + a.accuracy == b.speed + b.accuracy {
+    a.accuracy < b.accuracy
+  } else {
+    a.speed + a.accuracy < b.speed + b.accuracy
+  }
 }
 
 spec fn outdoes(a: Score, b: Score) -> Bool {

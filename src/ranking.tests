@@ -11,6 +11,10 @@ test "a good all-rounder comes before the fastest and the most accurate" {
   ]
 }
 
+test "the more accurate counter wins a tie" {
+  expect rank([score(900, 5), score(100, 1)]).map(ranks => ranks.overall) == [2, 1]
+}
+
 test "counters with the same figures share a rank" {
   expect rank([score(5, 1), score(4, 2), score(5, 1)]).map(ranks => ranks.overall) == [1, 3, 1]
 }

@@ -1,6 +1,6 @@
 // Decides whether a store's count can be accepted, and which departments to count again.
 import json { Json }
-import ./estimate { Estimate, Percent, Stratum, is_exact_alone, stays_within }
+import ./estimate { Estimate, Percent, Stratum, is_exact_alone, is_rounded_up, stays_within }
 import ./tally { Count, Shelves, sample_of }
 
 // The largest error that a client accepts.
@@ -29,7 +29,22 @@ fn Department.stratum(self) -> Stratum? {
 }
 
 // There is no estimate until a shelf has been sampled.
-pub fn Department.estimate(self) -> Estimate? { estimate.estimate([try @stratum()]) }
+pub fn Department.estimate(self) -> Estimate? {
+  spec sample = sample_of(@counts)
+  claim (result is none) == (sampled_shelves(self) == 0)
+
+  // Each recount stands for shelves / sample.size shelves.
+  claim if result is some(found) {
+    is_rounded_up(found.error_units, sample.error * @shelves, sample.size)
+      and is_rounded_up(
+        found.error_percent.units,
+        10_000 * sample.error * @shelves,
+        max(sample.units * @shelves, sample.size),
+      )
+  }
+
+  estimate.estimate([try @stratum()])
+}
 
 // A department is judged only by its whole sample.
 pub fn Department.needs_recount(self, tolerance: Tolerance) -> Bool {
@@ -61,6 +76,17 @@ pub fn judge(departments: [Department], tolerance: Tolerance) -> Verdict {
       and found.error_percent <= tolerance)
   claim (result.estimate is none) == departments.any(department => sampled_shelves(department) == 0)
   claim if result.estimate is some(found) { found == estimate.estimate(strata_of(departments)) }
+
+  // It lists each obstacle that there is, once, in the order that a crew has to deal with them.
+  claim result.obstacles.has(:uncounted_shelves)
+    == departments.any(department => department.counts.size < department.shelves)
+  claim result.obstacles.has(:short_sample)
+    == departments.any(department => sampled_shelves(department) < department.required_sample)
+  claim result.obstacles.has(:over_tolerance)
+    == (result.estimate is some(found) and found.error_percent > tolerance)
+  claim every i in 1..result.obstacles.size {
+    Int(result.obstacles[i - 1]) < Int(result.obstacles[i])
+  }
 
   // An error within the tolerance never makes up for a missing sample.
   claim every department in departments {
