@@ -10,7 +10,7 @@ import ./access { Caller, Locked, Reviewers, Seen, Stocktake, Supervisors }
 import ./estimate { Estimate }
 import ./recounts
 import ./stocktakes { Plan }
-import ./tally { Count, Units }
+import ./tally { Count, Recount, Units }
 import ./verdict { Department, Obstacle }
 
 pub fn add_routes(edit router: http.Router<Text>) {
@@ -24,14 +24,42 @@ data StoredCount is Row { id: Int, department_id: Int, units: Units }
 
 // Reads all that a verdict depends on.
 pub fn load(edit tx: Tx, seen: Seen) -> List<(Plan, Department)> {
+  claim if succeeds {
+    any stocktakes.plans(_, store) returned plans {
+      store == seen and result.map(each => each.0) == plans
+    }
+  }
+
   recounted = recounts.by_count(edit tx, seen.recounts())
+  counts = tx.all<StoredCount>("select id, department_id, units from {seen.counts()}")
+  assemble(stocktakes.plans(edit tx, seen), counts, recounted)
+}
+
+fn assemble(
+  plans: [Plan],
+  rows: [StoredCount],
+  recounted: Map<Int, List<Recount>>,
+) -> List<(Plan, Department)> {
+  claim result.map(each => each.0) == plans
+
+  // Each department has all of its own counts and no others, each with its own recounts.
+  claim every (plan, department) in result {
+    department.shelves == plan.shelves
+      and department.required_sample == plan.required_sample
+      and department.counts == counts_of(plan.id, rows, recounted)
+  }
+
   var counts = Map<Int, List<Count>>()
-  for stored in tx.all<StoredCount>("select id, department_id, units from {seen.counts()}") {
+  for at, stored in rows {
+    invariant every id: Int {
+      (counts.get(id) else []) == counts_of(id, rows[..at], recounted)
+    }
+
     count = Count { units: stored.units, recounts: recounted.get(stored.id) else [] }
     counts.get_or_insert(stored.department_id, []).push(count)
   }
 
-  stocktakes.plans(edit tx, seen).map(plan => {
+  plans.map(plan => {
     department = Department {
       shelves: plan.shelves,
       required_sample: plan.required_sample,
@@ -40,6 +68,16 @@ pub fn load(edit tx: Tx, seen: Seen) -> List<(Plan, Department)> {
 
     (plan, department)
   })
+}
+
+spec fn counts_of(
+  department_id: Int,
+  rows: [StoredCount],
+  recounted: Map<Int, List<Recount>>,
+) -> [Count] {
+  rows
+    .filter(row => row.department_id == department_id)
+    .map(row => Count { units: row.units, recounts: recounted.get(row.id) else [] })
 }
 
 pub data DepartmentSummary {
@@ -93,11 +131,17 @@ fn show_summary(caller: Caller<Reviewers>, edit tx: Tx, id: Int) -> Summary {
 }
 
 fn accept(caller: Caller<Supervisors>, edit tx: Tx, id: Int) {
-  claim before mark_accepted(_, locked, _) {
-    any verdict.judge(_, tolerance) returned decided {
-      decided.can_accept() and tolerance == locked.seen.stocktake.tolerance_percent
-    }
+  // The figures are read under the store's lock, so they can't go stale before the commit.
+  claim before load(_, seen) {
+    any access.lock(_, _, _) returned locked { locked.seen == seen }
   }
+
+  // A store that passes is accepted. main.stet claims that no other is.
+  claim after verdict.judge(_, _) returned decided {
+    if decided.obstacles.is_empty() { mark_accepted called }
+  }
+
+  claim if succeeds { mark_accepted returned _ }
 
   locked = access.lock(edit tx, caller, id)
   departments = load(edit tx, locked.seen).map(each => each.1)

@@ -17,6 +17,21 @@ import ./recounts
 import ./restarts
 import ./standings
 import ./stocktakes
+import ./verdict
+
+// Whichever route accepts a store has judged all of its departments by its own tolerance, in the
+// same transaction.
+claim before acceptance.mark_accepted(_, locked, _) inside db.change {
+  any acceptance.load(_, seen) returned loaded {
+    seen == locked.seen and any verdict.judge(departments, tolerance) returned decided {
+      departments == loaded.map(each => each.1)
+        and tolerance == seen.stocktake.tolerance_percent
+        and decided.obstacles.is_empty()
+    }
+  }
+}
+
+claim never uses access.Locked.stocktake except [acceptance.mark_accepted]
 
 fn add_routes(edit router: http.Router<Text>) {
   accounts.add_routes(edit router)

@@ -48,8 +48,19 @@ data StoredRecount is Row { count_id: Int, kind: Kind, units: Units }
 // The recounts of each count, oldest first. They're added under the stocktake's lock, so their ids
 // are in that order.
 pub fn by_count(edit tx: Tx, rows: sql.Rows<access.Recounts>) -> Map<Int, List<Recount>> {
+  group_by_count(tx.all<StoredRecount>("select count_id, kind, units from {rows} order by id"))
+}
+
+fn group_by_count(rows: [StoredRecount]) -> Map<Int, List<Recount>> {
+  // Each count gets all of its own recounts, in order, and no others.
+  claim every id: Int {
+    (result.get(id) else []) == rows
+      .filter(row => row.count_id == id)
+      .map(row => Recount { kind: row.kind, units: row.units })
+  }
+
   var found = Map<Int, List<Recount>>()
-  for stored in tx.all<StoredRecount>("select count_id, kind, units from {rows} order by id") {
+  for stored in rows {
     found.get_or_insert(stored.count_id, [])
       .push(Recount { kind: stored.kind, units: stored.units })
   }

@@ -5,7 +5,7 @@ import server/db { Tx }
 import server/http
 import server/verbs { Verbs }
 import ./acceptance { DepartmentSummary }
-import ./access { Caller, Supervisors }
+import ./access { Caller, Locked, Supervisors }
 
 pub fn add_routes(edit router: http.Router<Text>) {
   router.with(http.Options { cpu: 2s }, whole_store => {
@@ -33,6 +33,18 @@ fn list_to_recount(caller: Caller<Supervisors>, edit tx: Tx, id: Int) -> ToRecou
 // A bad sample can only be put aside by counting every shelf again, for a new draw. And a sample
 // has to be finished first, so that a counter's mistakes can't go unrecorded.
 fn restart(caller: Caller<Supervisors>, edit tx: Tx, id: Int, department_id: Int) {
+  claim before acceptance.load(_, seen) {
+    any access.lock(_, _, _) returned locked { locked.seen == seen }
+  }
+
+  claim before supersede(_, locked, restarted) {
+    any acceptance.load(_, seen) returned loaded {
+      seen == locked.seen and any (plan, department) in loaded {
+        plan.id == restarted and department.needs_recount(seen.stocktake.tolerance_percent)
+      }
+    }
+  }
+
   locked = access.lock(edit tx, caller, id)
   departments = acceptance.load(edit tx, locked.seen)
   (_, department) =
@@ -41,6 +53,10 @@ fn restart(caller: Caller<Supervisors>, edit tx: Tx, id: Int, department_id: Int
     fail error.conflict("That department isn't one to recount.", code: "no_recount_needed")
   }
 
+  supersede(edit tx, locked, department_id)
+}
+
+fn supersede(edit tx: Tx, locked: Locked, department_id: Int) {
   tx.must_change(
     "update {locked.counts()} set is_superseded = true where department_id = {department_id}"
   )
