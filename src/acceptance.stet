@@ -92,6 +92,13 @@ pub data DepartmentSummary {
 pub DepartmentSummary is Json { writes_null = true }
 
 pub fn summarize(plan: Plan, department: Department) -> DepartmentSummary {
+  spec counts = department.counts
+  claim result.plan.value == plan and result.estimate == department.estimate()
+  claim result.counted_shelves == counts.size
+  claim result.sampled_shelves == verdict.sampled_shelves(department)
+  claim result.counted_units == counts.sum(count => count.units)
+  claim result.corrected_units == counts.sum(count => count.total())
+
   DepartmentSummary {
     plan: Flat(plan),
     counted_shelves: department.counts.size,
@@ -116,11 +123,27 @@ Summary is Json { writes_null = true }
 
 fn show_summary(caller: Caller<Reviewers>, edit tx: Tx, id: Int) -> Summary {
   seen = access.see(edit tx, caller, id)
-  loaded = load(edit tx, seen)
-  decided = verdict.judge(loaded.map(each => each.1), seen.stocktake.tolerance_percent)
+  summarize_store(seen.stocktake, load(edit tx, seen))
+}
+
+fn summarize_store(stocktake: Stocktake, loaded: [(Plan, Department)]) -> Summary {
+  claim result.stocktake.value == stocktake
+
+  // The client is shown the same verdict that acceptance goes by.
+  claim if verdict.judge(loaded.map(each => each.1), stocktake.tolerance_percent) returns decided {
+    result.obstacles == decided.obstacles and result.estimate == decided.estimate
+  }
+
+  claim result.acceptable == result.obstacles.is_empty()
+  claim result.departments.size == loaded.size
+  claim every i in 0..loaded.size { result.departments[i] == summarize(loaded[i].0, loaded[i].1) }
+  claim result.counted_units == result.departments.sum(each => each.counted_units)
+  claim result.corrected_units == result.departments.sum(each => each.corrected_units)
+
+  decided = verdict.judge(loaded.map(each => each.1), stocktake.tolerance_percent)
   departments = loaded.map(((plan, department)) => summarize(plan, department))
   Summary {
-    stocktake: Flat(seen.stocktake),
+    stocktake: Flat(stocktake),
     acceptable: decided.can_accept(),
     obstacles: decided.obstacles,
     estimate: decided.estimate,

@@ -6,6 +6,8 @@ import server/http
 import server/verbs { Verbs }
 import ./acceptance { DepartmentSummary }
 import ./access { Caller, Locked, Supervisors }
+import ./stocktakes { Plan }
+import ./verdict { Department, Tolerance }
 
 pub fn add_routes(edit router: http.Router<Text>) {
   router.with(http.Options { cpu: 2s }, whole_store => {
@@ -16,18 +18,31 @@ pub fn add_routes(edit router: http.Router<Text>) {
 
 data ToRecount is Json { items: List<DepartmentSummary> }
 
-// Those that add the most to the store's error come first.
 fn list_to_recount(caller: Caller<Supervisors>, edit tx: Tx, id: Int) -> ToRecount {
   seen = access.see(edit tx, caller, id)
-  var items = List<DepartmentSummary>()
-  for (plan, department) in acceptance.load(edit tx, seen) {
-    if department.needs_recount(seen.stocktake.tolerance_percent) {
-      items.push(acceptance.summarize(plan, department))
-    }
+  ToRecount { items: to_recount(acceptance.load(edit tx, seen), seen.stocktake.tolerance_percent) }
+}
+
+fn to_recount(loaded: [(Plan, Department)], tolerance: Tolerance) -> List<DepartmentSummary> {
+  claim is_permutation(
+    result,
+    loaded
+      .filter(each => each.1.needs_recount(tolerance))
+      .map(each => acceptance.summarize(each.0, each.1)),
+  )
+
+  // Those that add the most to the store's error come first.
+  claim every i in 1..result.size {
+    result[i - 1].estimate is some(earlier)
+      and result[i].estimate is some(later)
+      and earlier.error_units >= later.error_units
   }
 
+  var items = loaded
+    .filter(((_, department)) => department.needs_recount(tolerance))
+    .map(((plan, department)) => acceptance.summarize(plan, department))
   items.sort_by(item => -(item.estimate else panic("it's over by its estimate")).error_units)
-  ToRecount { items }
+  items
 }
 
 // A bad sample can only be put aside by counting every shelf again, for a new draw. And a sample

@@ -111,7 +111,7 @@ fn strata_of(departments: [Department]) -> List<Stratum> {
   departments.filter_map(department => department.stratum())
 }
 
-spec fn sampled_shelves(department: Department) -> Int {
+pub spec fn sampled_shelves(department: Department) -> Int {
   department.counts.count(count => count.recounts.any(recount => recount.kind == :random))
 }
 
