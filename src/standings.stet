@@ -5,7 +5,7 @@ import server/db
 import server/http
 import server/verbs { Verbs }
 import ./access { Caller, Ranked }
-import ./estimate { Percent }
+import ./estimate { Percent, is_rounded_up }
 import ./ranking { Ranks, Score }
 import ./stocktakes { Goods }
 
@@ -41,11 +41,22 @@ data Totals is Row {
 }
 
 fn Totals.units_per_hour(self) -> Int {
+  claim if @seconds > 0 { result * @seconds <= 3600 * @units < (result + 1) * @seconds }
+
   @units.mul_div(3600, @seconds, :floor) else panic("each count took at least a second")
 }
 
 // This is measured as a department's error is. A counter has none until their first random recount.
 fn Totals.score(self) -> Score? {
+  claim (result is none) == (@sampled_shelves == 0)
+  claim if result is some(score) {
+    score.units_per_hour == @units_per_hour()
+      and is_rounded_up(score.error_percent.units, 10_000 * @error, max(@sampled_units, 1))
+  }
+
+  // A counter who was out by even one unit isn't shown as perfect.
+  claim if result is some(score) and @error > 0 { score.error_percent > 0 }
+
   if @sampled_shelves == 0 { return none }
   error_percent = Percent.from_ratio(100 * @error, max(@sampled_units, 1), :ceiling)
     else panic("the limit on a shelf's units keeps this in range")
@@ -65,6 +76,11 @@ data Standing {
 Standing is Json { writes_null = true }
 
 fn Totals.standing(self, rank: Ranks?) -> Standing {
+  claim result.counter_id == @counter_id and result.name == @name and result.rank == rank
+  claim result.shelves == @shelves and result.sampled_shelves == @sampled_shelves
+  claim result.units_per_hour == @units_per_hour()
+  claim result.error_percent == @score()?.error_percent
+
   Standing {
     counter_id: @counter_id,
     name: @name,
@@ -76,13 +92,36 @@ fn Totals.standing(self, rank: Ranks?) -> Standing {
   }
 }
 
-// The best come first, and those who can't be ranked yet come last.
 fn in_order(counters: [Totals]) -> List<Standing> {
+  claim is_permutation(result, with_ranks(counters))
+
+  // The best come first, and those who can't be ranked yet come last.
+  claim every i in 1..result.size {
+    if result[i].rank is some(later) {
+      result[i - 1].rank is some(earlier) and earlier.overall <= later.overall
+    }
+  }
+
+  with_ranks(counters).sorted_by(standing => (standing.rank is none, standing.rank?.overall else 0))
+}
+
+// Those who have a score are ranked among themselves. The rest follow them, with no rank.
+fn with_ranks(counters: [Totals]) -> List<Standing> {
+  spec scored = counters.filter(counter => counter.score() is not none)
+  claim result.size == counters.size
+  claim if ranking.rank(scored.filter_map(counter => counter.score())) returns found {
+    found.size == scored.size
+      and every i in 0..scored.size { result[i] == scored[i].standing(found[i]) }
+  }
+
+  claim result[scored.size..]
+    == counters.filter(counter => counter.score() is none).map(counter => counter.standing(none))
+
   sampled = counters.filter(counter => counter.score() is not none)
   ranks = ranking.rank(sampled.filter_map(counter => counter.score()))
-  order = List.filled_by(sampled.size, i => i).sorted_by(i => ranks[i].overall)
   unranked = counters.filter(counter => counter.score() is none)
-  order.map(i => sampled[i].standing(ranks[i])) + unranked.map(counter => counter.standing(none))
+  List.filled_by(sampled.size, i => sampled[i].standing(ranks[i]))
+    + unranked.map(counter => counter.standing(none))
 }
 
 data Standings is Json { items: List<Standing> }
