@@ -1,0 +1,165 @@
+// A proof can't see what SQL does, and the standings work out errors and corrected totals in SQL.
+// So this keeps a crew's work in a plain list, and compares the server's replies with what the
+// proved functions make of that list.
+import json
+import keys
+import random { Rng }
+import server/scenarios { TestClient }
+import ./estimate { Percent }
+import ./scene { Crew, count, department, hire, hire_crew, is_refused, server_keys, with_server }
+import ./tally { Count, Kind, Recount, Shelves, Units }
+import ./verdict { Department }
+
+with scenarios
+with Keys, keys.KeyChecks = server_keys()
+
+table Aisle | shelves: Shelves | required_sample: Shelves | goods: Str {
+  tins      | 4                | 3                        | "grocery"
+  jars      | 3                | 1                        | "grocery"
+  dolls     | 2                | 2                        | "toys"
+}
+
+const counters: List<Text> = ["ann", "bo", "cy"]
+
+// One count of a shelf. It stands until its department is restarted, or the crew moves on.
+data Work { aisle: Aisle, shelf: Text, counter: Int, seconds: Int, count: Count, stands: Bool }
+
+type Tour { crew: Crew, clients: List<TestClient>, rng: Rng, path: Text, work: List<Work> }
+
+fn Tour.next_store(edit self) {
+  @path = @crew.begin(
+    Aisle.all.map(
+      aisle => department(aisle.name, aisle.shelves, aisle.required_sample, aisle.goods)
+    )
+  )
+  for edit work in @work { work.stands = false }
+}
+
+// Most figures are so close that the store's error is near its tolerance. A few are zero.
+fn Tour.some_units(edit self) -> Units {
+  if @rng.below(20) == 0 { 0 } else { 98 + @rng.below(5) }
+}
+
+fn Tour.count_shelf(edit self, shelf: Text) {
+  (counter, units, seconds) = (@rng.below(counters.size), @some_units(), 1 + @rng.below(90))
+  expect count(@clients[counter], @path, shelf, units, seconds).status() == 201
+  aisle = Aisle.from_name(shelf[..shelf.size - 1]) else panic("a label is an aisle and a digit")
+  @work.push(Work { aisle, shelf, counter, seconds, count: Count { units }, stands: true })
+}
+
+fn Tour.recount_shelf(edit self, shelf: Text, kind: Kind) {
+  units = @some_units()
+  expect @crew.recount(@path, shelf, kind.name, units).status() == 201
+  for edit work in @work {
+    if work.stands and work.shelf == shelf { work.count.recounts.push(Recount { kind, units }) }
+  }
+}
+
+fn Tour.suspect_a_shelf(edit self) {
+  counted = @work.filter(work => work.stands).map(work => work.shelf)
+  if @rng.choice(counted) is some(shelf) { @recount_shelf(shelf, :suspicion) }
+}
+
+fn Tour.departments(self) -> List<Department> {
+  Aisle.all.map(aisle => Department {
+    shelves: aisle.shelves,
+    required_sample: aisle.required_sample,
+    counts: @work.filter(work => work.stands and work.aisle == aisle).map(work => work.count),
+  })
+}
+
+fn Tour.compare_summary(self) {
+  summary = @crew.client.get("{@path}/summary")
+  decided = verdict.judge(@departments(), 2)
+  expect summary.json_at("obstacles") == json.encode(decided.obstacles)
+  expect summary.json_at("estimate") == json.encode(decided.estimate)
+  for i, each in @departments() {
+    expect summary.json_at("departments.{i}.estimate") == json.encode(each.estimate())
+    expect summary.int_at("departments.{i}.counted_units")
+      == each.counts.sum(count => Int(count.units))
+    expect summary.int_at("departments.{i}.corrected_units")
+      == each.counts.sum(count => Int(count.total()))
+  }
+}
+
+data Figures is json.Json {
+  name: Text,
+  shelves: Int,
+  sampled_shelves: Int,
+  units_per_hour: Int,
+  error_percent: Percent?,
+}
+
+fn figures_of(name: Text, work: [Work]) -> Figures {
+  sample = tally.sample_of(work.map(each => each.count))
+  hundredths = (10_000 * sample.error).ceil_div(max(sample.units, 1))
+  Figures {
+    name,
+    shelves: work.size,
+    sampled_shelves: sample.size,
+    units_per_hour: 3600 * work.sum(each => Int(each.count.total()))
+      / work.sum(each => each.seconds),
+    error_percent: if sample.size == 0 { none } else { Percent.units(hundredths) },
+  }
+}
+
+fn Tour.compare_standings(self, goods: Str) {
+  var expected = List<Figures>()
+  for counter, name in counters {
+    theirs = @work.filter(work => work.counter == counter and work.aisle.goods == goods)
+    if not theirs.is_empty() { expected.push(figures_of(name, theirs)) }
+  }
+
+  shown = json.decode<List<Figures>>(@crew.sue.get("/standings/{goods}").json_at("items"))
+  expect shown.sorted_by(figures => figures.name) == expected
+}
+
+fn Tour.compare(self) {
+  @compare_summary()
+  for goods in ["grocery", "toys"] { @compare_standings(goods) }
+}
+
+// Counts and samples what's left, with recounts on suspicion in between.
+fn Tour.finish_store(edit self) {
+  for status in ["to_count", "to_recount"] {
+    var shelves = @crew.labels(@path, status)
+    @rng.shuffle(edit shelves)
+    for i, shelf in shelves {
+      if status == "to_count" { @count_shelf(shelf) } else { @recount_shelf(shelf, :random) }
+      if @rng.chance(0.6) { @suspect_a_shelf() }
+      if i == shelves.size / 2 { @compare() }
+    }
+  }
+}
+
+fn Tour.accept_or_restart(edit self) {
+  if verdict.judge(@departments(), 2).can_accept() {
+    expect @crew.accept(@path).status() == 204
+    return @next_store()
+  }
+
+  expect is_refused(@crew.accept(@path), "over_tolerance")
+  layout = @crew.sue.get(@path)
+  for i, each in @departments() {
+    reply = @crew.sue.post("{@path}/departments/{layout.int_at("departments.{i}.id")}/restart", "")
+    expect reply.status() == if each.needs_recount(2) { 204 } else { 409 }
+    for edit work in @work {
+      if work.aisle == Aisle.all[i] and each.needs_recount(2) { work.stands = false }
+    }
+  }
+}
+
+test "summaries and standings agree with the proved tally" (seed: u32) {
+  set_time_limit(2m)
+  with_server(() => {
+    crew = hire_crew()
+    clients = [crew.ann] + counters[1..].map(name => hire(name, "counter"))
+    var tour = Tour { crew, clients, rng: random.new(seed), path: "", work: [] }
+    tour.next_store()
+    for _ in 0..4 {
+      tour.finish_store()
+      tour.compare()
+      tour.accept_or_restart()
+    }
+  })
+}
