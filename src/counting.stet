@@ -50,10 +50,30 @@ fn submit_count(counter: Caller<Counters>, edit tx: Tx, id: Int, new: NewCount) 
 // A shelf that was recounted on suspicion has the same chance as any other. Leaving those out would
 // keep the worst counts from the estimate.
 fn draw_sample(edit tx: Tx, locked: Locked, plan: Plan) {
+  // Nobody can steer or foresee the draw, as they could if its seed came from an id or the clock.
+  claim before draw(_, size, seed) {
+    size == plan.required_sample
+      and any Random.bytes(_) returned bytes { bytes.size == 8 and seed == bytes.load_le64(0) }
+  }
+
   ids = tx.all<Int>("select id from {locked.counts()} where department_id = {plan.id} order by id")
-  var rng = random.new(Random.bytes(8).load_le64(0))
-  drawn = rng.sample(ids, plan.required_sample)
+  drawn = draw(ids, plan.required_sample, Random.bytes(8).load_le64(0))
   tx.must_change("update {locked.counts()} set is_drawn = true where id = any({drawn})")
+}
+
+fn draw(ids: [Int], size: Size, seed: u64) -> List<Int> {
+  claim result.size == min(size, ids.size)
+  claim every id in result { ids.has(id) }
+  claim if are_distinct(ids) { are_distinct(result) }
+
+  var rng = random.new(seed)
+  rng.sample(ids, size)
+}
+
+spec fn are_distinct(ids: [Int]) -> Bool {
+  every j in 0..ids.size {
+    every i in 0..j { ids[i] != ids[j] }
+  }
 }
 
 type Status = to_count | to_recount | done

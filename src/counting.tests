@@ -52,6 +52,60 @@ test "any shelf can be drawn" {
   })
 }
 
+// Pearson's chi-squared test of ten outcomes that should be equally likely. A fair draw fails it
+// about once in a million tries.
+fn is_even(tallies: [Int; 10]) -> Bool {
+  expected = tallies.sum() / 10
+  tallies.sum(seen => (seen - expected).pow(2)) < 45 * expected
+}
+
+expect is_even([100; 10]) and not is_even([170, 30, 100, 100, 100, 100, 100, 100, 100, 100])
+
+fn number_of(label: Str) -> Int {
+  label.cut('-').1?.to_int() else panic("a label ends with its shelf's number")
+}
+
+// The shelves differ in all that a draw could go by: when and by whom they were counted, their
+// figures, and whether they were suspected. It tallies pairs, so that a run of neighbors fails too.
+test "every two of five shelves are as likely a sample, suspected or not" {
+  set_time_limit(5m)
+  with_server(() => {
+    (crew, bo) = (hire_crew(), hire("bo", "counter"))
+    pairs = [(1, 2), (1, 3), (1, 4), (1, 5), (2, 3), (2, 4), (2, 5), (3, 4), (3, 5), (4, 5)]
+    var tallies = [0; 10]
+    for _ in 0..3 {
+      path = crew.begin(List.filled_by(200, i => department("D{i}-", 5, 2)))
+      for i in 0..200 {
+        _ = count(crew.ann, path, "D{i}-3", 10)
+        _ = count(bo, path, "D{i}-1", 0, seconds: 1)
+        _ = count(crew.ann, path, "D{i}-5", 10)
+        _ = count(crew.ann, path, "D{i}-2", 9000)
+        expect crew.recount(path, "D{i}-5", "suspicion", 20).status() == 201
+        _ = count(crew.ann, path, "D{i}-4", 10)
+      }
+
+      for sample in crew.labels(path, "to_recount").chunks(2) {
+        pair = (number_of(sample[0]), number_of(sample[1]))
+        tallies[pairs.find(pair) else panic("a sample is two shelves of one department")] += 1
+      }
+    }
+
+    expect tallies.sum() == 600 and is_even(tallies)
+  })
+}
+
+test "a large department's sample is spread over all of its counts" {
+  set_time_limit(2m)
+  with_server(() => {
+    crew = hire_crew()
+    path = crew.begin([department("A-", 1000, 200)])
+    count_all(crew.ann, path, "A-", 1000, 10)
+    var tenths = [0; 10]
+    for label in crew.labels(path, "to_recount") { tenths[(number_of(label) - 1) / 100] += 1 }
+    expect tenths.sum() == 200 and is_even(tenths) and not tenths.has(0)
+  })
+}
+
 test "counters who finish a department at once draw one sample" {
   with_server(() => {
     crew = hire_crew()
