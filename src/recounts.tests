@@ -1,7 +1,8 @@
 import keys
 import server/db
-import server/scenarios
+import server/scenarios { Reply, TestClient }
 import server/test_db
+import server/two_worlds
 import ./scene { count, count_all, department, hire_crew, is_refused, server_keys, with_server }
 
 with scenarios
@@ -56,6 +57,46 @@ test "only supervisors see a shelf's figures, and only auditors recount it" {
         == 403
     }
   })
+}
+
+// In one world Ann's figures are right, and in the other they're far over the tolerance. Department
+// A is sampled in full, B is drawn and partly recounted, and C isn't finished.
+test "no reply to an auditor depends on a counter's figures" {
+  set_time_limit(5m)
+  two_worlds.run(with_server, worlds => {
+    crew = hire_crew()
+    path = crew.begin([department("A", 1, 1), department("B", 6, 3), department("C", 2, 1)])
+    _ = worlds.secretly_either(
+      owner: crew.sue,
+      outsiders: [crew.al],
+      () => count_odd_shelves(crew.ann, path, [100; 5], seconds: 60),
+      () => count_odd_shelves(crew.ann, path, [170, 0, 99, 1_000_000, 0], seconds: 5),
+    )
+    for shelf in ["B2", "B4", "B6"] { _ = count(crew.ann, path, shelf, 100) }
+
+    for shelf in ["A1", "B1", "C1"] {
+      expect crew.recount(path, shelf, "suspicion", 100).status() == 201
+    }
+
+    for shelf in crew.labels(path, "to_recount")[..2] {
+      expect crew.recount(path, shelf, "random", 100).status() == 201
+    }
+
+    expect is_refused(crew.recount(path, "A1", "random", 100), "already_sampled")
+    expect is_refused(crew.recount(path, "C1", "random", 100), "not_drawn")
+    for action in ["acceptance", "departments/1/restart"] {
+      expect crew.al.post("{path}/{action}", "").status() == 403
+    }
+
+    worlds.also_get(
+      ["to_count", "to_recount", "done"].map(status => "{path}/shelves?status={status}")
+    )
+  })
+}
+
+fn count_odd_shelves(counter: TestClient, path: Str, units: [Int; 5], seconds: Int) -> Reply {
+  for i, shelf in ["A1", "B1", "B3", "B5"] { _ = count(counter, path, shelf, units[i], seconds) }
+  count(counter, path, "C1", units[4], seconds)
 }
 
 test "the database refuses a random recount of a shelf that wasn't drawn" {

@@ -127,6 +127,7 @@ fn with_ranks(counters: [Totals]) -> List<Standing> {
 data Standings is Json { items: List<Standing> }
 
 // Ties are left in the order of their figures, since the order of ids would hint at who is who.
+// A counter's query has only their own `account.id`, which puts them before anyone who's level.
 fn show_standings(caller: Caller<Ranked>, goods: Goods, period: Period) -> Standings {
   counters = db.all<Totals>("""
     select account.id as counter_id, account.name,
@@ -138,7 +139,7 @@ fn show_standings(caller: Caller<Ranked>, goods: Goods, period: Period) -> Stand
       from {access.recent_work(caller, 24h * period.days)} work
       where goods = {goods} group by counter_id) totals
     left join {access.named_counters(caller)} on account.id = totals.counter_id
-    order by shelves desc, units desc, seconds, sampled_shelves
+    order by shelves desc, units desc, seconds, sampled_shelves, account.id
     """)
   Standings { items: in_order(counters) }
 }

@@ -1,6 +1,7 @@
 import keys
-import server/scenarios { day, kill, start, wait }
-import ./scene { count, department, hire, hire_crew, server_keys, with_server }
+import server/scenarios { Reply, TestClient, day, kill, start, wait }
+import server/two_worlds
+import ./scene { count, department, hire, hire_crew, is_refused, server_keys, with_server }
 
 with scenarios
 with Keys, keys.KeyChecks = server_keys()
@@ -62,4 +63,54 @@ test "a mistake outlasts its department's restart, until the period has passed" 
     expect crew.ann.get("/standings/grocery").int_at("items.size") == 0
     expect crew.ann.get("/standings/grocery?days=32").int_at("items.size") == 1
   })
+}
+
+test "a counter comes before those who are exactly level, whichever account is older" {
+  with_server(() => {
+    crew = hire_crew()
+    bo = hire("bo", "counter")
+    path = crew.begin([department("A", 2, 2)])
+    _ = count(crew.ann, path, "A1", 100)
+    _ = count(bo, path, "A2", 100)
+    crew.audit(path, 100)
+    expect crew.ann.get("/standings/grocery").text_at("items.0.name") == "ann"
+    expect bo.get("/standings/grocery").text_at("items.0.name") == "bo"
+  })
+}
+
+// Bo and Cy swap their work. Bo's account is older than Ann's and Cy's is newer, so an order that
+// went by ids would tell them apart. In groceries one is level with Ann and the other is faster. In
+// toys one is level with her, and neither has a rank. Ann has counted no books.
+test "no reply to a counter depends on whose the other standings are" {
+  set_time_limit(5m)
+  two_worlds.run(with_server, worlds => {
+    bo = hire("bo", "counter")
+    (crew, cy) = (hire_crew(), hire("cy", "counter"))
+    path = crew.begin([
+      department("A", 3, 3),
+      department("T", 3, 1, goods: "toys"),
+      department("B", 1, 1, goods: "books"),
+    ])
+    for shelf in ["A1", "T1"] { _ = count(crew.ann, path, shelf, 100) }
+
+    _ = worlds.secretly_either(
+      owner: crew.sue,
+      outsiders: [crew.ann],
+      () => share_work(path, bo, cy),
+      () => share_work(path, cy, bo),
+    )
+    crew.audit(path, 100)
+    expect is_refused(count(crew.ann, path, "A2", 100), "already_counted")
+    for action in ["acceptance", "departments/1/restart"] {
+      expect crew.ann.post("{path}/{action}", "").status() == 403
+    }
+
+    expect crew.ann.get("/standings/grocery").int_at("items.size") == 3
+    worlds.also_get(["/standings/toys", "/standings/books"])
+  })
+}
+
+fn share_work(path: Str, level: TestClient, faster: TestClient) -> Reply {
+  for shelf in ["A2", "T2", "B1"] { _ = count(level, path, shelf, 100) }
+  count(faster, path, "A3", 100, seconds: 30)
 }
