@@ -4,7 +4,8 @@ import server/db
 import server/scenarios { kill, start }
 import server/test_db
 import ./scene {
-  count, count_all, department, hire, hire_crew, is_refused, server_keys, with_server,
+  Crew, breaks_rule, count, count_all, department, hire, hire_crew, is_refused, server_keys,
+  with_server,
 }
 
 with scenarios
@@ -95,18 +96,56 @@ test "the database refuses an acceptance that's short of a sample, or is taken b
     path = crew.begin([department("A", 1, 1)])
     count_all(crew.ann, path, "A", 1, 100)
     _ = crew.recount(path, "A1", "suspicion", 100)
-    with db.Pool = db.new_pool(), db.Db = test_db.of_scene() {
-      expect db.execute("update stocktake set accepted_at = now()") fails error.Error {
-        status: 500,
-        ..,
-      }
+    expect breaks_rule("accepted_with_every_sample", "update stocktake set accepted_at = now()")
 
-      crew.audit(path, 100)
+    crew.audit(path, 100)
+    with db.Pool = db.new_pool(), db.Db = test_db.of_scene() {
       expect db.execute("update stocktake set accepted_at = now()") == 1
-      expect db.execute("update stocktake set accepted_at = null") fails error.Error {
-        status: 500,
-        ..,
-      }
     }
+
+    expect breaks_rule("acceptance_is_final", "update stocktake set accepted_at = null")
+  })
+}
+
+// Three of the department's four shelves are drawn, and Al finds these figures on them.
+fn count_and_sample(crew: Crew, path: Str, name: Str, counted: Int, found: [Int; 3]) {
+  count_all(crew.ann, path, name, 4, counted)
+  for i, shelf in crew.labels(path, "to_recount") {
+    expect crew.recount(path, shelf, "random", found[i]).status() == 201
+  }
+}
+
+// Every weight is 4/3, so rounding each department's share would put the first store over.
+test "the database accepts an error of exactly the tolerance, and refuses one just above it" {
+  with_server(() => {
+    crew = hire_crew()
+    paths = [[33, 31, 32], [31, 31, 32]].map(found => {
+      path = crew.begin(["A", "B", "C"].map(name => department(name, 4, 3)))
+      for name in ["A", "B"] { count_and_sample(crew, path, name, 34, [35, 33, 34]) }
+      count_and_sample(crew, path, "C", 32, found)
+      path
+    })
+
+    expect paths.map(path => crew.sue.get("{path}/summary").json_at("estimate.error_percent"))
+      == ["2.00", "2.02"]
+    expect crew.accept(paths[0]).status() == 204
+    expect breaks_rule(
+      "accepted_within_tolerance",
+      "update stocktake set accepted_at = now() where id = 2",
+    )
+  })
+}
+
+test "the database refuses an acceptance while a shelf is uncounted" {
+  with_server(() => {
+    crew = hire_crew()
+    path = crew.begin([department("A", 2, 1)])
+    count_all(crew.ann, path, "A", 2, 100)
+    crew.audit(path, 100)
+    with db.Pool = db.new_pool(), db.Db = test_db.of_scene() {
+      expect db.execute("update shelf_count set is_superseded = true where not is_drawn") == 1
+    }
+
+    expect breaks_rule("accepted_with_every_count", "update stocktake set accepted_at = now()")
   })
 }

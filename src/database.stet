@@ -113,5 +113,37 @@ pub Migrations is db.Schema {
         """,
     ),
     db.step("index_counts_by_time", "create index count_by_time on shelf_count (counted_at)"),
+    db_rules.on_update(
+      "accepted_with_every_count",
+      "stocktake",
+      """
+        new.accepted_at is null or not exists (
+          select 1 from department
+          where department.stocktake_id = new.id and department.shelves > (
+            select count(*) from shelf_count
+            where shelf_count.department_id = department.id and not shelf_count.is_superseded))
+        """,
+    ).ignorable(),
+
+    // This adds up how far each department's weighted error is above what's tolerated. It's exact:
+    // the sample sizes multiply to 100^200 at most, so a sum that isn't zero shows in 450 places,
+    // and the remainders of dividing to 500 don't.
+    db_rules.on_update(
+      "accepted_within_tolerance",
+      "stocktake",
+      """
+        new.accepted_at is null or 0 >= (
+          select round(sum(sample.excess::numeric(1000, 500) / sample.size), 450) from (
+            select count(*) as size, department.shelves * sum(
+              100 * abs(shelf_count.units - recount.units) - new.tolerance_percent * recount.units
+            ) as excess
+            from department
+            join shelf_count on shelf_count.department_id = department.id
+            join recount on recount.count_id = shelf_count.id
+            where department.stocktake_id = new.id and not shelf_count.is_superseded
+              and recount.kind = 'random'
+            group by department.id) sample)
+        """,
+    ).ignorable(),
   ]
 }

@@ -6,7 +6,9 @@ import keys
 import random { Rng }
 import server/scenarios { TestClient }
 import ./estimate { Percent }
-import ./scene { Crew, count, department, hire, hire_crew, is_refused, server_keys, with_server }
+import ./scene {
+  Crew, breaks_rule, count, department, hire, hire_crew, is_refused, server_keys, with_server,
+}
 import ./tally { Count, Kind, Recount, Shelves, Units }
 import ./verdict { Department }
 
@@ -138,8 +140,12 @@ fn Tour.accept_or_restart(edit self) {
     return @next_store()
   }
 
-  expect is_refused(@crew.accept(@path), "over_tolerance")
   layout = @crew.sue.get(@path)
+  expect is_refused(@crew.accept(@path), "over_tolerance")
+  expect breaks_rule(
+    "accepted_within_tolerance",
+    "update stocktake set accepted_at = now() where id = {layout.int_at("id")}",
+  )
   for i, each in @departments() {
     reply = @crew.sue.post("{@path}/departments/{layout.int_at("departments.{i}.id")}/restart", "")
     expect reply.status() == if each.needs_recount(2) { 204 } else { 409 }

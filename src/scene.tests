@@ -1,6 +1,7 @@
 // Helpers for the tests that run the real server beside an empty database.
 import json
 import keys { FakeKeys }
+import sql
 import server/db { Schema }
 import server/scenarios { Reply, TestClient, as_user }
 import server/test_db
@@ -74,6 +75,15 @@ pub fn Crew.begin(self, departments: [Text]) -> Text {
 
 pub fn is_refused(reply: Reply, code: Str) -> Bool {
   reply.status() == 409 and reply.text_at("code") == code
+}
+
+// Sends a statement straight to the database, as a faulty route or another program might.
+pub fn breaks_rule(rule: Str, statement: sql.Statement) -> Bool {
+  with db.Pool = db.new_pool(), db.Db = test_db.of_scene() {
+    _ = db.execute(statement) catch e { return "{e.detail()}".contains(rule) }
+  }
+
+  false
 }
 
 pub fn count(counter: TestClient, path: Str, shelf: Str, units: Int, seconds: Int = 60) -> Reply {
