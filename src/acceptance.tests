@@ -1,4 +1,5 @@
 import keys
+import sql
 import tasks
 import server/db
 import server/scenarios { kill, start }
@@ -147,5 +148,63 @@ test "the database refuses an acceptance while a shelf is uncounted" {
     }
 
     expect breaks_rule("accepted_with_every_count", "update stocktake set accepted_at = now()")
+  })
+}
+
+// The tests above show that the routes refuse. These writes go around `access.lock`.
+test "the database refuses every change to an accepted store's rows" {
+  with_server(() => {
+    crew = hire_crew()
+    (path, _open) = (crew.begin([department("A", 2, 1)]), crew.begin([department("A", 1, 1)]))
+    count_all(crew.ann, path, "A", 2, 100)
+    crew.audit(path, 100)
+    expect crew.accept(path).status() == 204
+    accepted = crew.client.get("{path}/summary").body
+
+    writes: List<(Str, sql.Statement)> = [
+      (
+        "department_added_while_open",
+        """
+          insert into department (stocktake_id, name, goods, shelves, required_sample)
+          values (1, 'B', 'toys', 1, 1)
+          """,
+      ),
+      ("department_changed_while_open", "update department set shelves = 9 where id = 1"),
+      (
+        "department_changed_while_open",
+        "update department set stocktake_id = 1, name = 'B' where id = 2",
+      ),
+      (
+        "shelf_added_while_open",
+        "insert into shelf (stocktake_id, department_id, label) values (1, 1, 'A3')",
+      ),
+      ("shelf_changed_while_open", "update shelf set label = 'A3' where id = 1"),
+      (
+        "count_added_while_open",
+        """
+          insert into shelf_count (stocktake_id, department_id, shelf_id, counter_id, units, seconds)
+          values (1, 1, 3, 4, 7, 60)
+          """,
+      ),
+      ("count_changed_while_open", "update shelf_count set units = 7"),
+      ("count_changed_while_open", "update shelf_count set is_superseded = true"),
+      ("count_changed_while_open", "update shelf_count set stocktake_id = 2"),
+      ("count_deleted_while_open", "delete from shelf_count where not is_drawn"),
+      (
+        "recount_added_while_open",
+        """
+          insert into recount (stocktake_id, count_id, auditor_id, kind, units)
+          values (1, 1, 5, 'suspicion', 7)
+          """,
+      ),
+      ("recount_changed_while_open", "update recount set units = 7"),
+      ("recount_deleted_while_open", "delete from recount"),
+      ("shelf_count_shelf_id_fkey", "delete from shelf where id = 1"),
+      ("department_id_fkey", "delete from department where id = 1"),
+      ("stocktake_id_fkey", "delete from stocktake where id = 1"),
+    ]
+    for (rule, write) in writes { expect breaks_rule(rule, write) }
+
+    expect crew.client.get("{path}/summary").body == accepted
   })
 }

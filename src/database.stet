@@ -3,6 +3,18 @@ import server/db
 import server/db_rules
 import server/idempotency_sql
 
+// These are part of steps that have run, so they can't be edited either.
+const adds_to_open_store: Literal =
+  "(select accepted_at is null from stocktake where id = new.stocktake_id)"
+
+const changes_open_store: Literal = """
+  new.stocktake_id = old.stocktake_id
+    and (select accepted_at is null from stocktake where id = old.stocktake_id)
+  """
+
+const deletes_from_open_store: Literal =
+  "(select accepted_at is null from stocktake where id = old.stocktake_id)"
+
 pub type Migrations {}
 
 // At startup the server runs any of these that it hasn't run before. To change a table, add a step
@@ -145,5 +157,21 @@ pub Migrations is db.Schema {
             group by department.id) sample)
         """,
     ).ignorable(),
+
+    // An accepted store's rows are final, even for a write that doesn't go through `access.lock`.
+    // Its counts refer to its shelves and departments, which keeps those from being deleted.
+    db_rules.on_insert("department_added_while_open", "department", adds_to_open_store).ignorable(),
+    db_rules.on_update("department_changed_while_open", "department", changes_open_store)
+      .ignorable(),
+    db_rules.on_insert("shelf_added_while_open", "shelf", adds_to_open_store).ignorable(),
+    db_rules.on_update("shelf_changed_while_open", "shelf", changes_open_store).ignorable(),
+    db_rules.on_insert("count_added_while_open", "shelf_count", adds_to_open_store).ignorable(),
+    db_rules.on_update("count_changed_while_open", "shelf_count", changes_open_store).ignorable(),
+    db_rules.on_delete("count_deleted_while_open", "shelf_count", deletes_from_open_store)
+      .ignorable(),
+    db_rules.on_insert("recount_added_while_open", "recount", adds_to_open_store).ignorable(),
+    db_rules.on_update("recount_changed_while_open", "recount", changes_open_store).ignorable(),
+    db_rules.on_delete("recount_deleted_while_open", "recount", deletes_from_open_store)
+      .ignorable(),
   ]
 }
