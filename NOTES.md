@@ -30,5 +30,6 @@
 - A department can be restarted only while it's listed to recount. Its earlier counts and recounts then leave the store's figures, and stay in the standings.
 - A counter's speed is their shelves' corrected units per hour, rounded down. Their error comes from their shelves' random recounts, with no weights.
 - The overall rank goes by the sum of the ranks for speed and accuracy, and the more accurate counter wins a tie. Counters whose two figures are the same share a rank.
+- In their own view of the standings, a counter comes before anyone whose work is exactly level with theirs.
 - A counter has no rank until one of their shelves has had a random recount.
 - Standings go by when a count was submitted, and include stores that haven't been accepted.

@@ -77,22 +77,47 @@ A long list has a `next`, to pass as `after`. A write can be retried safely unde
 
 ## What's proved, and what's only tested
 
-Proved, for any counts and recounts that the calculation is given:
+**Proved,** for any rows that the database returns:
+- Each department gets its own counts, and each count its own recounts, with none lost or repeated.
 - A department's sampled error is its overcounts plus its undercounts. A store's estimate has at
   least all of its departments' sampled errors, and is zero only if they all are.
 - Recounts on suspicion never change a department's sample, which is all that the estimate takes
   from its counts. A shelf's total is its latest recount of either kind.
-- The estimate is the exact weighted figure, rounded up once.
+- The estimate, of a store or of one department, is the exact weighted figure, rounded up once.
 - A store is acceptable exactly when every shelf is counted, every department has its required
-  random recounts, and the estimate is within the tolerance. The route accepts only after that verdict.
-- A department needs a recount exactly when its whole sample is in and is over the tolerance. A fully
+  random recounts, and the estimate is within the tolerance. Each of those that fails is listed as
+  an obstacle, in that order. The summary has that verdict, and each department's totals.
+- A store is accepted only after that verdict on all of its departments, by its own tolerance, in
+  the same transaction. The route locks the store before it reads them, and accepts one that passes.
+- A department needs a recount exactly when its whole sample is in and is over the tolerance. Just
+  those are listed, with the most miscounted units first, and the route restarts no other. A fully
   counted and sampled store that's refused always has one.
-- A counter who is better on speed or accuracy, and no worse on the other, ranks higher.
+- A draw picks the required number of different counts, and is given a fresh random seed.
+- A counter's speed is rounded down and their error up, from the sums that the database gives. Each
+  is listed once, with their own figures and ranks, best first.
+- The overall rank goes by the sum of the ranks for speed and accuracy, and accuracy wins a tie. It's
+  shared only by counters whose two figures are the same. A counter who is better on one, and no
+  worse on the other, ranks higher.
 
-Only tested: reading those counts from the database, the totals and the replies that are made from
-them, the random draw, each counter's speed and error, who may see and do what, that an accepted
-store never changes, and retries and simultaneous requests. test/night.py compares two copies of the
-built server with a model in exact fractions, and slow/ has scripts for the largest store.
+The proofs stop at the SQL, since they can't see which rows a statement reads or writes, and at the
+handlers that pass a store's rows on and send the result as JSON. They don't rule out a panic.
 
-Checked at run time: Postgres itself refuses a random recount of a shelf that wasn't drawn, an
-acceptance that's short of a sample, and taking an acceptance back.
+**Checked at run time,** by Postgres, whichever route or program writes. It refuses:
+- a random recount of a shelf that wasn't drawn
+- an acceptance while a shelf is uncounted, a sample is short or the error is over the tolerance
+- any change to an accepted store, or to its departments, shelves, counts or recounts
+
+**Only tested:**
+- The SQL. That includes each counter's sums of errors and corrected totals, which the standings work
+  out apart from the proved code. src/main.tests compares the two over generated nights.
+- That the draw is fair. Over 600 draws, every two of five shelves come up about as often, whenever
+  they were counted and whether or not they were suspected. A large department's sample is spread
+  evenly too. A bias of a few percent would pass.
+- That no reply to an auditor depends on a counter's figures, and none to a counter on whose the
+  other standings are. Every route is called in two worlds that differ only in that, and has to
+  answer the same. This leaves out timing, and what a supervisor's decision gives away: anyone in
+  the crew can see that a store was accepted or a department restarted.
+- Who may see and do what, retries and simultaneous requests.
+
+test/night.py compares two copies of the built server with a model in exact fractions, and slow/ has
+scripts for the largest store.
