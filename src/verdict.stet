@@ -52,6 +52,8 @@ pub fn Department.needs_recount(self, tolerance: Tolerance) -> Bool {
 
   if not @is_sampled() { return false }
   found = @estimate() else panic("a department requires at least one sampled shelf")
+
+  // Rounding the percentage up never moves it across the tolerance.
   proof is_exact_alone(@stratum() else never, tolerance.units)
   found.error_percent > tolerance
 }
