@@ -24,9 +24,13 @@ data StoredCount is Row { id: Int, department_id: Int, units: Units }
 
 // Reads all that a verdict depends on.
 pub fn load(edit tx: Tx, seen: Seen) -> List<(Plan, Department)> {
+  // All that was read goes into the result.
   claim if succeeds {
-    any stocktakes.plans(_, store) returned plans {
-      store == seen and result.map(each => each.0) == plans
+    any assemble(plans, rows, recounts_of) returned assembled {
+      result == assembled
+        and stocktakes.plans(_, seen) returned plans
+        and Tx.all<StoredCount>(_, _) returned rows
+        and any recounts.by_count(_, _) returned found { identical(found, recounts_of) }
     }
   }
 

@@ -48,6 +48,10 @@ data StoredRecount is Row { count_id: Int, kind: Kind, units: Units }
 // The recounts of each count, oldest first. They're added under the stocktake's lock, so their ids
 // are in that order.
 pub fn by_count(edit tx: Tx, rows: sql.Rows<access.Recounts>) -> Map<Int, List<Recount>> {
+  claim if succeeds {
+    any Tx.all<StoredRecount>(_, _) returned rows_read { result == group_by_count(rows_read) }
+  }
+
   group_by_count(tx.all<StoredRecount>("select count_id, kind, units from {rows} order by id"))
 }
 
