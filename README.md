@@ -88,7 +88,8 @@ A long list has a `next`, to pass as `after`. A write can be retried safely unde
   random recounts, and the estimate is within the tolerance. Each of those that fails is listed as
   an obstacle, in that order. The summary has that verdict, and each department's totals.
 - A store is accepted only after that verdict on all of its departments, by its own tolerance, in
-  the same transaction. The route locks the store before it reads them, and accepts one that passes.
+  the same transaction. The route locks the store before it reads them, and a verdict that passes
+  always leads it to accept.
 - A department needs a recount exactly when its whole sample is in and is over the tolerance. Just
   those are listed, with the most miscounted units first, and the route restarts no other. A fully
   counted and sampled store that's refused always has one.
@@ -112,7 +113,7 @@ handlers that pass a store's rows on and send the result as JSON. They don't rul
   out apart from the proved code. src/main.tests compares the two over generated nights.
 - That the draw is fair. Over 600 draws, every two of five shelves come up about as often, whenever
   they were counted and whether or not they were suspected. A large department's sample is spread
-  evenly too. A bias of a few percent would pass.
+  evenly too. A slight bias would pass, such as a shelf that's drawn 45% of the time and not 40%.
 - That no reply to an auditor depends on a counter's figures, and none to a counter on whose the
   other standings are. Every route is called in two worlds that differ only in that, and has to
   answer the same. This leaves out timing, and what a supervisor's decision gives away: anyone in
