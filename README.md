@@ -73,7 +73,8 @@ The admin can do all that a supervisor can. The crew is everyone but clients.
 | `GET /healthz` | anyone | Says whether the server is up |
 
 A long list has a `next`, to pass as `after`. A write can be retried safely under an
-`Idempotency-Key` header, except that asking for a token always makes a new one.
+`Idempotency-Key` header, except on a token. Asking for one always makes a new one, and revoking
+always ends the account's current one, even if that was issued after the first try.
 
 ## What's proved, and what's only tested
 

@@ -16,6 +16,8 @@ pub fn add_routes(edit router: http.Router<Text>) {
 
   // A token is never stored, so a retry can't be sent the same one. It gets a new one.
   router.change("POST /accounts/:id/token", replace_token, key: :ignored)
+
+  // A key that's used twice by mistake mustn't leave a token working.
   router.change("DELETE /accounts/:id/token", revoke_token, key: :ignored)
 }
 
