@@ -1,7 +1,11 @@
 // What Postgres refuses by itself. These writes go around the routes, as a faulty route's or
 // another program's would.
+import json
 import keys
+import sql
+import server/db { Tx }
 import server/scenarios
+import server/test_db
 import ./scene { breaks_rule, count_all, department, hire_crew, server_keys, with_server }
 
 with scenarios
@@ -70,5 +74,125 @@ test "a store's row can't be replaced, to accept it or to open it again" {
         from gone
         """)
     }
+  })
+}
+
+const columns: List<(Literal, List<Literal>)> = [
+  ("stocktake", ["store", "accepted_at"]),
+  ("department", ["stocktake_id", "name"]),
+  ("shelf", ["stocktake_id", "department_id", "label"]),
+  ("shelf_count", ["stocktake_id", "department_id", "shelf_id", "is_drawn", "is_superseded"]),
+  ("recount", ["stocktake_id", "count_id", "kind"]),
+]
+
+data Swap is sql.Row { id: Int, value: Text? }
+
+// Gives each row each value that another has in this column, in every way that SQL can.
+fn writes_to(table_name: Literal, column_name: Literal) -> List<Sql> {
+  (rows, column) = (Sql.name(table_name), Sql.name(column_name))
+  swaps = db.all<Swap>(db.unchecked("""
+    select distinct stored.id, value
+    from {rows} stored, (select {column}::text as value from {rows}) other
+    where {column}::text is distinct from value order by 1, 2
+    """))
+
+  var writes = List<Sql>()
+  for swap in swaps {
+    fields = json.object().put(column_name, swap.value).finish()
+    swapped: Sql = "jsonb_populate_record(stored, {fields}::text::jsonb)"
+    writes.push(
+      "update {rows} stored set {column} = (select {column} from {swapped}) where id = {swap.id}"
+    )
+    writes.push("delete from {rows} where id = {swap.id}")
+    writes.push("""
+      insert into {rows} select (jsonb_populate_record({swapped}, jsonb_build_object('id', 99))).*
+      from {rows} stored where id = {swap.id}
+      """)
+    writes.push("""
+      with gone as (delete from {rows} stored where id = {swap.id} returning {swapped} as swapped)
+      insert into {rows} select (swapped).* from gone
+      """)
+  }
+
+  writes
+}
+
+// Every row that belongs to store 1, by its own word or by its parent's.
+fn first_store(edit tx: Tx) -> List<Text> {
+  tx.all<Text>("""
+    select stocktake::text from stocktake where id = 1
+    union all select department::text from department where stocktake_id = 1
+    union all select shelf::text from shelf where 1 in (stocktake_id, department_id)
+    union all select shelf_count::text from shelf_count
+      where 1 in (stocktake_id, department_id) or shelf_id in (1, 2)
+    union all select recount::text from recount where stocktake_id = 1 or count_id in (1, 2)
+    order by 1
+    """)
+}
+
+// This reads a store's rows as its summary does, which goes by their `stocktake_id`.
+fn harms(edit tx: Tx) -> List<Text> {
+  tx.all<Text>("""
+    select 'a random recount is of a shelf that was not drawn'
+    from recount join shelf_count on shelf_count.id = count_id
+    where kind = 'random' and not is_drawn
+    union all select 'an accepted store has an uncounted shelf'
+    from stocktake store join shelf on shelf.stocktake_id = store.id
+    where accepted_at is not null and not exists (
+      select 1 from shelf_count
+      where shelf_id = shelf.id and stocktake_id = store.id and department_id = shelf.department_id
+        and not is_superseded)
+    union all select 'an accepted store is short of a sample'
+    from stocktake store left join department on department.stocktake_id = store.id
+    where accepted_at is not null and coalesce(required_sample, 1) > (
+      select count(*) from shelf_count join recount on count_id = shelf_count.id
+      where department_id = department.id and not is_superseded and kind = 'random'
+        and shelf_count.stocktake_id = store.id and recount.stocktake_id = store.id)
+    """)
+}
+
+// Says whether Postgres takes the write, with its rules checked now and not at a commit.
+fn is_taken(edit tx: Tx, write: Sql) -> Bool {
+  tx.savepoint(same => {
+    same.execute(db.unchecked(write))
+    same.execute("set constraints all immediate")
+    true
+  }) catch _ {
+    false
+  }
+}
+
+// Tries the write, and then to accept each open store, and undoes it all.
+fn harms_of(write: Sql) -> List<Text> {
+  db.transaction(tx => {
+    tx.rollback()
+    accepted = first_store(edit tx)
+    if not is_taken(edit tx, write) { return List<Text>() }
+    for id in 2..=3 {
+      _ = is_taken(edit tx, "update stocktake set accepted_at = now() where id = {id}")
+    }
+
+    var found = harms(edit tx)
+    if first_store(edit tx) != accepted { found.push("an accepted store has changed") }
+    found
+  })
+}
+
+test "no write to one row breaks a rule that Postgres keeps" {
+  set_time_limit(5m)
+  with_server(() => {
+    count_three_stores()
+    var found = Set<Text>()
+    with db.Pool = db.new_pool(), db.Db = test_db.of_scene() {
+      for (table_name, names) in columns {
+        for name in names {
+          for write in writes_to(table_name, name) {
+            for harm in harms_of(write) { found.add("{table_name}.{name}: {harm}") }
+          }
+        }
+      }
+    }
+
+    expect found.keys() == []
   })
 }
