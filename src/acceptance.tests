@@ -161,6 +161,15 @@ test "the database refuses every change to an accepted store's rows" {
     expect crew.accept(path).status() == 204
     accepted = crew.client.get("{path}/summary").body
 
+    // A foreign key holds a department that has shelves in its store, so department 3 has none.
+    expect not breaks_rule(
+      "",
+      """
+        insert into department (stocktake_id, name, goods, shelves, required_sample)
+        values (2, 'C', 'toys', 1, 1)
+        """,
+    )
+
     writes: List<(Str, sql.Statement)> = [
       (
         "department_added_while_open",
@@ -170,10 +179,8 @@ test "the database refuses every change to an accepted store's rows" {
           """,
       ),
       ("department_changed_while_open", "update department set shelves = 9 where id = 1"),
-      (
-        "department_changed_while_open",
-        "update department set stocktake_id = 1, name = 'B' where id = 2",
-      ),
+      ("department_changed_while_open", "update department set stocktake_id = 1 where id = 3"),
+      ("shelf_in_its_store", "update department set stocktake_id = 1, name = 'B' where id = 2"),
       (
         "shelf_added_while_open",
         "insert into shelf (stocktake_id, department_id, label) values (1, 1, 'A3')",
@@ -182,13 +189,25 @@ test "the database refuses every change to an accepted store's rows" {
       (
         "count_added_while_open",
         """
+          insert into shelf_count
+            (stocktake_id, department_id, shelf_id, counter_id, units, seconds, is_superseded)
+          values (1, 1, 1, 4, 7, 60, true)
+          """,
+      ),
+      (
+        "count_in_its_store",
+        """
           insert into shelf_count (stocktake_id, department_id, shelf_id, counter_id, units, seconds)
           values (1, 1, 3, 4, 7, 60)
           """,
       ),
       ("count_changed_while_open", "update shelf_count set units = 7"),
       ("count_changed_while_open", "update shelf_count set is_superseded = true"),
-      ("count_changed_while_open", "update shelf_count set stocktake_id = 2"),
+      (
+        "count_changed_while_open",
+        "update shelf_count set stocktake_id = 2, department_id = 2, shelf_id = 3 where not is_drawn",
+      ),
+      ("count_in_its_store", "update shelf_count set stocktake_id = 2"),
       ("count_deleted_while_open", "delete from shelf_count where not is_drawn"),
       (
         "recount_added_while_open",

@@ -173,5 +173,73 @@ pub Migrations is db.Schema {
     db_rules.on_update("recount_changed_while_open", "recount", changes_open_store).ignorable(),
     db_rules.on_delete("recount_deleted_while_open", "recount", deletes_from_open_store)
       .ignorable(),
+
+    // The rules about acceptance watch updates, so a store's row mustn't be replaced either.
+    db_rules.on_insert("stocktake_begins_open", "stocktake", "new.accepted_at is null").ignorable(),
+    db_rules.on_delete("stocktake_deleted_while_open", "stocktake", "old.accepted_at is null")
+      .ignorable(),
+
+    // The rules find a row's store by its `stocktake_id`, so that has to be its parent's.
+    db.step(
+      "key_departments_by_store",
+      "create unique index concurrently if not exists department_key on department (id, stocktake_id)",
+    ),
+    db.step(
+      "key_shelves_by_store",
+      """
+        create unique index concurrently if not exists shelf_key
+        on shelf (id, department_id, stocktake_id)
+        """,
+    ),
+    db.step(
+      "key_counts_by_store",
+      "create unique index concurrently if not exists count_key on shelf_count (id, stocktake_id)",
+    ),
+    db.step(
+      "add_shelf_in_its_store",
+      """
+        alter table shelf add constraint shelf_in_its_store
+        foreign key (department_id, stocktake_id) references department (id, stocktake_id) not valid
+        """,
+    ).ignorable(),
+    db.step(
+      "add_count_in_its_store",
+      """
+        alter table shelf_count add constraint count_in_its_store
+        foreign key (shelf_id, department_id, stocktake_id)
+        references shelf (id, department_id, stocktake_id) not valid
+        """,
+    ).ignorable(),
+    db.step(
+      "add_recount_in_its_store",
+      """
+        alter table recount add constraint recount_in_its_store
+        foreign key (count_id, stocktake_id) references shelf_count (id, stocktake_id) not valid
+        """,
+    ).ignorable(),
+    db.step(
+      "validate_rows_in_their_stores",
+      """
+        alter table shelf validate constraint shelf_in_its_store;
+        alter table shelf_count validate constraint count_in_its_store;
+        alter table recount validate constraint recount_in_its_store
+        """,
+    ).ignorable(),
+
+    // accepted_with_every_count goes by how many shelves were set out, and this by those there are.
+    db_rules.on_update(
+      "accepted_with_every_shelf",
+      "stocktake",
+      """
+        new.accepted_at is null or (select count(*) from shelf where stocktake_id = new.id)
+          = (select count(*) from shelf_count where stocktake_id = new.id and not is_superseded)
+        """,
+    ).ignorable(),
+    db_rules.always(
+      "random_recounts_are_of_drawn_shelves",
+      "recount",
+      "kind = 'suspicion' or (select is_drawn from shelf_count where id = recount.count_id)",
+    ).ignorable(),
+    db_rules.drop("only_drawn_shelves_are_sampled").ignorable(),
   ]
 }
