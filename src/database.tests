@@ -4,6 +4,7 @@ import json
 import keys
 import sql
 import server/db { Tx }
+import server/row
 import server/scenarios
 import server/test_db
 import ./scene { breaks_rule, count_all, department, hire_crew, server_keys, with_server }
@@ -194,5 +195,58 @@ test "no write to one row breaks a rule that Postgres keeps" {
     }
 
     expect found.keys() == []
+  })
+}
+
+// Adds a store whose shelves are all counted and sampled, more quickly than the routes could.
+fn add_store(id: Int, departments: Int, shelves: Int) {
+  _ = db.execute("""
+    insert into stocktake (store, day, client_id, tolerance_percent)
+    values ('High Street', current_date, 1, 2)
+    """)
+  _ = db.execute("""
+    insert into department (stocktake_id, name, goods, shelves, required_sample)
+    select {id}, 'D' || n, 'grocery', {shelves}, {shelves} from generate_series(1, {departments}) n
+    """)
+  _ = db.execute("""
+    insert into shelf (stocktake_id, department_id, label)
+    select stocktake_id, id, name || '-' || n from department, generate_series(1, {shelves}) n
+    where stocktake_id = {id} order by id
+    """)
+  _ = db.execute("""
+    insert into shelf_count
+      (stocktake_id, department_id, shelf_id, counter_id, units, seconds, is_drawn)
+    select stocktake_id, department_id, id, 1, 100, 60, true from shelf where stocktake_id = {id}
+    """)
+  _ = db.execute("""
+    insert into recount (stocktake_id, count_id, auditor_id, kind, units)
+    select stocktake_id, id, 1, 'random', 100 from shelf_count where stocktake_id = {id}
+    """)
+}
+
+fn rows_read(edit tx: Tx) -> Int {
+  row.required(
+    tx.one<Int>("select sum(seq_tup_read + idx_tup_fetch)::bigint from pg_stat_xact_user_tables")
+  )
+}
+
+// How many rows the rules read to accept tonight's store, which came after the last statistics.
+fn cost_of_acceptance(earlier_shelves: Int, departments: Int, shelves: Int) -> Int {
+  with db.Pool = db.new_pool(), db.Db = test_db.of_scene() {
+    add_store(1, 10, earlier_shelves / 10)
+    _ = db.execute("analyze stocktake, department, shelf, shelf_count, recount")
+    add_store(2, departments, shelves)
+    db.transaction(tx => {
+      before = rows_read(edit tx)
+      expect is_taken(edit tx, "update stocktake set accepted_at = now() where id = 2")
+      rows_read(edit tx) - before
+    })
+  }
+}
+
+test "accepting a store of 200 departments doesn't read every recount for each of them" {
+  set_time_limit(2m)
+  with_server(() => {
+    expect cost_of_acceptance(earlier_shelves: 2000, departments: 200, shelves: 5) < 20_000
   })
 }
