@@ -250,3 +250,13 @@ test "accepting a store of 200 departments doesn't read every recount for each o
     expect cost_of_acceptance(earlier_shelves: 2000, departments: 200, shelves: 5) < 20_000
   })
 }
+
+// A rule may scan a table, but not once for each of another's rows.
+test "the work of accepting a store grows no faster than the tables" {
+  set_time_limit(2m)
+  (earlier_shelves, departments) = (each(10, 500, 10_000), each(1, 20, 200))
+  with_server(() => {
+    cost = cost_of_acceptance(earlier_shelves, departments, shelves: 2000 / departments)
+    expect cost < 20 * (earlier_shelves + 2000)
+  })
+}
