@@ -94,10 +94,14 @@ test "nothing changes an accepted store, even a recount that races its acceptanc
 test "the database refuses an acceptance that's short of a sample, or is taken back" {
   with_server(() => {
     crew = hire_crew()
-    path = crew.begin([department("A", 1, 1)])
-    count_all(crew.ann, path, "A", 1, 100)
+    path = crew.begin([department("A", 2, 2)])
+    count_all(crew.ann, path, "A", 2, 100)
     _ = crew.recount(path, "A1", "suspicion", 100)
-    expect breaks_rule("accepted_with_every_sample", "update stocktake set accepted_at = now()")
+
+    // With no sample at all, there's no error to be within the tolerance.
+    expect breaks_rule("accepted_within_tolerance", "update stocktake set accepted_at = now()")
+    _ = crew.recount(path, "A2", "random", 100)
+    expect breaks_rule("accepted_with_whole_samples", "update stocktake set accepted_at = now()")
 
     crew.audit(path, 100)
     with db.Pool = db.new_pool(), db.Db = test_db.of_scene() {

@@ -241,5 +241,22 @@ pub Migrations is db.Schema {
       "kind = 'suspicion' or (select is_drawn from shelf_count where id = recount.count_id)",
     ).ignorable(),
     db_rules.drop("only_drawn_shelves_are_sampled").ignorable(),
+
+    // This has no join, which Postgres may plan as a scan of all recounts for each department.
+    db_rules.on_update(
+      "accepted_with_whole_samples",
+      "stocktake",
+      """
+        new.accepted_at is null or not exists (
+          select 1 from department
+          where department.stocktake_id = new.id and department.required_sample > (
+            select count(*) from shelf_count
+            where shelf_count.department_id = department.id and not shelf_count.is_superseded
+              and 0 < (
+                select count(*) from recount
+                where recount.count_id = shelf_count.id and recount.kind = 'random')))
+        """,
+    ).ignorable(),
+    db_rules.drop("accepted_with_every_sample").ignorable(),
   ]
 }
