@@ -8,6 +8,7 @@ import system
 import server/config
 import server/db { Db, Tx }
 import server/http
+import server/slots
 import ./acceptance
 import ./access { Role }
 import ./accounts
@@ -32,6 +33,10 @@ claim before acceptance.mark_accepted(_, locked, _) inside db.change {
 }
 
 claim never uses access.Locked.stocktake except [acceptance.mark_accepted]
+
+// A read that grows with the crew's history waits for a slot, which leaves connections for the
+// rest.
+claim before access.recent_work(_, _) inside slots.run_when_free { true }
 
 fn add_routes(edit router: http.Router<Text>) {
   accounts.add_routes(edit router)

@@ -58,7 +58,14 @@ if not shutil.which("psql"):
 server = subprocess.Popen([os.environ["PROGRAM"]], env=os.environ | {"ADMIN_TOKEN": ADMIN})
 try:
     wait_until_up()
-    assert read_slowly([hire("counter")] * 40, "/standings/grocery?days=366") == [200] * 40
+    counters = [hire("counter") for _ in range(40)]
+    for path in ["/standings", "/standings/grocery?days=366"]:
+        for readers in [counters[:1] * 40, counters]:
+            assert read_slowly(readers, path) == [200] * 40
+
+    # This is more than the server runs at once, so some have to be turned away.
+    statuses = read_slowly(counters[:1] * 700, "/standings/grocery")
+    assert statuses.count(200) >= 100 and set(statuses) <= {200, 429}, statuses
 finally:
     server.terminate()
     server.wait()
