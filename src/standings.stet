@@ -1,8 +1,10 @@
 // How each counter compares with the others who counted the same kind of goods, in any store.
+import error
 import json { Json }
 import sql { Row }
 import server/db
 import server/http
+import server/slots
 import server/verbs { Verbs }
 import ./access { Caller, Ranked }
 import ./estimate { Percent, is_rounded_up }
@@ -17,15 +19,21 @@ pub fn add_routes(edit router: http.Router<Text>) {
 type Days = Int where 1 <= it <= 366
 data Period is http.Query { days: Days = 30 }
 
+// Long standings take seconds, so they get four of the 16 connections, and each account one.
+fn in_turn<R>(read: fn() -> R fails error.Error) -> R {
+  slots.run_when_free("standings", () => 4, 20s, max_per_tenant: 1, read)
+    else fail error.new(429, "Too many standings have been asked for.", code: "busy")
+}
+
 data Kinds is Json { goods: List<Text> }
 
 // The kinds of goods that a counter has counted, or for a supervisor, that anyone has.
 fn list_goods(caller: Caller<Ranked>, period: Period) -> Kinds {
   Kinds {
-    goods: db.all<Text>("""
+    goods: in_turn(() => db.all<Text>("""
       select distinct goods from {access.recent_work(caller, 24h * period.days)} work
       where counter_id in (select id from {access.named_counters(caller)}) order by goods
-      """),
+      """)),
   }
 }
 
@@ -129,7 +137,7 @@ data Standings is Json { items: List<Standing> }
 // Ties are left in the order of their figures, since the order of ids would hint at who is who.
 // A counter's query has only their own `account.id`, which puts them before anyone who's level.
 fn show_standings(caller: Caller<Ranked>, goods: Goods, period: Period) -> Standings {
-  counters = db.all<Totals>("""
+  counters = in_turn(() => db.all<Totals>("""
     select account.id as counter_id, account.name,
       shelves, units, seconds, sampled_shelves, sampled_units, error
     from (
@@ -140,6 +148,6 @@ fn show_standings(caller: Caller<Ranked>, goods: Goods, period: Period) -> Stand
       where goods = {goods} group by counter_id) totals
     left join {access.named_counters(caller)} on account.id = totals.counter_id
     order by shelves desc, units desc, seconds, sampled_shelves, account.id
-    """)
+    """))
   Standings { items: in_order(counters) }
 }
