@@ -18,7 +18,7 @@ def call(token, path, body=None, status=None):
     if not hasattr(local, "connection"):
         local.connection = http.client.HTTPConnection("127.0.0.1", random.choice(PORTS), timeout=60)
     local.connection.request(
-        "GET" if body is None else "POST", path, json.dumps(body, ensure_ascii=False).encode() if body else None,
+        "GET" if body is None else "POST", path, json.dumps(body) if body else None,
         {"authorization": f"Bearer {token}", "content-type": "application/json"})
     reply = local.connection.getresponse()
     text = reply.read()
