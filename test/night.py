@@ -18,7 +18,7 @@ def call(token, path, body=None, status=None):
     if not hasattr(local, "connection"):
         local.connection = http.client.HTTPConnection("127.0.0.1", random.choice(PORTS), timeout=60)
     local.connection.request(
-        "GET" if body is None else "POST", path, json.dumps(body) if body else None,
+        "GET" if body is None else "POST", path, json.dumps(body, indent=4) if body else None,
         {"authorization": f"Bearer {token}", "content-type": "application/json"})
     reply = local.connection.getresponse()
     text = reply.read()
@@ -66,9 +66,17 @@ def layout(client_id, departments):
     }
 
 
+def longest(number, length):
+    """Each of its characters takes 12 bytes as a JSON escape, which is the most that any does."""
+    return chr(0x20000 + number) * length
+
+
 def check_largest_layout(supervisor, client_id):
-    departments = [[f"{d:03}{s:03}" + "🧺" * 34 for s in range(100)] for d in range(200)]
-    added = timed(supervisor, "/stocktakes", layout(client_id, departments))
+    departments = [[longest(100 * d + s, 40) for s in range(100)] for d in range(200)]
+    plan = layout(client_id, departments) | {"store": longest(0, 100)}
+    for number, department in enumerate(plan["departments"]):
+        department.update(name=longest(number, 100), goods="g" * 40)
+    added = timed(supervisor, "/stocktakes", plan)
     assert len(labels(supervisor, f"/stocktakes/{added['id']}/shelves?status=to_count")) == 20_000
     departments[0].append("one too many")
     call(supervisor, "/stocktakes", layout(client_id, departments), 400)
