@@ -17,7 +17,9 @@ import ./verdict { Tolerance }
 pub fn add_routes(edit router: http.Router<Text>) {
   router.read("GET /stocktakes", list_stocktakes)
   router.query("GET /stocktakes/:id", show_stocktake)
-  router.with(http.Options { max_body: 4 << 20, cpu: 2s }, large => {
+
+  // The largest store's labels have 800,000 characters, and a JSON escape takes up to 12 bytes.
+  router.with(http.Options { max_body: 12 << 20, cpu: 2s }, large => {
     large.change("POST /stocktakes", add_stocktake)
   })
 }
@@ -52,11 +54,11 @@ fn check_layout(departments: [NewDepartment]) {
     fail error.bad_request("A store has 1 to 200 departments.")
   }
 
-  labels = departments.flat_map(department => department.shelves)
-  if labels.size > max_shelves {
+  if departments.sum(department => department.shelves.size) > max_shelves {
     fail error.bad_request("A store has at most 20,000 shelves.")
   }
 
+  labels = departments.flat_map(department => department.shelves)
   if Set.of(labels).size < labels.size { fail error.bad_request("Two shelves have one label.") }
   if Set.of(departments.map(department => department.name)).size < departments.size {
     fail error.bad_request("Two departments have one name.")

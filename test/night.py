@@ -14,11 +14,11 @@ local = threading.local()
 rng = random.Random(1)
 
 
-def call(token, path, body=None, status=None):
+def call(token, path, body=None, status=None, **spelling):
     if not hasattr(local, "connection"):
         local.connection = http.client.HTTPConnection("127.0.0.1", random.choice(PORTS), timeout=60)
     local.connection.request(
-        "GET" if body is None else "POST", path, json.dumps(body, indent=4) if body else None,
+        "GET" if body is None else "POST", path, json.dumps(body, **spelling) if body else None,
         {"authorization": f"Bearer {token}", "content-type": "application/json"})
     reply = local.connection.getresponse()
     text = reply.read()
@@ -26,10 +26,10 @@ def call(token, path, body=None, status=None):
     return json.loads(text, parse_float=Fraction) if text else None
 
 
-def timed(token, path, body=None, status=None):
+def timed(token, path, body=None, status=None, **spelling):
     vars(local).pop("connection", None)  # The server may have closed it while it was idle.
     began = time.monotonic()
-    reply = call(token, path, body, status)
+    reply = call(token, path, body, status, **spelling)
     print(f"{time.monotonic() - began:6.2f} s  {path}")
     return reply
 
@@ -76,10 +76,15 @@ def check_largest_layout(supervisor, client_id):
     plan = layout(client_id, departments) | {"store": longest(0, 100)}
     for number, department in enumerate(plan["departments"]):
         department.update(name=longest(number, 100), goods="g" * 40)
-    added = timed(supervisor, "/stocktakes", plan)
+    added = timed(supervisor, "/stocktakes", plan, indent=4)
     assert len(labels(supervisor, f"/stocktakes/{added['id']}/shelves?status=to_count")) == 20_000
     departments[0].append("one too many")
     call(supervisor, "/stocktakes", layout(client_id, departments), 400)
+
+    # As many labels as a body can hold are refused too, and don't run the request out of memory.
+    crowded = layout(client_id, [["a"]])
+    crowded["departments"][0]["shelves"] *= 3_145_000
+    call(supervisor, "/stocktakes", crowded, 400, separators=(",", ":"))
 
 
 def check_a_night(supervisor, client_id, client, department_count, shelf_count):
