@@ -184,6 +184,15 @@ pub fn Seen.recounts(self) -> sql.Rows<Recounts> {
 pub check Locked { pub seen: Seen }
 
 pub fn lock<R>(edit tx: Tx, caller: Caller<R>, id: Int) -> Locked {
+  // It holds the row that was read under the lock, which was still open then.
+  claim if succeeds {
+    caller.role != :client
+      and result.seen.stocktake.accepted_at is none
+      and any Tx.find_for_update<Stocktake>(_, _, _) returned found {
+        found == some(result.seen.stocktake)
+      }
+  }
+
   if caller.role == :client { fail error.forbidden() }
   stocktake = error.found(tx.find_for_update<Stocktake>(Stocktakes.rows(), id))
   if stocktake.accepted_at is not none {

@@ -48,7 +48,7 @@ pub fn Department.estimate(self) -> Estimate? {
 
 // A department is judged only by its whole sample.
 pub fn Department.needs_recount(self, tolerance: Tolerance) -> Bool {
-  claim result == (@is_sampled() and is_over(@counts, tolerance))
+  claim result == (sampled_shelves(self) >= @required_sample and is_over(@counts, tolerance))
 
   if not @is_sampled() { return false }
   found = @estimate() else panic("a department requires at least one sampled shelf")
