@@ -54,12 +54,24 @@ test "any shelf can be drawn" {
 
 // Pearson's chi-squared test of ten outcomes that should be equally likely. A fair draw fails it
 // about once in a million tries.
-fn is_even(tallies: [Int; 10]) -> Bool {
+fn is_even(tallies: [Int]) -> Bool {
+  require tallies.size == 10
+
   expected = tallies.sum() / 10
   tallies.sum(seen => (seen - expected).pow(2)) < 45 * expected
 }
 
 expect is_even([100; 10]) and not is_even([170, 30, 100, 100, 100, 100, 100, 100, 100, 100])
+
+// The scenes below can only afford enough draws to show a large bias. This shows a slight one.
+test "every two of five counts are as likely a draw, over 100,000 seeds" {
+  var tallies = Map<Int, Int>(), seeds = random.new(1)
+  for _ in 0..100_000 {
+    tallies.increment(draw([1, 2, 4, 8, 16], 2, seeds.next()).sum())
+  }
+
+  expect is_even(tallies.values())
+}
 
 fn number_of(label: Str) -> Int {
   label.cut('-').1?.to_int() else panic("a label ends with its shelf's number")
