@@ -100,6 +100,8 @@ always ends the account's current one, even if that was issued after the first t
 - The overall rank goes by the sum of the ranks for speed and accuracy, and accuracy wins a tie. It's
   shared only by counters whose two figures are the same. A counter who is better on one, and no
   worse on the other, ranks higher.
+- The standings only read the crew's history while they hold a slot. That this leaves room for other
+  requests is only tested.
 
 The proofs stop at the SQL, since they can't see which rows a statement reads or writes, and at the
 handlers that pass a store's rows on and send the result as JSON. They don't rule out a panic.
@@ -108,18 +110,24 @@ handlers that pass a store's rows on and send the result as JSON. They don't rul
 - a random recount of a shelf that wasn't drawn
 - an acceptance while a shelf is uncounted, a sample is short or the error is over the tolerance
 - any change to an accepted store, or to its departments, shelves, counts or recounts
+- a shelf, count or recount that's filed under another store than its parent's
+
+It goes by the rows as they stand. Until a store is accepted, only this server keeps its tolerance,
+required samples, draw and figures from being edited.
 
 **Only tested:**
 - The SQL. That includes each counter's sums of errors and corrected totals, which the standings work
   out apart from the proved code. src/main.tests compares the two over generated nights.
-- That the draw is fair. Over 600 draws, every two of five shelves come up about as often, whenever
-  they were counted and whether or not they were suspected. A large department's sample is spread
-  evenly too. A slight bias would pass, such as a shelf that's drawn 45% of the time and not 40%.
+- That the draw is fair. Every two of five counts come up about as often over 100,000 seeds. So do
+  two of five shelves over 600 draws on the server, whenever they were counted and whether or not
+  they were suspected, and a large department's sample is spread evenly. A slight bias in the SQL
+  around the draw would pass, such as a shelf that's drawn 45% of the time and not 40%.
 - That no reply to an auditor depends on a counter's figures, and none to a counter on whose the
   other standings are. Every route is called in two worlds that differ only in that, and has to
   answer the same. This leaves out timing, and what a supervisor's decision gives away: anyone in
-  the crew can see that a store was accepted or a department restarted.
+  the crew can see that a store was accepted or a department restarted. It also leaves out what a
+  counter can work out by watching the standings change as colleagues work.
 - Who may see and do what, retries and simultaneous requests.
 
-test/night.py compares two copies of the built server with a model in exact fractions, and slow/ has
-scripts for the largest store.
+test/night.py compares two copies of the built server with a model in exact fractions, and
+test/crowd.py floods one with requests for standings. slow/ has scripts for the largest store.
