@@ -1,0 +1,88 @@
+#!/usr/bin/env python3
+"""A store is summarized and accepted, though a scanner once looped on one of its shelves."""
+import http.client, json, os, shutil, subprocess, sys, time
+
+ADMIN = "the admin's token for this script"
+
+
+def call(token, path, body=None, status=200):
+    began = time.monotonic()
+    connection = http.client.HTTPConnection("127.0.0.1", int(os.environ["PORT"]), timeout=60)
+    connection.request(
+        "GET" if body is None else "POST", path, json.dumps(body) if body else None,
+        {"authorization": f"Bearer {token}", "content-type": "application/json"})
+    reply = connection.getresponse()
+    text = reply.read()
+    print(f"{time.monotonic() - began:6.2f} s  {path}")
+    assert reply.status == status, (path, reply.status, text)
+    return json.loads(text) if text else None
+
+
+def run_sql(statements):
+    subprocess.run(["psql", "-Xq", "-v", "ON_ERROR_STOP=1", os.environ["DATABASE_URL"], "-c", statements], check=True)
+
+
+def add_store(id, departments, shelves, suspicions):
+    """Each shelf is counted as 100, and each department's first has a random recount of 100.
+    `suspicions` selects a count's id and the units of each recount on suspicion, oldest first.
+
+    Those go around the table's rules and foreign keys, which would take minutes over so many.
+    """
+    run_sql(f"""
+        insert into stocktake (store, day, client_id, tolerance_percent) values ('High Street', current_date, 1, 1);
+        insert into department (stocktake_id, name, goods, shelves, required_sample)
+          select {id}, 'D' || n, 'grocery', {shelves}, 1 from generate_series(1, {departments}) n;
+        insert into shelf (stocktake_id, department_id, label)
+          select stocktake_id, id, name || '-' || n from department, generate_series(1, {shelves}) n
+          where stocktake_id = {id} order by id, n;
+        insert into shelf_count (stocktake_id, department_id, shelf_id, counter_id, units, seconds, is_drawn)
+          select stocktake_id, department_id, id, 1, 100, 60, label like '%-1' from shelf
+          where stocktake_id = {id} order by id;
+        insert into recount (stocktake_id, count_id, auditor_id, kind, units)
+          select {id}, id, 1, 'random', 100 from shelf_count where stocktake_id = {id} and is_drawn""")
+    run_sql(f"""
+        do $$ declare keys pg_constraint[]; definitions text[]; begin
+          select array_agg(key), array_agg(pg_get_constraintdef(oid)) into keys, definitions
+            from pg_constraint key where conrelid = 'recount'::regclass and contype = 'f';
+          for i in 1..cardinality(keys) loop
+            execute format('alter table recount drop constraint %I', keys[i].conname);
+          end loop;
+          alter table recount disable trigger user;
+          insert into recount (stocktake_id, auditor_id, kind, count_id, units)
+            select {id}, 1, 'suspicion', * from ({suspicions}) found;
+          alter table recount enable trigger user;
+          for i in 1..cardinality(keys) loop
+            execute format('alter table recount add constraint %I %s', keys[i].conname, definitions[i]);
+          end loop;
+        end $$""")
+
+
+def check_stuck_scanner():
+    add_store(1, 20, 100, "select 1, 95 from generate_series(1, 2000000)")
+    summary = call(ADMIN, "/stocktakes/1/summary")
+    assert summary["corrected_units"] == 199_995 and summary["estimate"]["error_units"] == 0
+    assert call(ADMIN, "/stocktakes/1/departments-to-recount")["items"] == []
+    call(ADMIN, "/stocktakes/1/acceptance", {}, 204)
+
+
+def wait_until_up():
+    for _ in range(600):
+        try:
+            return call(ADMIN, "/accounts")
+        except OSError:
+            time.sleep(0.1)
+    sys.exit("The server didn't start.")
+
+
+if not shutil.which("psql"):
+    with open(os.environ["SKIP_FILE"], "w") as reason:
+        reason.write("It needs psql.")
+    sys.exit()
+
+server = subprocess.Popen([os.environ["PROGRAM"]], env=os.environ | {"ADMIN_TOKEN": ADMIN})
+try:
+    wait_until_up()
+    check_stuck_scanner()
+finally:
+    server.terminate()
+    server.wait()
