@@ -1,9 +1,11 @@
 import keys
 import server/access_test { Customer }
 import server/scenarios
+import server/test_db
+import ./acceptance
 import ./scene {
-  admin, count, count_all, department, hire, layout, open_account, server_keys, signed_in,
-  with_server,
+  add_store, admin, count, count_all, department, hire, layout, open_account, rows_read,
+  server_keys, signed_in, with_server,
 }
 
 with scenarios
@@ -54,4 +56,35 @@ fn set_up_client(name: Str) -> Customer {
 test "each route keeps clients apart, and refuses the wrong roles" {
   set_time_limit(5m)
   access_test.run(with_server, set_up_client)
+}
+
+// 20,000 recounts on suspicion are spread over a store's first few counts, or over all 200. The
+// counts may since have been restarted, and Postgres may have last seen the tables at any point.
+test "a store's figures and the standings take a few rows a shelf, however many recounts it has" {
+  set_time_limit(2m)
+  (suspected, is_restarted, is_analyzed) = (each(1, 3, 200), each(false, true), each(false, true))
+  with_server(() => with db.Pool = db.new_pool(), db.Db = test_db.of_scene() {
+    add_store(1, departments: 2, shelves: 100)
+    _ = db.execute("analyze stocktake, department, shelf, shelf_count, recount")
+    _ = db.execute("alter table recount disable trigger user")
+    _ = db.execute("""
+      insert into recount (stocktake_id, count_id, auditor_id, kind, units)
+      select 1, 1 + n % {suspected}, 1, 'suspicion', 95 from generate_series(1, 20000) n
+      """)
+    _ = db.execute("update shelf_count set is_superseded = {is_restarted} where department_id = 1")
+    if is_analyzed { _ = db.execute("analyze shelf_count, recount") }
+
+    db.transaction(tx => {
+      caller = Caller<Ranked> { id: 1, role: :admin }
+      seen = see(edit tx, caller, 1)
+      at_first = rows_read(edit tx)
+      _ = acceptance.load(edit tx, seen)
+      after_load = rows_read(edit tx)
+      expect after_load - at_first < 10 * 200
+
+      work = tx.all<Work>("select * from {recent_work(caller, 24h)} work")
+      expect work.sum(shelf => shelf.units) == 100 * 200 - 5 * suspected
+      expect rows_read(edit tx) - after_load < 10 * 200
+    })
+  })
 }

@@ -34,6 +34,10 @@ claim before acceptance.mark_accepted(_, locked, _) inside db.change {
 
 claim never uses access.Locked.stocktake except [acceptance.mark_accepted]
 
+// A store's recounts have no bound that fits in a request, so only paged lists may ask for them
+// all.
+claim never uses access.Seen.recounts except [recounts.list_counts, counting.list_shelves]
+
 // A read that grows with the crew's history waits for a slot, which leaves connections for the
 // rest.
 claim before access.recent_work(_, _) inside slots.run_when_free { true }

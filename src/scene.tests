@@ -2,7 +2,8 @@
 import json
 import keys { FakeKeys }
 import sql
-import server/db { Schema }
+import server/db { Schema, Tx }
+import server/row
 import server/scenarios { Reply, TestClient, as_user }
 import server/test_db
 import ./database
@@ -118,3 +119,35 @@ pub fn Crew.audit(self, path: Str, units: Int) {
 }
 
 pub fn Crew.accept(self, path: Str) -> Reply { @sue.post("{path}/acceptance", "") }
+
+// Adds a store whose shelves are all counted and sampled, more quickly than the routes could.
+pub fn add_store(id: Int, departments: Int, shelves: Int) {
+  _ = db.execute("""
+    insert into stocktake (store, day, client_id, tolerance_percent)
+    values ('High Street', current_date, 1, 2)
+    """)
+  _ = db.execute("""
+    insert into department (stocktake_id, name, goods, shelves, required_sample)
+    select {id}, 'D' || n, 'grocery', {shelves}, {shelves} from generate_series(1, {departments}) n
+    """)
+  _ = db.execute("""
+    insert into shelf (stocktake_id, department_id, label)
+    select stocktake_id, id, name || '-' || n from department, generate_series(1, {shelves}) n
+    where stocktake_id = {id} order by id
+    """)
+  _ = db.execute("""
+    insert into shelf_count
+      (stocktake_id, department_id, shelf_id, counter_id, units, seconds, is_drawn)
+    select stocktake_id, department_id, id, 1, 100, 60, true from shelf where stocktake_id = {id}
+    """)
+  _ = db.execute("""
+    insert into recount (stocktake_id, count_id, auditor_id, kind, units)
+    select stocktake_id, id, 1, 'random', 100 from shelf_count where stocktake_id = {id}
+    """)
+}
+
+pub fn rows_read(edit tx: Tx) -> Int {
+  row.required(
+    tx.one<Int>("select sum(seq_tup_read + idx_tup_fetch)::bigint from pg_stat_xact_user_tables")
+  )
+}
