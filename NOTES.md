@@ -9,7 +9,6 @@
 - **May counters see which shelves were drawn?** They can, once their figures are final, so they could restock one to match before it's recounted. The alternative is to show `to_recount` only to auditors and supervisors.
 - **May auditors know that a department was restarted?** They do, which tells them that its first count was over the tolerance, though no figure.
 - **Should recounts on suspicion flag a department?** They don't, however much they find. It can't then be restarted, and the client sees only how far the corrected total has moved. The alternative is to list it to recount, with no effect on the estimate.
-- **Should recounts on suspicion have a limit?** They have none. With 1 million in one store its summary takes about a second. With 2 million, as from a scanner that loops for hours, reading the store runs out of memory, so it can't be summarized or accepted. The alternative is a limit for each shelf.
 - **Will an accepted store ever have to be erased?** Postgres refuses that, unless its rules are dropped first.
 
 ## Rules that must always hold
@@ -20,6 +19,7 @@
 5. Nobody chooses which shelves are sampled, and an auditor never sees the figure that they're checking.
 6. Once a store is accepted, its figures never change.
 7. A client sees only their own stores, and no reply tells a counter whose the other standings are.
+8. Nothing that auditors send can leave a store too large to summarize or accept.
 
 ## Other rules
 - One server has one crew, and all of its members see every store's layout. An account has one role for good.

@@ -34,7 +34,7 @@ pub fn load(edit tx: Tx, seen: Seen) -> List<(Plan, Department)> {
     }
   }
 
-  recounted = recounts.by_count(edit tx, seen.recounts())
+  recounted = recounts.by_count(edit tx, seen.deciding_recounts())
   counts = tx.all<StoredCount>("select id, department_id, units from {seen.counts()}")
   assemble(stocktakes.plans(edit tx, seen), counts, recounted)
 }

@@ -11,6 +11,7 @@ import server/db { Tx }
 import server/http { SignedIn, Staff }
 import server/tables
 import server/verbs { NoDatabase }
+import ./tally { Kind, Units }
 import ./verdict { Tolerance }
 
 // ## Callers
@@ -178,6 +179,26 @@ pub fn Seen.recounts(self) -> sql.Rows<Recounts> {
   Recounts.rows().where("stocktake_id = {@stocktake.id}").read_only()
 }
 
+pub data StoredRecount is Row { id: Int, count_id: Int, kind: Kind, units: Units }
+
+// Picks out one count's recounts. Only the index on (count_id, id) gives this order. With `=`,
+// Postgres may go through all recounts by id, if it has seen that most are of one count.
+const newest_first: Sql = """
+  where recount.count_id between shelf_count.id and shelf_count.id
+  order by recount.count_id desc, recount.id desc
+  """
+
+// The random recount and the latest one of each count that stands. No other affects a figure
+// (`tally.two_recounts_decide`).
+pub fn Seen.deciding_recounts(self) -> sql.Rows<StoredRecount> {
+  """
+    select found.id, found.count_id, found.kind, found.units from {@counts()}, lateral (
+      (select * from {Recounts.rows()} {newest_first} limit 1)
+      union select * from {Recounts.rows()}
+        where recount.count_id = shelf_count.id and recount.kind = 'random') found
+    """
+}
+
 // A stocktake that this transaction has locked, and that hasn't been accepted. Its rows can only be
 // written through this, so its writers take turns, and what one of them has checked is still true
 // when it commits.
@@ -239,8 +260,7 @@ pub fn recent_work(_: Caller<Ranked>, period: Duration) -> sql.Rows<Work> {
   """
     select department.goods, shelf_count.counter_id, shelf_count.seconds,
       coalesce(
-        (select latest.units from {Recounts.rows()} latest
-          where latest.count_id = shelf_count.id order by latest.id desc limit 1),
+        (select recount.units from {Recounts.rows()} {newest_first} limit 1),
         shelf_count.units) as units,
       recount.units as sampled_units, abs(shelf_count.units - recount.units) as error
     from {Counts.rows()}

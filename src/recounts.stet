@@ -6,7 +6,7 @@ import server/db { Page, Tx }
 import server/http { Created }
 import server/owned
 import server/verbs { Verbs }
-import ./access { Auditors, Caller, Seen, Supervisors }
+import ./access { Auditors, Caller, Seen, StoredRecount, Supervisors }
 import ./accounts { Added }
 import ./counting
 import ./stocktakes { Label }
@@ -43,16 +43,14 @@ fn submit_recount(
   Created(added)
 }
 
-data StoredRecount is Row { count_id: Int, kind: Kind, units: Units }
-
 // The recounts of each count, oldest first. They're added under the stocktake's lock, so their ids
 // are in that order.
-pub fn by_count(edit tx: Tx, rows: sql.Rows<access.Recounts>) -> Map<Int, List<Recount>> {
+pub fn by_count(edit tx: Tx, rows: sql.Rows<StoredRecount>) -> Map<Int, List<Recount>> {
   claim if succeeds {
     any Tx.all<StoredRecount>(_, _) returned rows_read { result == group_by_count(rows_read) }
   }
 
-  group_by_count(tx.all<StoredRecount>("select count_id, kind, units from {rows} order by id"))
+  group_by_count(tx.all<StoredRecount>("select * from {rows} stored order by id"))
 }
 
 fn group_by_count(rows: [StoredRecount]) -> Map<Int, List<Recount>> {
@@ -96,7 +94,10 @@ fn list_counts(
   shelves = tx.all<Labeled>("select id, label from {seen.shelves()} where id = any({shelf_ids})")
   labels = Map.of(shelves, shelf => (shelf.id, shelf.label))
   ids = page.items.map(stored => stored.id)
-  recounts = by_count(edit tx, seen.recounts().where("count_id = any({ids})"))
+  recounts = by_count(
+    edit tx,
+    "select id, count_id, kind, units from {seen.recounts()} where count_id = any({ids})",
+  )
   items = page.items.map(stored => {
     count = Count { units: stored.units, recounts: recounts.get(stored.id) else [] }
     Figures {

@@ -80,3 +80,12 @@ spec fn differ_only_on_suspicion(a: Count, b: Count) -> Bool {
     and a.recounts.filter(recount => recount.kind != :suspicion)
       == b.recounts.filter(recount => recount.kind != :suspicion)
 }
+
+// A count's other recounts can be left unread, so long as its random one and its latest are kept.
+pub proof fn two_recounts_decide(whole: Count, kept: Count) {
+  require whole.units == kept.units and whole.recounts.last() == kept.recounts.last()
+  require whole.recounts.filter(recount => recount.kind == :random)
+    == kept.recounts.filter(recount => recount.kind == :random)
+
+  claim whole.total() == kept.total() and whole.sampled_units() == kept.sampled_units()
+}

@@ -59,9 +59,12 @@ def add_store(id, departments, shelves, suspicions):
 
 def check_stuck_scanner():
     add_store(1, 20, 100, "select 1, 95 from generate_series(1, 2000000)")
-    summary = call(ADMIN, "/stocktakes/1/summary")
-    assert summary["corrected_units"] == 199_995 and summary["estimate"]["error_units"] == 0
-    assert call(ADMIN, "/stocktakes/1/departments-to-recount")["items"] == []
+    for _ in ["before Postgres has statistics", "and after"]:
+        summary = call(ADMIN, "/stocktakes/1/summary")
+        assert summary["corrected_units"] == 199_995 and summary["estimate"]["error_units"] == 0
+        assert call(ADMIN, "/stocktakes/1/departments-to-recount")["items"] == []
+        assert call(ADMIN, "/standings/grocery")["items"][0]["units_per_hour"] == 5999
+        run_sql("analyze shelf_count, recount")
     call(ADMIN, "/stocktakes/1/acceptance", {}, 204)
 
 
