@@ -2,7 +2,8 @@
 
 An HTTP service for a traveling stocktaking crew, with its data in Postgres. It estimates a store's
 counting error from random recounts, decides whether the count can be accepted, and ranks counters
-on speed and accuracy. NOTES.md has the open questions and the finer rules.
+on speed and accuracy. Speed goes by the seconds that counters report, which nothing checks.
+NOTES.md has the open questions and the finer rules.
 
 1. A **supervisor** sets out the store's departments and shelves, how many shelves each department
    must have sampled, and the error that the client tolerates.
