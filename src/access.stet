@@ -199,6 +199,16 @@ pub fn Seen.deciding_recounts(self) -> sql.Rows<StoredRecount> {
     """
 }
 
+pub data RecentRecount is Row { id: Int, auditor_id: Int, kind: Kind, units: Units }
+
+pub fn Seen.latest_recounts(self, count_id: Int, most: Int) -> sql.Rows<RecentRecount> {
+  """
+    select found.id, found.auditor_id, found.kind, found.units
+    from {@counts()}, lateral (select * from {Recounts.rows()} {newest_first} limit {most}) found
+    where shelf_count.id = {count_id}
+    """
+}
+
 // A stocktake that this transaction has locked, and that hasn't been accepted. Its rows can only be
 // written through this, so its writers take turns, and what one of them has checked is still true
 // when it commits.

@@ -38,6 +38,9 @@ claim never uses access.Locked.stocktake except [acceptance.mark_accepted]
 // all.
 claim never uses access.Seen.recounts except [recounts.list_counts, counting.list_shelves]
 
+// No other route can add a recount, and so get around their limit.
+claim never uses access.Locked.recounts except [recounts.submit_recount]
+
 // A read that grows with the crew's history waits for a slot, which leaves connections for the
 // rest.
 claim before access.recent_work(_, _) inside slots.run_when_free { true }

@@ -6,7 +6,7 @@ import server/db { Page, Tx }
 import server/http { Created }
 import server/owned
 import server/verbs { Verbs }
-import ./access { Auditors, Caller, Seen, StoredRecount, Supervisors }
+import ./access { Auditors, Caller, RecentRecount, Seen, StoredRecount, Supervisors }
 import ./accounts { Added }
 import ./counting
 import ./stocktakes { Label }
@@ -16,6 +16,8 @@ pub fn add_routes(edit router: http.Router<Text>) {
   router.change("POST /stocktakes/:id/recounts", submit_recount)
   router.query("GET /stocktakes/:id/counts", list_counts)
 }
+
+const max_on_suspicion = 20  // for one count
 
 data NewRecount is Json { shelf: Label, kind: Kind, units: Units }
 data Target is Row { id: Int, is_drawn: Bool }
@@ -32,6 +34,22 @@ fn submit_recount(
     else fail error.conflict("That shelf hasn't been counted.", code: "not_counted")
   if new.kind == :random and not count.is_drawn {
     fail error.conflict("That shelf isn't in the random sample.", code: "not_drawn")
+  }
+
+  if new.kind == :suspicion {
+    // One of these may be the random recount.
+    rows = locked.seen.latest_recounts(count.id, max_on_suspicion + 1)
+    recent = tx.all<RecentRecount>("select * from {rows} recent order by id")
+    if recent.last() is some(latest)
+        and latest.kind == :suspicion
+        and latest.auditor_id == auditor.id
+        and latest.units == new.units {
+      return Created(Added { id: latest.id })
+    }
+
+    if recent.count(recount => recount.kind == :suspicion) >= max_on_suspicion {
+      fail error.conflict("That shelf has had 20 recounts on suspicion.", code: "too_many_recounts")
+    }
   }
 
   added = tx.execute_one<Added>("""

@@ -1,9 +1,13 @@
 import keys
+import random
+import tasks
 import server/db
 import server/scenarios { Reply, TestClient }
 import server/test_db
 import server/two_worlds
-import ./scene { count, count_all, department, hire_crew, is_refused, server_keys, with_server }
+import ./scene {
+  Crew, count, count_all, department, hire, hire_crew, is_refused, server_keys, with_server,
+}
 
 with scenarios
 with Keys, keys.KeyChecks = server_keys()
@@ -110,6 +114,124 @@ test "the database refuses a random recount of a shelf that wasn't drawn" {
         insert into recount (stocktake_id, count_id, auditor_id, kind, units)
         values (1, 1, 5, 'random', 10)
         """) fails error.Error { status: 500, .. }
+    }
+  })
+}
+
+// Returns the path of a store whose one shelf, A1, has been counted as 100.
+fn one_shelf(crew: Crew) -> Text {
+  path = crew.begin([department("A", 1, 1)], tolerance: 1)
+  count_all(crew.ann, path, "A", 1, 100)
+  path
+}
+
+fn stored_recounts(crew: Crew, path: Str) -> Int {
+  crew.sue.get("{path}/counts").int_at("items.0.recounts.size")
+}
+
+fn suspect(auditor: TestClient, path: Str, units: Int) -> Reply {
+  scene.recount(auditor, path, "A1", "suspicion", units)
+}
+
+fn added_id(reply: Reply) -> Int {
+  expect reply.status() == 201
+  reply.int_at("id")
+}
+
+test "a recount on suspicion that's sent 500 times is stored once" {
+  set_time_limit(2m)
+  with_server(() => {
+    crew = hire_crew()
+    path = one_shelf(crew)
+    first = added_id(suspect(crew.al, path, 95))
+    for _ in 1..500 { expect added_id(suspect(crew.al, path, 95)) == first }
+    expect stored_recounts(crew, path) == 1
+
+    expect added_id(suspect(hire("bea", "auditor"), path, 95)) != first
+    expect stored_recounts(crew, path) == 2
+  })
+}
+
+test "a count has 20 recounts on suspicion, and then only its random one" {
+  with_server(() => {
+    crew = hire_crew()
+    path = one_shelf(crew)
+    ids = List.filled_by(20, i => added_id(suspect(crew.al, path, i + 1)))
+    expect is_refused(suspect(crew.al, path, 21), "too_many_recounts")
+    expect crew.client.get("{path}/summary").int_at("corrected_units") == 20
+    expect added_id(suspect(crew.al, path, 20)) == ids[19]
+
+    expect crew.recount(path, "A1", "random", 100).status() == 201
+    expect crew.client.get("{path}/summary").int_at("corrected_units") == 100
+    for units in [20, 100] {
+      expect is_refused(suspect(crew.al, path, units), "too_many_recounts")
+    }
+
+    expect crew.accept(path).status() == 204
+    expect is_refused(suspect(crew.al, path, 21), "already_accepted")
+  })
+}
+
+test "a restart gives a shelf 20 more, and what's refused anyway is no repeat" {
+  with_server(() => {
+    crew = hire_crew()
+    path = one_shelf(crew)
+    crew.audit(path, 50)
+    for units in 1..=20 { expect suspect(crew.al, path, units).status() == 201 }
+    expect crew.sue.post("{path}/departments/1/restart", "").status() == 204
+    expect is_refused(suspect(crew.al, path, 20), "not_counted")
+
+    count_all(crew.ann, path, "A", 1, 100)
+    crew.audit(path, 100)
+    for units in 20..40 { expect suspect(crew.al, path, units).status() == 201 }
+    expect is_refused(suspect(crew.al, path, 40), "too_many_recounts")
+    expect stored_recounts(crew, path) == 21
+    expect crew.accept(path).status() == 204
+    expect is_refused(suspect(crew.al, path, 39), "already_accepted")
+  })
+}
+
+test "recounts that are sent at once are neither stored twice nor over the limit" {
+  with_server(() => {
+    crew = hire_crew()
+    (path, auditors) = (one_shelf(crew), [crew.al, hire("bea", "auditor")])
+    expect Set.of(tasks.map_index(8, _ => added_id(suspect(crew.al, path, 95)))).size == 1
+
+    statuses = tasks.map_index(30, i => suspect(auditors[i % 2], path, i).status())
+    expect statuses.sorted() == List.filled(19, 201) + List.filled(11, 409)
+    expect stored_recounts(crew, path) == 20
+  })
+}
+
+// Two auditors find one of two figures on one of two shelves, so many recounts are repeats, and
+// many miss being one in a single way.
+test "repeats and the limit agree with a plain list of each shelf's recounts" (seed: u32) {
+  set_time_limit(2m)
+  with_server(() => {
+    crew = hire_crew()
+    (path, auditors) = (crew.begin([department("A", 2, 2)]), [crew.al, hire("bea", "auditor")])
+    count_all(crew.ann, path, "A", 2, 100)
+    var rng = random.new(seed), stored = List.filled(2, List<RecentRecount>())
+    for _ in 0..80 {
+      (shelf, auditor_id, units) = (rng.below(2), rng.below(2), 99 + rng.below(2))
+      edit earlier = stored[shelf]
+      is_sampled = earlier.any(each => each.kind == :random)
+      kind: Kind = if not is_sampled and rng.chance(0.05) { :random } else { :suspicion }
+      reply = scene.recount(auditors[auditor_id], path, "A{shelf + 1}", kind.name, units)
+      if earlier.last() is some(last)
+          and last == RecentRecount { id: last.id, auditor_id, kind, units } {
+        expect added_id(reply) == last.id
+      } else if kind == :suspicion and earlier.count(each => each.kind == kind) == 20 {
+        expect is_refused(reply, "too_many_recounts")
+      } else {
+        earlier.push(RecentRecount { id: added_id(reply), auditor_id, kind, units })
+      }
+    }
+
+    listed = crew.sue.get("{path}/counts")
+    for i, recounts in stored {
+      expect listed.json_at("items.{i}.recounts")
+        == json.encode(recounts.map(each => Recount { kind: each.kind, units: each.units }))
     }
   })
 }

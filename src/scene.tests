@@ -64,14 +64,21 @@ pub fn department(name: Str, shelves: Size, required_sample: Int, goods: Str = "
     .finish()
 }
 
-pub fn layout(client_id: Int, departments: [Text], store: Str = "High Street") -> Text {
-  `{"day":"2027-03-01","tolerance_percent":2,`
+pub fn layout(
+  client_id: Int,
+  departments: [Text],
+  store: Str = "High Street",
+  tolerance: Int = 2,
+) -> Text {
+  `{"day":"2027-03-01",`
+    + "\"tolerance_percent\":{tolerance},"
     + "\"store\":\"{store}\",\"client_id\":{client_id},\"departments\":[{departments.join(",")}]}"
 }
 
-// Returns the path of a new stocktake, whose tolerance is 2%.
-pub fn Crew.begin(self, departments: [Text]) -> Text {
-  "/stocktakes/{@sue.post("/stocktakes", layout(@client_id, departments)).int_at("id")}"
+// Returns the path of a new stocktake, whose tolerance is in percent.
+pub fn Crew.begin(self, departments: [Text], tolerance: Int = 2) -> Text {
+  added = @sue.post("/stocktakes", layout(@client_id, departments, tolerance: tolerance))
+  "/stocktakes/{added.int_at("id")}"
 }
 
 pub fn is_refused(reply: Reply, code: Str) -> Bool {
@@ -106,9 +113,13 @@ pub fn Crew.labels(self, path: Str, status: Str) -> List<Text> {
   labels
 }
 
-pub fn Crew.recount(self, path: Str, shelf: Str, kind: Str, units: Int) -> Reply {
+pub fn recount(auditor: TestClient, path: Str, shelf: Str, kind: Str, units: Int) -> Reply {
   body = json.object().put("shelf", shelf).put("kind", kind).put("units", units).finish()
-  @al.post("{path}/recounts", body)
+  auditor.post("{path}/recounts", body)
+}
+
+pub fn Crew.recount(self, path: Str, shelf: Str, kind: Str, units: Int) -> Reply {
+  recount(@al, path, shelf, kind, units)
 }
 
 // Al finds this many units on each shelf that has been drawn.

@@ -1,5 +1,7 @@
 #!/usr/bin/env python3
-"""A store is summarized and accepted, though a scanner once looped on one of its shelves."""
+"""A store is summarized and accepted, however many recounts it has: the most that the limit allows,
+or the millions that a looping scanner could store before there was one.
+"""
 import http.client, json, os, shutil, subprocess, sys, time
 
 ADMIN = "the admin's token for this script"
@@ -49,7 +51,7 @@ def add_store(id, departments, shelves, suspicions):
           end loop;
           alter table recount disable trigger user;
           insert into recount (stocktake_id, auditor_id, kind, count_id, units)
-            select {id}, 1, 'suspicion', * from ({suspicions}) found;
+            select {id}, 2, 'suspicion', * from ({suspicions}) found;
           alter table recount enable trigger user;
           for i in 1..cardinality(keys) loop
             execute format('alter table recount add constraint %I %s', keys[i].conname, definitions[i]);
@@ -57,15 +59,29 @@ def add_store(id, departments, shelves, suspicions):
         end $$""")
 
 
-def check_stuck_scanner():
+def check_stuck_scanner(auditor):
     add_store(1, 20, 100, "select 1, 95 from generate_series(1, 2000000)")
     for _ in ["before Postgres has statistics", "and after"]:
         summary = call(ADMIN, "/stocktakes/1/summary")
         assert summary["corrected_units"] == 199_995 and summary["estimate"]["error_units"] == 0
         assert call(ADMIN, "/stocktakes/1/departments-to-recount")["items"] == []
         assert call(ADMIN, "/standings/grocery")["items"][0]["units_per_hour"] == 5999
+
+        recount = {"shelf": "D1-1", "kind": "suspicion", "units": 95}
+        assert call(auditor, "/stocktakes/1/recounts", recount, 201)["id"] == 2_000_020
+        assert call(auditor, "/stocktakes/1/recounts", recount | {"units": 96}, 409)["code"] == "too_many_recounts"
+        call(auditor, "/stocktakes/1/recounts", recount | {"shelf": "D1-2", "units": 100}, 201)
         run_sql("analyze shelf_count, recount")
     call(ADMIN, "/stocktakes/1/acceptance", {}, 204)
+
+
+def check_largest_store():
+    add_store(2, 200, 100, """
+        select id, 130 - n from generate_series(1, 20) n, shelf_count where stocktake_id = 2 order by n""")
+    assert call(ADMIN, "/stocktakes/2/summary")["corrected_units"] == 20_000 * 110
+    assert call(ADMIN, "/stocktakes/2/departments-to-recount")["items"] == []
+    assert len(call(ADMIN, "/stocktakes/2/counts?limit=1000")["items"][999]["recounts"]) == 20
+    call(ADMIN, "/stocktakes/2/acceptance", {}, 204)
 
 
 def wait_until_up():
@@ -85,7 +101,9 @@ if not shutil.which("psql"):
 server = subprocess.Popen([os.environ["PROGRAM"]], env=os.environ | {"ADMIN_TOKEN": ADMIN})
 try:
     wait_until_up()
-    check_stuck_scanner()
+    call(ADMIN, "/accounts", {"name": "al", "role": "auditor"}, 201)
+    check_stuck_scanner(call(ADMIN, "/accounts/2/token", {}, 201)["token"])
+    check_largest_store()
 finally:
     server.terminate()
     server.wait()
