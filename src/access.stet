@@ -179,6 +179,16 @@ pub fn Seen.recounts(self) -> sql.Rows<Recounts> {
   Recounts.rows().where("stocktake_id = {@stocktake.id}").read_only()
 }
 
+// The counts that were drawn, and still need their random recount. A counter is shown none, or they
+// could tidy just those shelves to match their figures.
+pub fn Seen.counts_to_recount(self, caller: Caller<Crew>) -> sql.Rows<Counts> {
+  if caller.role == :counter { return @counts().where("false") }
+  @counts().where("""
+    shelf_count.is_drawn and shelf_count.id not in (
+      select recount.count_id from {@recounts()} where recount.kind = 'random')
+    """)
+}
+
 pub data StoredRecount is Row { id: Int, count_id: Int, kind: Kind, units: Units }
 
 // Picks out one count's recounts. Only the index on (count_id, id) gives this order. With `=`,

@@ -98,10 +98,7 @@ fn list_shelves(
   var rows: sql.Rows<Progress> = """
     select id, department_id, label,
       case when id not in (select shelf_count.shelf_id from {seen.counts()}) then 'to_count'
-        when id in (
-          select shelf_count.shelf_id from {seen.counts()}
-          where shelf_count.is_drawn and shelf_count.id not in (
-            select recount.count_id from {seen.recounts()} where recount.kind = 'random'))
+        when id in (select shelf_count.shelf_id from {seen.counts_to_recount(caller)})
         then 'to_recount'
         else 'done' end as status
     from {seen.shelves()}

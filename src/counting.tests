@@ -1,8 +1,11 @@
 import keys
 import tasks
-import server/scenarios
+import server/db
+import server/scenarios { Reply, TestClient }
+import server/test_db
+import server/two_worlds
 import ./scene {
-  count, count_all, department, hire, hire_crew, is_refused, server_keys, with_server,
+  admin, count, count_all, department, hire, hire_crew, is_refused, server_keys, with_server,
 }
 
 with scenarios
@@ -39,6 +42,73 @@ test "a department's sample is drawn by its last count" {
     drawn = crew.labels(path, "to_recount")
     expect drawn.size == 3 and drawn.all(label => label.starts_with("A"))
     expect crew.al.get("{path}/shelves?department_id=2").int_at("items.size") == 2
+  })
+}
+
+fn statuses_shown(to: TestClient, path: Str) -> List<Text> {
+  reply = to.get(path)
+  List.filled_by(reply.int_at("items.size"), i => reply.text_at("items.{i}.status")).sorted()
+}
+
+test "to a counter, every counted shelf is done" {
+  with_server(() => {
+    crew = hire_crew()
+    path = crew.begin([department("A", 5, 1)], tolerance: 1)
+    count_all(crew.ann, path, "A", 5, 100)
+    for query in ["", "?status=done"] {
+      expect statuses_shown(crew.ann, "{path}/shelves{query}") == List.filled(5, "done")
+    }
+
+    expect statuses_shown(crew.ann, "{path}/shelves?status=to_recount").is_empty()
+    for other in [crew.al, crew.sue, admin()] {
+      expect statuses_shown(other, "{path}/shelves")
+        == ["done", "done", "done", "done", "to_recount"]
+    }
+  })
+}
+
+// Puts these shelves in place of department A's sample.
+fn redraw(crew: scene.Crew, path: Str, labels: [Text]) -> Reply {
+  with db.Pool = db.new_pool(), db.Db = test_db.of_scene() {
+    _ = db.execute("""
+      update shelf_count set is_drawn = shelf_id in (select id from shelf where label = any({labels}))
+      where department_id = 1
+      """)
+  }
+
+  crew.al.get("{path}/shelves")
+}
+
+// The two draws have only A3 in common. Department A is partly recounted, and B isn't finished.
+test "no reply to a counter depends on which shelves are still to be recounted" {
+  set_time_limit(5m)
+  two_worlds.run(with_server, worlds => {
+    (crew, bo) = (hire_crew(), hire("bo", "counter"))
+    path = crew.begin([department("A", 5, 3), department("B", 2, 1)])
+    count_all(crew.ann, path, "A", 3, 100)
+    for shelf in ["A4", "A5", "B1"] { _ = count(bo, path, shelf, 90) }
+
+    _ = worlds.secretly_either(
+      owner: crew.al,
+      outsiders: [crew.ann],
+      () => redraw(crew, path, ["A1", "A2", "A3"]),
+      () => redraw(crew, path, ["A3", "A4", "A5"]),
+    )
+    expect crew.recount(path, "A3", "random", 101).status() == 201
+    expect crew.recount(path, "A2", "suspicion", 102).status() == 201
+    expect is_refused(count(crew.ann, path, "A1", 100), "already_counted")
+    expect scene.recount(crew.ann, path, "A1", "random", 100).status() == 403
+    for action in ["acceptance", "departments/1/restart"] {
+      expect crew.ann.post("{path}/{action}", "").status() == 403
+    }
+
+    for status in ["to_count", "to_recount", "done"] {
+      worlds.also_get(
+        ["", "&limit=1", "&department_id=1"].map(rest => "{path}/shelves?status={status}{rest}")
+      )
+    }
+
+    worlds.also_get(["/standings/grocery"])
   })
 }
 
