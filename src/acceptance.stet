@@ -90,6 +90,7 @@ pub data DepartmentSummary {
   sampled_shelves: Int,
   counted_units: Int,
   corrected_units: Int,
+  found_error_units: Int,
   estimate: Estimate?,
 }
 
@@ -102,6 +103,7 @@ pub fn summarize(plan: Plan, department: Department) -> DepartmentSummary {
   claim result.sampled_shelves == verdict.sampled_shelves(department)
   claim result.counted_units == counts.sum(count => count.units)
   claim result.corrected_units == counts.sum(count => count.total())
+  claim result.found_error_units == tally.found_error(counts)
 
   DepartmentSummary {
     plan: Flat(plan),
@@ -109,6 +111,7 @@ pub fn summarize(plan: Plan, department: Department) -> DepartmentSummary {
     sampled_shelves: tally.sample_of(department.counts).size,
     counted_units: department.counts.sum(count => Int(count.units)),
     corrected_units: department.counts.sum(count => Int(count.total())),
+    found_error_units: tally.found_error(department.counts),
     estimate: department.estimate(),
   }
 }
@@ -120,6 +123,7 @@ data Summary {
   estimate: Estimate?,
   counted_units: Int,
   corrected_units: Int,
+  found_error_units: Int,
   departments: List<DepartmentSummary>,
 }
 
@@ -143,6 +147,7 @@ fn summarize_store(stocktake: Stocktake, loaded: [(Plan, Department)]) -> Summar
   claim every i in 0..loaded.size { result.departments[i] == summarize(loaded[i].0, loaded[i].1) }
   claim result.counted_units == result.departments.sum(each => each.counted_units)
   claim result.corrected_units == result.departments.sum(each => each.corrected_units)
+  claim result.found_error_units == result.departments.sum(each => each.found_error_units)
 
   decided = verdict.judge(loaded.map(each => each.1), stocktake.tolerance_percent)
   departments = loaded.map(((plan, department)) => summarize(plan, department))
@@ -153,6 +158,7 @@ fn summarize_store(stocktake: Stocktake, loaded: [(Plan, Department)]) -> Summar
     estimate: decided.estimate,
     counted_units: departments.sum(department => department.counted_units),
     corrected_units: departments.sum(department => department.corrected_units),
+    found_error_units: departments.sum(department => department.found_error_units),
     departments,
   }
 }

@@ -40,7 +40,7 @@ test "a night's count, from the first shelf to acceptance" {
     expect summary.int_at("counted_units") == 1200 and summary.int_at("corrected_units") == 1200
     expect summary.json_at("departments.1")
       == `{"id":2,"name":"B","goods":"grocery","shelves":2,"required_sample":2,"counted_shelves":2,`
-        + `"sampled_shelves":2,"counted_units":200,"corrected_units":200,`
+        + `"sampled_shelves":2,"counted_units":200,"corrected_units":200,"found_error_units":20,`
         + `"estimate":{"error_units":20,"error_percent":10.00}}`
     expect hire("rival", "client").get("{path}/summary").status() == 404
     for other in [crew.ann, crew.al] { expect other.get("{path}/summary").status() == 403 }
@@ -65,6 +65,25 @@ test "recounts on suspicion correct the totals, and leave the estimate alone" {
     expect after.int_at("counted_units") == 400 and after.int_at("corrected_units") == 5300
     expect after.json_at("obstacles") == `["over_tolerance"]`
     expect is_refused(crew.accept(path), "over_tolerance")
+  })
+}
+
+test "errors that are found on suspicion show in the summary, though the totals agree" {
+  with_server(() => {
+    crew = hire_crew()
+    path = crew.begin([department("A", 5, 1)], tolerance: 1)
+    count_all(crew.ann, path, "A", 5, 100)
+    expect crew.client.get("{path}/summary").int_at("found_error_units") == 0
+    crew.suspect_others(path, [160, 40, 150, 50])
+    crew.audit(path, 100)
+
+    summary = crew.client.get("{path}/summary")
+    expect summary.int_at("counted_units") == 500 and summary.int_at("corrected_units") == 500
+    expect summary.json_at("estimate") == `{"error_units":0,"error_percent":0.00}`
+    expect summary.json_at("acceptable") == "true"
+    expect summary.int_at("found_error_units") == 220
+    expect summary.int_at("departments.0.found_error_units") == 220
+    expect crew.accept(path).status() == 204
   })
 }
 

@@ -81,7 +81,11 @@ fn Tour.compare_summary(self) {
       == each.counts.sum(count => Int(count.units))
     expect summary.int_at("departments.{i}.corrected_units")
       == each.counts.sum(count => Int(count.total()))
+    expect summary.int_at("departments.{i}.found_error_units") == tally.found_error(each.counts)
   }
+
+  expect summary.int_at("found_error_units")
+    == tally.found_error(@work.filter(work => work.stands).map(work => work.count))
 }
 
 data Figures is json.Json {

@@ -129,6 +129,14 @@ pub fn Crew.audit(self, path: Str, units: Int) {
   }
 }
 
+// Al finds these figures on suspicion, one on each of the first shelves that are done.
+pub fn Crew.suspect_others(self, path: Str, found: [Int]) {
+  shelves = @labels(path, "done")
+  for i, units in found {
+    expect @recount(path, shelves[i], "suspicion", units).status() == 201
+  }
+}
+
 pub fn Crew.accept(self, path: Str) -> Reply { @sue.post("{path}/acceptance", "") }
 
 // Adds a store whose shelves are all counted and sampled, more quickly than the routes could.

@@ -33,6 +33,19 @@ pub fn Count.sampled_units(self) -> Units? {
   @recounts.first_where(recount => recount.kind == :random)?.units
 }
 
+// How far the counters' figures are from the corrected totals, after recounts of either kind.
+pub fn found_error(counts: [Count]) -> Int {
+  claim result
+    == counts.sum(count => max(count.units - count.total(), 0))
+      + counts.sum(count => max(count.total() - count.units, 0))
+
+  // No shelf's correction is hidden by another's, and nothing is found without a recount.
+  claim every count in counts { (count.units - count.total()).abs() <= result }
+  claim if counts.all(count => count.recounts.is_empty()) { result == 0 }
+
+  counts.sum(count => (count.units - count.total()).abs())
+}
+
 // What a department's random recounts found. `error` is how many units the counters were out by.
 pub data Sample { size: Size, units: TotalUnits, error: TotalUnits }
 

@@ -19,3 +19,9 @@ test "a correction before or after the random recount doesn't hide the counter's
 }
 
 expect sample_of([]) == Sample { size: 0, units: 0, error: 0 }
+
+test "found errors add up, and go by each shelf's latest recount" {
+  over = Count { units: 100, recounts: [random(70), suspicion(90)] }
+  under = Count { units: 100, recounts: [suspicion(5), random(110)] }
+  expect found_error([over, under, Count { units: 7 }]) == 20
+}

@@ -124,6 +124,7 @@ def check_a_night(supervisor, client_id, client, department_count, shelf_count):
     assert summary["estimate"] == {"error_units": math.ceil(error), "error_percent": percent(error, units)}
     assert summary["counted_units"] == sum(counted.values())
     assert summary["corrected_units"] == sum(corrected.values())
+    assert summary["found_error_units"] == sum(abs(counted[shelf] - corrected[shelf]) for shelf in actual)
 
     standings = timed(supervisor, "/standings/grocery")["items"]
     assert len(standings) == len(counters)
