@@ -1,4 +1,4 @@
-// The departments whose error is over the tolerance, and counting one of them again.
+// The departments whose estimated or found error is over the tolerance, and counting one again.
 import error
 import json { Json }
 import server/db { Tx }
@@ -31,18 +31,27 @@ fn to_recount(loaded: [(Plan, Department)], tolerance: Tolerance) -> List<Depart
       .map(each => acceptance.summarize(each.0, each.1)),
   )
 
-  // Those that add the most to the store's error come first.
+  // Those with the most miscounted units come first, whether those were estimated or found. Ties
+  // go by id, which is the layout's order.
   claim every i in 1..result.size {
-    result[i - 1].estimate is some(earlier)
-      and result[i].estimate is some(later)
-      and earlier.error_units >= later.error_units
+    (earlier, later) = (result[i - 1], result[i])
+    miscounted(earlier) > miscounted(later)
+      or (miscounted(earlier) == miscounted(later) and earlier.plan.value.id <= later.plan.value.id)
   }
 
   var items = loaded
     .filter(((_, department)) => department.needs_recount(tolerance))
     .map(((plan, department)) => acceptance.summarize(plan, department))
-  items.sort_by(item => -(item.estimate else panic("it's over by its estimate")).error_units)
+  items.sort_by(item => (-miscounted(item), item.plan.value.id))
   items
+}
+
+fn miscounted(listed: DepartmentSummary) -> Int {
+  claim listed.estimate is some(found)
+    and result == max(found.error_units, listed.found_error_units)
+
+  estimate = listed.estimate else panic("a department is only listed once its sample is in")
+  max(estimate.error_units, listed.found_error_units)
 }
 
 // A bad sample can only be put aside by counting every shelf again, for a new draw. And a sample

@@ -1,7 +1,7 @@
 import keys
 import tasks
 import server/scenarios
-import ./scene { count_all, department, hire_crew, is_refused, server_keys, with_server }
+import ./scene { Crew, count_all, department, hire_crew, is_refused, server_keys, with_server }
 
 with scenarios
 with Keys, keys.KeyChecks = server_keys()
@@ -50,5 +50,76 @@ test "a restarted department needs every shelf counted again, and a new sample" 
     summary = crew.client.get("{path}/summary")
     expect summary.json_at("estimate") == `{"error_units":3,"error_percent":0.75}`
     expect summary.int_at("counted_units") == 403 and summary.int_at("corrected_units") == 401
+  })
+}
+
+// Returns the path of a store whose tolerance is 1%, and whose shelves were all counted as 100.
+fn counted_store(crew: Crew, names: [Str], shelves: Size) -> Text {
+  path = crew.begin(names.map(name => department(name, shelves, 1)), tolerance: 1)
+  for name in names { count_all(crew.ann, path, name, shelves, 100) }
+  path
+}
+
+// Each department to recount, with its estimate's `error_units` and its `found_error_units`.
+fn listed(crew: Crew, path: Str) -> List<(Text, Int, Int)> {
+  reply = crew.sue.get("{path}/departments-to-recount")
+  List.filled_by(
+    reply.int_at("items.size"),
+    i => (
+      reply.text_at("items.{i}.name"),
+      reply.int_at("items.{i}.estimate.error_units"),
+      reply.int_at("items.{i}.found_error_units"),
+    ),
+  )
+}
+
+fn found_in_store(crew: Crew, path: Str) -> Int {
+  crew.client.get("{path}/summary").int_at("found_error_units")
+}
+
+test "errors that are found on suspicion list a department, once its sample is in" {
+  with_server(() => {
+    crew = hire_crew()
+    path = counted_store(crew, ["A"], 5)
+    crew.suspect_others(path, [160, 40, 150, 50])
+    expect found_in_store(crew, path) == 220 and listed(crew, path).is_empty()
+    expect is_refused(crew.sue.post("{path}/departments/1/restart", ""), "no_recount_needed")
+
+    crew.audit(path, 100)
+    expect listed(crew, path) == [("A", 0, 220)]
+    expect crew.sue.post("{path}/departments/1/restart", "").status() == 204
+    expect found_in_store(crew, path) == 0 and listed(crew, path).is_empty()
+  })
+}
+
+test "a found error of exactly the tolerance's share of the corrected total isn't over" {
+  with_server(() => {
+    crew = hire_crew()
+    path = counted_store(crew, ["A"], 4)
+    second = crew.labels(path, "done")[1]
+    crew.suspect_others(path, [102, 98])
+    crew.audit(path, 100)
+    expect found_in_store(crew, path) == 4 and listed(crew, path).is_empty()
+
+    _ = crew.recount(path, second, "suspicion", 97)
+    expect listed(crew, path) == [("A", 0, 5)]
+    _ = crew.recount(path, second, "suspicion", 100)
+    expect found_in_store(crew, path) == 2 and listed(crew, path).is_empty()
+  })
+}
+
+test "the list goes by the larger of the estimated and the found error, and then by the layout" {
+  with_server(() => {
+    crew = hire_crew()
+    path = counted_store(crew, ["Tins", "Dairy"], 5)
+    (drawn, suspected) = (crew.labels(path, "to_recount"), crew.labels(path, "done")[7])
+    _ = crew.recount(path, drawn[0], "random", 90)
+    _ = crew.recount(path, drawn[1], "random", 100)
+    _ = crew.recount(path, suspected, "suspicion", 160)
+    expect listed(crew, path) == [("Dairy", 0, 60), ("Tins", 50, 10)]
+    expect found_in_store(crew, path) == 70
+
+    _ = crew.recount(path, suspected, "suspicion", 150)
+    expect listed(crew, path) == [("Tins", 50, 10), ("Dairy", 0, 50)]
   })
 }

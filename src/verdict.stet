@@ -1,7 +1,7 @@
 // Decides whether a store's count can be accepted, and which departments to count again.
 import json { Json }
 import ./estimate { Estimate, Percent, Stratum, is_exact_alone, is_rounded_up, stays_within }
-import ./tally { Count, Shelves, sample_of }
+import ./tally { Count, Shelves, found_error, sample_of }
 
 // The largest error that a client accepts.
 pub type Tolerance = Percent where 0 <= it < 100
@@ -46,21 +46,29 @@ pub fn Department.estimate(self) -> Estimate? {
   estimate.estimate([try @stratum()])
 }
 
-// A department is judged only by its whole sample.
+// A department is judged only once its whole sample is in. It then goes by that sample, and also by
+// all that its recounts have found.
 pub fn Department.needs_recount(self, tolerance: Tolerance) -> Bool {
-  claim result == (sampled_shelves(self) >= @required_sample and is_over(@counts, tolerance))
+  claim result
+    == (sampled_shelves(self) >= @required_sample
+      and (is_over(@counts, tolerance) or has_found_too_much(@counts, tolerance)))
 
   if not @is_sampled() { return false }
   found = @estimate() else panic("a department requires at least one sampled shelf")
+  corrected = @counts.sum(count => Int(count.total()))
 
   // Rounding the percentage up never moves it across the tolerance.
   proof is_exact_alone(@stratum() else never, tolerance.units)
-  found.error_percent > tolerance
+  found.error_percent > tolerance or 10_000 * found_error(@counts) > tolerance.units * corrected
 }
 
 // Within one department, every recount has the same weight.
 spec fn is_over(counts: [Count], tolerance: Tolerance) -> Bool {
   10_000 * sample_of(counts).error > tolerance.units * sample_of(counts).units
+}
+
+spec fn has_found_too_much(counts: [Count], tolerance: Tolerance) -> Bool {
+  10_000 * found_error(counts) > tolerance.units * counts.sum(count => count.total())
 }
 
 pub type Obstacle = uncounted_shelves | short_sample | over_tolerance

@@ -39,3 +39,22 @@ test "a store can pass though one department is over" {
   poor = sampled_as(103, 100)
   expect judge([poor, sampled_as(100, 100)], 1).can_accept() and poor.needs_recount(1)
 }
+
+// The sample is right, and the third shelf was counted as `counted` and found to have `found`.
+fn corrected(counted: tally.Units, found: tally.Units) -> Department {
+  suspected = Count { units: counted, recounts: [Recount { kind: :suspicion, units: found }] }
+  three_shelves([recounted(:random, 100), recounted(:random, 100), suspected])
+}
+
+test "a found error is a share of the corrected total, and is never an obstacle" {
+  expect not corrected(97, 100).needs_recount(1) and corrected(100, 97).needs_recount(1)
+  expect corrected(100, 101).needs_recount(0) and not corrected(100, 100).needs_recount(0)
+  expect judge([corrected(1_000_000, 0)], 0) == judge([sampled_as(100, 100)], 0)
+}
+
+test "any error that's found in a department with no units is over the tolerance" {
+  empty = Count { units: 0, recounts: [Recount { kind: :random, units: 0 }] }
+  emptied = Count { units: 1, recounts: [Recount { kind: :suspicion, units: 0 }] }
+  expect three_shelves([empty, empty, emptied]).needs_recount(99.99)
+  expect not three_shelves([empty, empty, empty]).needs_recount(0)
+}

@@ -79,7 +79,8 @@ def check_largest_store():
     add_store(2, 200, 100, """
         select id, 130 - n from generate_series(1, 20) n, shelf_count where stocktake_id = 2 order by n""")
     assert call(ADMIN, "/stocktakes/2/summary")["corrected_units"] == 20_000 * 110
-    assert call(ADMIN, "/stocktakes/2/departments-to-recount")["items"] == []
+    listed = call(ADMIN, "/stocktakes/2/departments-to-recount")["items"]
+    assert [(each["name"], each["found_error_units"]) for each in listed] == [(f"D{n}", 1000) for n in range(1, 201)]
     assert len(call(ADMIN, "/stocktakes/2/counts?limit=1000")["items"][999]["recounts"]) == 20
     call(ADMIN, "/stocktakes/2/acceptance", {}, 204)
 
