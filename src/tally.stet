@@ -88,7 +88,7 @@ pub proof fn suspicion_never_enters_the_sample(a: [Count], b: [Count]) {
   claim sample_of(a) == sample_of(b)
 }
 
-spec fn differ_only_on_suspicion(a: Count, b: Count) -> Bool {
+pub spec fn differ_only_on_suspicion(a: Count, b: Count) -> Bool {
   a.units == b.units
     and a.recounts.filter(recount => recount.kind != :suspicion)
       == b.recounts.filter(recount => recount.kind != :suspicion)

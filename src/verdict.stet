@@ -143,3 +143,33 @@ pub proof fn a_refused_store_has_a_department_to_recount(
 
   stays_within(strata_of(departments), tolerance.units)
 }
+
+// Whatever is found on suspicion, a store has the same estimate and the same obstacles.
+pub proof fn suspicion_never_changes_a_verdict(
+  a: [Department],
+  b: [Department],
+  tolerance: Tolerance,
+) {
+  require a.size == b.size
+  require every i in 0..a.size { differ_only_on_suspicion(a[i], b[i]) }
+
+  claim if judge(a, tolerance) returns first {
+    if judge(b, tolerance) returns second { first == second }
+  }
+
+  prove every i in 0..a.size { sample_of(a[i].counts) == sample_of(b[i].counts) } by {
+    tally.suspicion_never_enters_the_sample(a[i].counts, b[i].counts)
+  }
+
+  prove every i in 0..a.size { a[i].stratum() == b[i].stratum() }
+  prove strata_of(a) == strata_of(b)
+  prove a.all(each => each.is_counted()) == b.all(each => each.is_counted())
+  prove a.all(each => each.is_sampled()) == b.all(each => each.is_sampled())
+}
+
+spec fn differ_only_on_suspicion(a: Department, b: Department) -> Bool {
+  a.shelves == b.shelves
+    and a.required_sample == b.required_sample
+    and a.counts.size == b.counts.size
+    and every i in 0..a.counts.size { tally.differ_only_on_suspicion(a.counts[i], b.counts[i]) }
+}
