@@ -7,7 +7,8 @@ NOTES.md has the open questions and the finer rules.
 
 1. A **supervisor** sets out the store's departments and shelves, how many shelves each department
    must have sampled, and the error that the client tolerates.
-2. **Counters** submit each shelf's total. A department's last count draws its random sample.
+2. **Counters** submit each shelf's total. A department's last count draws its random sample, which
+   they aren't shown.
 3. **Auditors** recount the drawn shelves, and any that they suspect, without seeing the first count.
 4. The supervisor restarts departments that are over the tolerance, or accepts the store. The
    **client** reads the summary.
@@ -15,6 +16,11 @@ NOTES.md has the open questions and the finer rules.
 A random recount stands for `shelves / sampled shelves` of its department. With those weights,
 
     error_percent = 100 × Σ weight × |counted − recounted| / Σ weight × recounted
+
+Recounts on suspicion stay out of that. What recounts of both kinds have corrected is shown beside
+it, with no weights, and can send a department back but never stops acceptance:
+
+    found_error_units = Σ |counted − corrected|
 
 ## Running it
 
@@ -62,13 +68,13 @@ The admin can do all that a supervisor can. The crew is everyone but clients.
 | `GET /accounts` | supervisor | Lists the accounts |
 | `POST /stocktakes` | supervisor | Sets out a store |
 | `GET /stocktakes`, `/stocktakes/:id` | crew, its client | Lists the stores, or shows one's departments |
-| `GET /stocktakes/:id/shelves` | crew | Lists shelves, by `department_id` or by `status`: `to_count`, `to_recount` or `done` |
+| `GET /stocktakes/:id/shelves` | crew | Lists shelves, by `department_id` or by `status`: `to_count`, `to_recount` or `done`. To a counter, every counted shelf is `done` |
 | `POST /stocktakes/:id/counts` | counter | Submits a shelf's total |
-| `POST /stocktakes/:id/recounts` | auditor | Submits a recount, whose `kind` is `random` or `suspicion` |
+| `POST /stocktakes/:id/recounts` | auditor | Submits a recount, whose `kind` is `random` or `suspicion`. A count may have 20 on suspicion, and a repeat of its latest adds nothing |
 | `GET /stocktakes/:id/counts` | supervisor | Lists each shelf's count, recounts and corrected total |
-| `GET /stocktakes/:id/departments-to-recount` | supervisor | Lists those over the tolerance, with the most miscounted units first |
+| `GET /stocktakes/:id/departments-to-recount` | supervisor | Lists those whose estimated or found error is over the tolerance, with the most miscounted units first |
 | `POST /stocktakes/:id/departments/:department_id/restart` | supervisor | Has one of those counted and sampled afresh |
-| `GET /stocktakes/:id/summary` | supervisor, its client | Shows the totals, the estimates and any `obstacles`: `uncounted_shelves`, `short_sample` or `over_tolerance` |
+| `GET /stocktakes/:id/summary` | supervisor, its client | Shows the totals, the found errors, the estimates and any `obstacles`: `uncounted_shelves`, `short_sample` or `over_tolerance` |
 | `POST /stocktakes/:id/acceptance` | supervisor | Accepts the count for good, or answers 409 with the first obstacle as its `code` |
 | `GET /standings`, `/standings/:goods` | counter, supervisor | Lists kinds of goods, or ranks one's counters, over the last 30 `days` (1 to 366) |
 | `GET /healthz` | anyone | Says whether the server is up |
@@ -81,10 +87,14 @@ always ends the account's current one, even if that was issued after the first t
 
 **Proved,** for any rows that the database returns:
 - Each department gets its own counts, and each count its own recounts, with none lost or repeated.
+- A count's random recount and its latest one give the same total and sample as all of its recounts.
+  That just those two are read is only tested.
 - A department's sampled error is its overcounts plus its undercounts. A store's estimate has at
   least all of its departments' sampled errors, and is zero only if they all are.
-- Recounts on suspicion never change a department's sample, which is all that the estimate takes
-  from its counts. A shelf's total is its latest recount of either kind.
+- Recounts on suspicion never change a department's sample, or a store's estimate or obstacles. A
+  shelf's total is its latest recount of either kind.
+- A department's found error is its corrections upward plus those downward, so none hides another.
+  It's zero before any recount, and the store's is the sum of its departments'.
 - The estimate, of a store or of one department, is the exact weighted figure, rounded up once.
 - A store is acceptable exactly when every shelf is counted, every department has its required
   random recounts, and the estimate is within the tolerance. Each of those that fails is listed as
@@ -92,9 +102,10 @@ always ends the account's current one, even if that was issued after the first t
 - A store is accepted only after that verdict on all of its departments, by its own tolerance, in
   the same transaction. The route locks the store before it reads them, and a verdict that passes
   always leads it to accept.
-- A department needs a recount exactly when its whole sample is in and is over the tolerance. Just
-  those are listed, with the most miscounted units first, and the route restarts no other. A fully
-  counted and sampled store that's refused always has one.
+- A department needs a recount exactly when its whole sample is in, and either that sample or its
+  found error is over the tolerance. Just those are listed, by the larger of their estimated and found
+  units and then by id, and the route restarts no other. A fully counted and sampled store that's
+  refused always has one.
 - A draw picks the required number of different counts, and is given a fresh random seed.
 - A counter's speed is rounded down and their error up, from the sums that the database gives. Each
   is listed once, with their own figures and ranks, best first.
@@ -128,7 +139,15 @@ required samples, draw and figures from being edited.
   answer the same. This leaves out timing, and what a supervisor's decision gives away: anyone in
   the crew can see that a store was accepted or a department restarted. It also leaves out what a
   counter can work out by watching the standings change as colleagues work.
+- That no reply to a counter depends on which shelves are still to be recounted, in the same way.
+  The standings are live, so they do show when a random recount has been made.
+- Repeats, and the limit of 20 recounts on suspicion. Only one route can add a recount, and Postgres
+  doesn't keep that limit for other programs.
+- That a store's figures and the standings take a few rows for each shelf, however many recounts are
+  stored.
 - Who may see and do what, retries and simultaneous requests.
 
 test/night.py compares two copies of the built server with a model in exact fractions, and
-test/crowd.py floods one with requests for standings. slow/ has scripts for the largest store.
+test/crowd.py floods one with requests for standings. test/runaway.py accepts a store that has 2
+million recounts stored, and the largest store with 20 on every shelf. slow/ has more scripts for the
+largest store.
