@@ -1,7 +1,7 @@
 # Notes
 
 ## Open questions
-- **How should the supervisor's list of counts show a shelf that has millions of recounts?** Only one from before the limit of 20 can. The list shows every recount, so the page with that shelf answers 507, though the store can be summarized and accepted. The alternatives are to show just a shelf's latest recounts, or to page them.
+None.
 
 ## Rules that must always hold
 1. Overcounts and undercounts never cancel out in an error figure.
@@ -14,17 +14,24 @@
 8. Nothing that auditors send can leave a store too large to summarize or accept.
 9. A counter's list of shelves is the same whichever were drawn, and no other reply tells them which are still to be recounted.
 10. Errors that were found never cancel each other out, and those found on suspicion never change an estimate or an obstacle.
+11. A store with a margin is never accepted while its estimate plus that margin is over the tolerance, and recounts on suspicion never change the margin.
+12. Nobody chooses a widening's extra shelves, and it never drops or repeats a random recount.
+13. A crew is never stuck: a fully counted and sampled store can be accepted, can be widened to draw at least one more shelf, or has a department to recount.
 
 ## Other rules
 - One server has one crew, and all of its members see every store's layout. An account has one role for good.
 - A request that began before its token was revoked may still finish, unless its body took more than a few seconds to arrive.
 - An account may have 100 requests open on a server. Any more get 429.
-- A store's layout, required samples and tolerance can't be changed. If they're wrong, set out a new stocktake.
+- A store's layout, tolerance and `with_margin` can't be changed, and its required samples only by a widening. If they're wrong, set out a new stocktake.
 - A store has 1 to 200 departments and up to 20,000 shelves, whose labels are unique in it. A shelf has up to 1,000,000 units, and takes 1 to 86,400 seconds.
 - Totals are whole units and not money, and every unit weighs the same.
 - Labels are compared exactly, so "A1", "a1" and "A1 " are three shelves. A layout's JSON may take 12 MiB.
 - A tolerance is from 0 to 99.99%, in hundredths. An error of exactly the tolerance passes.
-- Acceptance goes by the estimate, with no margin for the luck of the draw. The supervisor chooses how large a sample is enough.
+- Without `with_margin`, acceptance goes by the estimate alone, and the supervisor chooses how large a sample is enough. It's false if left out, and for stores that were set out before there were margins.
+- With it, a layout gets 400 if a department of more than one shelf requires a sample of 1.
+- `margin` is null without `with_margin`, and while any sample is short. A store that's `over_tolerance` still shows it.
+- `unproven` is only ever a store's one obstacle. An `upper_percent` of exactly the tolerance passes.
+- The departments to recount don't go by the margin, so an `unproven` store may have some or none.
 - One bad department doesn't stop a store that passes as a whole. It's listed to recount, and the client sees its error.
 - A kind of goods is named in lower-case letters, digits and hyphens. Goods are similar if that name is the same.
 - A count is final, and only an auditor's recount corrects it. A shelf has one random recount at most.
@@ -32,7 +39,12 @@
 - A count may have 20 recounts on suspicion. Another that isn't a repeat gets 409 `too_many_recounts`. Every other refusal comes before both rules.
 - That limit never stops a random recount, and after a restart each new count has its own 20. Recounts that were stored before there was a limit all stay, and count toward it.
 - To a counter every counted shelf is `done`, so `status=to_recount` gives them an empty list. They do see each department's required sample, so they know if that's all of its shelves.
-- Exactly the required number of shelves is drawn, so a sample can't be added to until it passes.
+- The supervisor's list of counts shows every recount, so a page answers 507 if one of its shelves has millions. Only a shelf from before the limit of 20 can, and its store can still be summarized and accepted.
+- Exactly the required number of shelves is drawn. Only an `unproven` store can be widened, so an estimate that's over the tolerance can't be sampled away.
+- Widening an accepted store gets 409 `already_accepted`, and any other that isn't `unproven` 409 `no_widening_needed`.
+- Each shelf that a department hasn't yet drawn has the same chance in a widening, suspected or not. The extra recounts are random ones like any other, in the estimate and the standings.
+- Every reply and every rule goes by the widened `required_sample`, so a department that was listed to recount isn't while its wider sample is short.
+- A restarted department keeps its widened `required_sample` for its next draw, and a restart doesn't reset `widenings`.
 - A shelf that was recounted on suspicion can still be drawn. It then needs a random recount too, which is compared with the counter's own figure.
 - A recount on suspicion doesn't replace a random one in the estimate, even if the random one was a slip. Restarting the department does.
 - A store has no estimate until every department has a random recount. It's provisional until every sample is complete.
@@ -41,7 +53,7 @@
 - Once its whole sample is in, a department is listed to recount if its estimate is over the tolerance, or its `found_error_units` is more than the tolerance's share of its `corrected_units`.
 - That list goes by the larger of `found_error_units` and the estimate's `error_units`, most first, with ties in the layout's order.
 - A department can be restarted only while it's listed to recount. Its earlier counts and recounts then leave the store's figures, and stay in the standings.
-- The crew may know that a department was restarted.
+- The crew may know that a department was restarted, or a store widened.
 - An accepted store is never erased.
 - A counter's speed is their shelves' corrected units per hour, rounded down. It goes by the `seconds` that they report, which nothing checks. Their error comes from their shelves' random recounts, with no weights.
 - The overall rank goes by the sum of the ranks for speed and accuracy, and the more accurate counter wins a tie. Counters whose two figures are the same share a rank.
