@@ -2,14 +2,19 @@
 // exact, and only the answer is rounded.
 import big { Integer }
 import json { Json }
-import ./tally { Shelves, TotalUnits }
+import ./tally { Shelves, SquaredUnits, TotalUnits }
 
 pub type Percent = Decimal(2)
 
 // A department of `shelves` shelves. Recounts of `sampled` of them found `units` units, and that
 // the counters were out by `error`. Each of those recounts stands for shelves / sampled shelves.
-pub data Stratum { shelves: Shelves, sampled: Shelves, units: TotalUnits, error: TotalUnits }
-  where sampled <= shelves
+pub data Stratum {
+  shelves: Shelves,
+  sampled: Shelves,
+  units: TotalUnits,
+  error: TotalUnits,
+  squared_error: SquaredUnits,
+} where sampled <= shelves
 
 // The units that were miscounted on all of the shelves, and those as a share of the units that are
 // there. Both are rounded up, so an error never looks smaller than it is.
@@ -23,7 +28,37 @@ pub fn estimate(strata: [Stratum]) -> Estimate {
     max(weighted_units(strata), scale_of(strata)),
   )
 
-  // The two sums are fractions, which are both kept over `scale`.
+  sums = weigh(strata)
+  Estimate {
+    error_units: divide_up(sums.error, sums.scale),
+    error_percent: sums.percent(sums.error),
+  }
+}
+
+// Some units, as a share of the same weighted units as the estimate's `error_percent`.
+pub fn percent_of(units: Int, strata: [Stratum]) -> Percent {
+  claim is_percent_of(result, units, strata)
+
+  sums = weigh(strata)
+  sums.percent(sums.scale.mul_int(units))
+}
+
+pub spec fn is_percent_of(percent: Percent, units: Int, strata: [Stratum]) -> Bool {
+  is_rounded_up(
+    percent.units,
+    10_000 * units * scale_of(strata),
+    max(weighted_units(strata), scale_of(strata)),
+  )
+}
+
+// The two weighted sums are fractions, which are both kept over `scale`.
+data Sums { error: Integer, units: Integer, scale: Integer }
+
+fn weigh(strata: [Stratum]) -> Sums {
+  claim result.error.value() == weighted_error(strata)
+  claim result.units.value() == weighted_units(strata)
+  claim result.scale.value() == scale_of(strata)
+
   var error = Integer.from_int(0), units = Integer.from_int(0), scale = Integer.from_int(1)
   for at, stratum in strata {
     invariant error.value() == weighted_error(strata[..at])
@@ -35,12 +70,14 @@ pub fn estimate(strata: [Stratum]) -> Estimate {
     scale = scale.mul_int(stratum.sampled)
   }
 
-  // If the recounts found nothing on the shelves, the error is taken as a share of one unit.
-  whole = if units.compare(scale) < 0 { scale } else { units }
-  Estimate {
-    error_units: divide_up(error, scale),
-    error_percent: Percent.units(divide_up(error.mul_int(10_000), whole)),
-  }
+  Sums { error, units, scale }
+}
+
+// `part` is over the scale too. If the recounts found nothing on the shelves, it's taken as a share
+// of one unit.
+fn Sums.percent(self, part: Integer) -> Percent {
+  whole = if @units.compare(@scale) < 0 { @scale } else { @units }
+  Percent.units(divide_up(part.mul_int(10_000), whole))
 }
 
 fn divide_up(part: Integer, whole: Integer) -> Int {

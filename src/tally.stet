@@ -8,6 +8,7 @@ pub const max_shelves = 20_000   // in one store
 pub type Units = Int where 0 <= it <= max_units
 pub type Shelves = Int where 1 <= it <= max_shelves
 pub type TotalUnits = Int where 0 <= it <= max_units * max_shelves
+pub type SquaredUnits = Int where 0 <= it <= max_units * max_units * max_shelves
 
 pub type Kind = random | suspicion
 pub Kind is Json
@@ -46,8 +47,9 @@ pub fn found_error(counts: [Count]) -> Int {
   counts.sum(count => (count.units - count.total()).abs())
 }
 
-// What a department's random recounts found. `error` is how many units the counters were out by.
-pub data Sample { size: Size, units: TotalUnits, error: TotalUnits }
+// What a department's random recounts found. `error` is how many units the counters were out by,
+// and `squared_error` adds up the square of that for each shelf.
+pub data Sample { size: Size, units: TotalUnits, error: TotalUnits, squared_error: SquaredUnits }
 
 // Each shelf is compared with what its counter submitted, and not with its corrected total, which
 // would let a recount on suspicion hide the mistake.
@@ -57,20 +59,25 @@ pub fn sample_of(counts: [Count]) -> Sample {
   claim result.size == counts.count(count => count.sampled_units() is not none)
   claim result.units == counts.sum(count => count.sampled_units() else 0)
   claim result.error == counts.sum(overcount) + counts.sum(undercount)
+  claim result.squared_error == counts.sum(count => square(overcount(count) + undercount(count)))
 
   // No mistake is hidden by another.
   claim every count in counts { overcount(count) + undercount(count) <= result.error }
 
-  var size = 0, units = 0, error = 0
+  var size = 0, units = 0, error = 0, squared_error = 0
   for count in counts {
     found = count.sampled_units() else continue
     size += 1
     units += found
-    error += (count.units - found).abs()
+    distance = (count.units - found).abs()
+    error += distance
+    squared_error += distance * distance
   }
 
-  Sample { size, units, error }
+  Sample { size, units, error, squared_error }
 }
+
+spec fn square(n: Int) -> Int { n * n }
 
 spec fn overcount(count: Count) -> Int {
   if count.sampled_units() is some(found) and count.units > found { count.units - found } else { 0 }

@@ -21,11 +21,18 @@ fn Department.stratum(self) -> Stratum? {
       and stratum.sampled == sample_of(@counts).size
       and stratum.units == sample_of(@counts).units
       and stratum.error == sample_of(@counts).error
+      and stratum.squared_error == sample_of(@counts).squared_error
   }
 
   sample = sample_of(@counts)
   if sample.size == 0 { return none }
-  Stratum { shelves: @shelves, sampled: sample.size, units: sample.units, error: sample.error }
+  Stratum {
+    shelves: @shelves,
+    sampled: sample.size,
+    units: sample.units,
+    error: sample.error,
+    squared_error: sample.squared_error,
+  }
 }
 
 // There is no estimate until a shelf has been sampled.
