@@ -8,6 +8,7 @@ import server/http
 import server/verbs { Verbs }
 import ./access { Caller, Locked, Reviewers, Seen, Stocktake, Supervisors }
 import ./estimate { Estimate }
+import ./margin { Margin }
 import ./recounts
 import ./stocktakes { Plan }
 import ./tally { Count, Recount, Units }
@@ -121,6 +122,7 @@ data Summary {
   acceptable: Bool,
   obstacles: List<Obstacle>,
   estimate: Estimate?,
+  margin: Margin?,
   counted_units: Int,
   corrected_units: Int,
   found_error_units: Int,
@@ -138,8 +140,14 @@ fn summarize_store(stocktake: Stocktake, loaded: [(Plan, Department)]) -> Summar
   claim result.stocktake.value == stocktake
 
   // The client is shown the same verdict that acceptance goes by.
-  claim if verdict.judge(loaded.map(each => each.1), stocktake.tolerance_percent) returns decided {
-    result.obstacles == decided.obstacles and result.estimate == decided.estimate
+  claim if verdict.judge(
+    loaded.map(each => each.1),
+    stocktake.tolerance_percent,
+    stocktake.with_margin,
+  ) returns decided {
+    result.obstacles == decided.obstacles
+      and result.estimate == decided.estimate
+      and result.margin == decided.margin
   }
 
   claim result.acceptable == result.obstacles.is_empty()
@@ -149,13 +157,15 @@ fn summarize_store(stocktake: Stocktake, loaded: [(Plan, Department)]) -> Summar
   claim result.corrected_units == result.departments.sum(each => each.corrected_units)
   claim result.found_error_units == result.departments.sum(each => each.found_error_units)
 
-  decided = verdict.judge(loaded.map(each => each.1), stocktake.tolerance_percent)
+  decided =
+    verdict.judge(loaded.map(each => each.1), stocktake.tolerance_percent, stocktake.with_margin)
   departments = loaded.map(((plan, department)) => summarize(plan, department))
   Summary {
     stocktake: Flat(stocktake),
     acceptable: decided.can_accept(),
     obstacles: decided.obstacles,
     estimate: decided.estimate,
+    margin: decided.margin,
     counted_units: departments.sum(department => department.counted_units),
     corrected_units: departments.sum(department => department.corrected_units),
     found_error_units: departments.sum(department => department.found_error_units),
@@ -170,7 +180,7 @@ fn accept(caller: Caller<Supervisors>, edit tx: Tx, id: Int) {
   }
 
   // A store that passes is accepted. main.stet claims that no other is.
-  claim after verdict.judge(_, _) returned decided {
+  claim after verdict.judge(_, _, _) returned decided {
     if decided.obstacles.is_empty() { mark_accepted called }
   }
 
@@ -178,7 +188,8 @@ fn accept(caller: Caller<Supervisors>, edit tx: Tx, id: Int) {
 
   locked = access.lock(edit tx, caller, id)
   departments = load(edit tx, locked.seen).map(each => each.1)
-  decided = verdict.judge(departments, locked.seen.stocktake.tolerance_percent)
+  stocktake = locked.seen.stocktake
+  decided = verdict.judge(departments, stocktake.tolerance_percent, stocktake.with_margin)
   if decided.obstacles.first() is some(obstacle) { fail refusal(obstacle) }
   mark_accepted(edit tx, locked, caller)
 }
@@ -189,6 +200,8 @@ fn refusal(obstacle: Obstacle) -> error.Error {
     :short_sample =>
       error.conflict("A department needs more random recounts.", code: "short_sample")
     :over_tolerance => error.conflict("The error is over the tolerance.", code: "over_tolerance")
+    :unproven =>
+      error.conflict("The error plus its margin is over the tolerance.", code: "unproven")
   }
 }
 

@@ -4,6 +4,7 @@ import tasks
 import server/db
 import server/scenarios { kill, start }
 import server/test_db
+import ./estimate
 import ./scene {
   Crew, breaks_rule, count, count_all, department, hire, hire_crew, is_refused, server_keys,
   with_server,
@@ -248,5 +249,30 @@ test "the database refuses every change to an accepted store's rows" {
     for (rule, write) in writes { expect breaks_rule(rule, write) }
 
     expect crew.client.get("{path}/summary").body == accepted
+  })
+}
+
+test "a store with a margin is accepted only if its estimate plus that is within the tolerance" {
+  with_server(() => {
+    crew = hire_crew()
+    tolerances: List<estimate.Percent> = [37.49, 37.5]
+    paths = tolerances.map(each => crew.begin_with_margin([department("A", 8, 2)], each))
+    for path in paths {
+      count_all(crew.ann, path, "A", 8, 100)
+      _ = crew.recount(path, crew.labels(path, "to_recount")[0], "random", 100)
+      expect crew.client.get("{path}/summary").json_at("margin") == "null"
+      expect is_refused(crew.accept(path), "short_sample")
+
+      crew.audit(path, 100)
+      summary = crew.client.get("{path}/summary")
+      expect summary.json_at("estimate") == `{"error_units":0,"error_percent":0.00}`
+      expect summary.json_at("margin") == `{"units":300,"upper_percent":37.50}`
+    }
+
+    summary = crew.client.get("{paths[0]}/summary")
+    expect summary.json_at("obstacles") == `["unproven"]`
+      and summary.json_at("acceptable") == "false"
+    expect is_refused(crew.accept(paths[0]), "unproven")
+    expect crew.accept(paths[1]).status() == 204
   })
 }

@@ -105,6 +105,7 @@ pub data Stocktake is Row {
   day: Date,
   client_id: Int,
   tolerance_percent: Tolerance,
+  with_margin: Bool,
   accepted_at: Moment?,
 }
 
@@ -114,7 +115,7 @@ pub type Stocktakes {}
 
 Stocktakes is tables.Shared {
   name = "stocktake"
-  fixed = ["client_id", "tolerance_percent"]
+  fixed = ["client_id", "tolerance_percent", "with_margin"]
 }
 
 pub type Departments {}

@@ -258,5 +258,9 @@ pub Migrations is db.Schema {
         """,
     ).ignorable(),
     db_rules.drop("accepted_with_every_sample").ignorable(),
+    db.step(
+      "add_with_margin",
+      "alter table stocktake add with_margin boolean not null default false",
+    ),
   ]
 }

@@ -20,15 +20,17 @@ import ./standings
 import ./stocktakes
 import ./verdict
 
-// Whichever route accepts a store has judged all of its departments by its own tolerance, in the
-// same transaction.
+// Whichever route accepts a store has judged all of its departments by its own tolerance and with
+// any margin that it asked for, in the same transaction.
 claim before acceptance.mark_accepted(_, locked, _) inside db.change {
   any acceptance.load(_, seen) returned loaded {
-    seen == locked.seen and any verdict.judge(departments, tolerance) returned decided {
-      departments == loaded.map(each => each.1)
-        and tolerance == seen.stocktake.tolerance_percent
-        and decided.obstacles.is_empty()
-    }
+    seen == locked.seen
+      and any verdict.judge(departments, tolerance, with_margin) returned decided {
+        departments == loaded.map(each => each.1)
+          and tolerance == seen.stocktake.tolerance_percent
+          and with_margin == seen.stocktake.with_margin
+          and decided.obstacles.is_empty()
+      }
   }
 }
 

@@ -72,7 +72,7 @@ fn Tour.departments(self) -> List<Department> {
 
 fn Tour.compare_summary(self) {
   summary = @crew.client.get("{@path}/summary")
-  decided = verdict.judge(@departments(), 2)
+  decided = verdict.judge(@departments(), 2, with_margin: false)
   expect summary.json_at("obstacles") == json.encode(decided.obstacles)
   expect summary.json_at("estimate") == json.encode(decided.estimate)
   for i, each in @departments() {
@@ -139,7 +139,7 @@ fn Tour.finish_store(edit self) {
 }
 
 fn Tour.accept_or_restart(edit self) {
-  if verdict.judge(@departments(), 2).can_accept() {
+  if verdict.judge(@departments(), 2, with_margin: false).can_accept() {
     expect @crew.accept(@path).status() == 204
     return @next_store()
   }

@@ -7,6 +7,7 @@ import server/row
 import server/scenarios { Reply, TestClient, as_user }
 import server/test_db
 import ./database
+import ./estimate { Percent }
 import ./main
 
 const admin_token: Str = "the admin's token for tests"
@@ -68,7 +69,7 @@ pub fn layout(
   client_id: Int,
   departments: [Text],
   store: Str = "High Street",
-  tolerance: Int = 2,
+  tolerance: Percent = 2,
 ) -> Text {
   `{"day":"2027-03-01",`
     + "\"tolerance_percent\":{tolerance},"
@@ -76,9 +77,16 @@ pub fn layout(
 }
 
 // Returns the path of a new stocktake, whose tolerance is in percent.
-pub fn Crew.begin(self, departments: [Text], tolerance: Int = 2) -> Text {
+pub fn Crew.begin(self, departments: [Text], tolerance: Percent = 2) -> Text {
   added = @sue.post("/stocktakes", layout(@client_id, departments, tolerance: tolerance))
   "/stocktakes/{added.int_at("id")}"
+}
+
+pub fn asking_for_margin(layout: Str) -> Text { `{"with_margin":true,` + layout[1..] }
+
+pub fn Crew.begin_with_margin(self, departments: [Text], tolerance: Percent) -> Text {
+  body = asking_for_margin(layout(@client_id, departments, tolerance: tolerance))
+  "/stocktakes/{@sue.post("/stocktakes", body).int_at("id")}"
 }
 
 pub fn is_refused(reply: Reply, code: Str) -> Bool {

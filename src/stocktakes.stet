@@ -11,6 +11,7 @@ import server/row
 import server/verbs { Verbs }
 import ./access { Caller, Everyone, Locked, Seen, Stocktake, Supervisors }
 import ./accounts { Added, Name }
+import ./margin
 import ./tally { Shelves, max_shelves }
 import ./verdict { Tolerance }
 
@@ -46,10 +47,11 @@ data NewStocktake is Json {
   day: Date,
   client_id: Int,
   tolerance_percent: Tolerance,
+  with_margin: Bool = false,
   departments: List<NewDepartment>,
 }
 
-fn check_layout(departments: [NewDepartment]) {
+fn check_layout(departments: [NewDepartment], with_margin: Bool) {
   if not 1 <= departments.size <= max_departments {
     fail error.bad_request("A store has 1 to 200 departments.")
   }
@@ -67,17 +69,25 @@ fn check_layout(departments: [NewDepartment]) {
   if departments.any(department => department.required_sample > department.shelves.size) {
     fail error.bad_request("A department has fewer shelves than its required sample.")
   }
+
+  if with_margin
+      and not departments.all(each => margin.has_spread(each.shelves.size, each.required_sample)) {
+    fail error.bad_request(
+      "A margin needs a sample of 2 or more, unless a department has one shelf."
+    )
+  }
 }
 
 fn add_stocktake(caller: Caller<Supervisors>, edit tx: Tx, new: NewStocktake) -> Created<Added> {
-  check_layout(new.departments)
+  check_layout(new.departments, new.with_margin)
   client_id = tx.one<Int>(
     "select id from {access.accounts(caller)} where id = {new.client_id} and role = 'client'"
   ) else fail error.bad_request("client_id isn't a client's account.")
 
   added = row.required(tx.execute_one<Added>("""
-    insert into {access.new_stocktakes(caller)} (store, day, client_id, tolerance_percent)
-    values ({new.store}, {new.day}, {client_id}, {new.tolerance_percent}) returning id
+    insert into {access.new_stocktakes(caller)} (store, day, client_id, tolerance_percent, with_margin)
+    values ({new.store}, {new.day}, {client_id}, {new.tolerance_percent}, {new.with_margin})
+    returning id
     """))
   locked = access.lock(edit tx, caller, added.id)
   for department in new.departments { add_department(edit tx, locked, department) }

@@ -1,6 +1,6 @@
 import keys
 import server/scenarios
-import ./scene { department, hire, hire_crew, layout, server_keys, with_server }
+import ./scene { asking_for_margin, department, hire, hire_crew, layout, server_keys, with_server }
 
 with scenarios
 with Keys, keys.KeyChecks = server_keys()
@@ -43,5 +43,27 @@ test "a layout that can't be counted is refused" {
 
     expect crew.sue.get("/stocktakes").int_at("items.size") == 0
     expect crew.sue.post("/stocktakes", good).status() == 201
+  })
+}
+
+test "a store with a margin needs two sampled shelves, in a department that has more than one" {
+  with_server(() => {
+    crew = hire_crew()
+    thin = layout(crew.client_id, [department("A", 3, 2), department("B", 2, 1)])
+    expect crew.sue.post("/stocktakes", asking_for_margin(thin)).status() == 400
+    for value in ["null", "1", `"true"`] {
+      expect crew.sue.post("/stocktakes", "\{\"with_margin\":{value},{thin[1..]}").status() == 400
+    }
+
+    expect crew.sue.get("/stocktakes").int_at("items.size") == 0
+    expect crew.sue.post("/stocktakes", thin).status() == 201
+    expect crew.sue.post("/stocktakes", `{"with_margin":false,` + thin[1..]).status() == 201
+    _ = crew.begin_with_margin([department("A", 3, 2), department("B", 1, 1)], tolerance: 2)
+
+    for (id, shown) in [(1, "false"), (2, "false"), (3, "true")] {
+      expect crew.ann.get("/stocktakes").json_at("items.{3 - id}.with_margin") == shown
+      expect crew.ann.get("/stocktakes/{id}").json_at("with_margin") == shown
+      expect crew.client.get("/stocktakes/{id}/summary").json_at("with_margin") == shown
+    }
   })
 }

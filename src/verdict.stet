@@ -1,6 +1,7 @@
 // Decides whether a store's count can be accepted, and which departments to count again.
 import json { Json }
 import ./estimate { Estimate, Percent, Stratum, is_exact_alone, is_rounded_up, stays_within }
+import ./margin { Margin }
 import ./tally { Count, Shelves, found_error, sample_of }
 
 // The largest error that a client accepts.
@@ -78,21 +79,28 @@ spec fn has_found_too_much(counts: [Count], tolerance: Tolerance) -> Bool {
   10_000 * found_error(counts) > tolerance.units * counts.sum(count => count.total())
 }
 
-pub type Obstacle = uncounted_shelves | short_sample | over_tolerance
+pub type Obstacle = uncounted_shelves | short_sample | over_tolerance | unproven
 pub Obstacle is Json
 
-// There is no estimate until every department has a sampled shelf.
-pub data Verdict { estimate: Estimate?, obstacles: List<Obstacle> }
+// There is no estimate until every department has a sampled shelf, and no margin until each has its
+// whole sample.
+pub data Verdict { estimate: Estimate?, margin: Margin?, obstacles: List<Obstacle> }
 
 pub fn Verdict.can_accept(self) -> Bool { @obstacles.is_empty() }
 
-pub fn judge(departments: [Department], tolerance: Tolerance) -> Verdict {
+pub fn judge(departments: [Department], tolerance: Tolerance, with_margin: Bool) -> Verdict {
   claim result.can_accept()
     == (departments.all(department => is_complete(department))
       and result.estimate is some(found)
-      and found.error_percent <= tolerance)
+      and found.error_percent <= tolerance
+      and (not with_margin
+        or (result.margin is some(allowed) and allowed.upper_percent <= tolerance)))
   claim (result.estimate is none) == departments.any(department => sampled_shelves(department) == 0)
   claim if result.estimate is some(found) { found == estimate.estimate(strata_of(departments)) }
+  claim (result.margin is not none)
+    == (with_margin
+      and departments.all(department => sampled_shelves(department) >= department.required_sample))
+  claim if result.margin is some(allowed) { allowed == margin.margin(strata_of(departments)) }
 
   // It lists each obstacle that there is, once, in the order that a crew has to deal with them.
   claim result.obstacles.has(:uncounted_shelves)
@@ -101,6 +109,11 @@ pub fn judge(departments: [Department], tolerance: Tolerance) -> Verdict {
     == departments.any(department => sampled_shelves(department) < department.required_sample)
   claim result.obstacles.has(:over_tolerance)
     == (result.estimate is some(found) and found.error_percent > tolerance)
+  claim result.obstacles.has(:unproven)
+    == (departments.all(department => is_complete(department))
+      and not result.obstacles.has(:over_tolerance)
+      and result.margin is some(allowed)
+      and allowed.upper_percent > tolerance)
   claim every i in 1..result.obstacles.size {
     Int(result.obstacles[i - 1]) < Int(result.obstacles[i])
   }
@@ -112,12 +125,18 @@ pub fn judge(departments: [Department], tolerance: Tolerance) -> Verdict {
 
   strata = strata_of(departments)
   store = if strata.size == departments.size { some(estimate.estimate(strata)) } else { none }
+  is_sampled = departments.all(each => each.is_sampled())
+  allowance = if with_margin and is_sampled { some(margin.margin(strata)) } else { none }
 
   var obstacles = List<Obstacle>()
   if not departments.all(each => each.is_counted()) { obstacles.push(:uncounted_shelves) }
-  if not departments.all(each => each.is_sampled()) { obstacles.push(:short_sample) }
+  if not is_sampled { obstacles.push(:short_sample) }
   if store is some(found) and found.error_percent > tolerance { obstacles.push(:over_tolerance) }
-  Verdict { estimate: store, obstacles }
+  if obstacles.is_empty() and allowance is some(allowed) and allowed.upper_percent > tolerance {
+    obstacles.push(:unproven)
+  }
+
+  Verdict { estimate: store, margin: allowance, obstacles }
 }
 
 fn strata_of(departments: [Department]) -> List<Stratum> {
@@ -144,24 +163,25 @@ pub proof fn a_refused_store_has_a_department_to_recount(
 ) {
   require every department in departments { is_complete(department) }
 
-  claim if judge(departments, tolerance) returns verdict {
+  claim if judge(departments, tolerance, with_margin: false) returns verdict {
     verdict.can_accept() or any department in departments { is_over(department.counts, tolerance) }
   }
 
   stays_within(strata_of(departments), tolerance.units)
 }
 
-// Whatever is found on suspicion, a store has the same estimate and the same obstacles.
+// Whatever is found on suspicion, a store has the same estimate, margin and obstacles.
 pub proof fn suspicion_never_changes_a_verdict(
   a: [Department],
   b: [Department],
   tolerance: Tolerance,
+  with_margin: Bool,
 ) {
   require a.size == b.size
   require every i in 0..a.size { differ_only_on_suspicion(a[i], b[i]) }
 
-  claim if judge(a, tolerance) returns first {
-    if judge(b, tolerance) returns second { first == second }
+  claim if judge(a, tolerance, with_margin) returns first {
+    if judge(b, tolerance, with_margin) returns second { first == second }
   }
 
   prove every i in 0..a.size { sample_of(a[i].counts) == sample_of(b[i].counts) } by {

@@ -17,13 +17,14 @@ fn sampled_as(first: tally.Units, second: tally.Units) -> Department {
 
 test "an error of exactly the tolerance is accepted, and one above it isn't" {
   department = sampled_as(102, 98)
-  expect judge([department], 2).can_accept() and not department.needs_recount(2)
-  expect judge([department], 1.99).obstacles == [:over_tolerance] and department.needs_recount(1.99)
+  expect judge([department], 2, with_margin: false).can_accept() and not department.needs_recount(2)
+  expect judge([department], 1.99, with_margin: false).obstacles == [:over_tolerance]
+    and department.needs_recount(1.99)
 }
 
 test "recounts on suspicion don't fill a sample" {
   short = three_shelves([recounted(:random, 100), recounted(:suspicion, 100), unchecked()])
-  expect judge([sampled_as(100, 100), short], 50).obstacles == [:short_sample]
+  expect judge([sampled_as(100, 100), short], 50, with_margin: false).obstacles == [:short_sample]
 }
 
 test "a department isn't sent back on part of its sample" {
@@ -31,13 +32,15 @@ test "a department isn't sent back on part of its sample" {
 }
 
 test "a store has no estimate while a department has no sample" {
-  verdict = judge([sampled_as(0, 0), three_shelves([])], 1)
-  expect verdict == Verdict { estimate: none, obstacles: [:uncounted_shelves, :short_sample] }
+  verdict = judge([sampled_as(0, 0), three_shelves([])], 1, with_margin: false)
+  expect verdict
+    == Verdict { estimate: none, margin: none, obstacles: [:uncounted_shelves, :short_sample] }
 }
 
 test "a store can pass though one department is over" {
   poor = sampled_as(103, 100)
-  expect judge([poor, sampled_as(100, 100)], 1).can_accept() and poor.needs_recount(1)
+  expect judge([poor, sampled_as(100, 100)], 1, with_margin: false).can_accept()
+    and poor.needs_recount(1)
 }
 
 // The sample is right, and the third shelf was counted as `counted` and found to have `found`.
@@ -49,7 +52,8 @@ fn corrected(counted: tally.Units, found: tally.Units) -> Department {
 test "a found error is a share of the corrected total, and is never an obstacle" {
   expect not corrected(97, 100).needs_recount(1) and corrected(100, 97).needs_recount(1)
   expect corrected(100, 101).needs_recount(0) and not corrected(100, 100).needs_recount(0)
-  expect judge([corrected(1_000_000, 0)], 0) == judge([sampled_as(100, 100)], 0)
+  expect judge([corrected(1_000_000, 0)], 0, with_margin: false)
+    == judge([sampled_as(100, 100)], 0, with_margin: false)
 }
 
 test "any error that's found in a department with no units is over the tolerance" {
@@ -57,4 +61,21 @@ test "any error that's found in a department with no units is over the tolerance
   emptied = Count { units: 1, recounts: [Recount { kind: :suspicion, units: 0 }] }
   expect three_shelves([empty, empty, emptied]).needs_recount(99.99)
   expect not three_shelves([empty, empty, empty]).needs_recount(0)
+}
+
+// The third shelf's gap is 50 units of the 300.
+test "a store is unproven if its margin takes it over the tolerance, and nothing else is wrong" {
+  flawless = [sampled_as(100, 100)]
+  expect judge(flawless, 16.67, with_margin: true).can_accept()
+  expect judge(flawless, 16.66, with_margin: true).obstacles == [:unproven]
+  expect judge([sampled_as(102, 98)], 1, with_margin: true).obstacles == [:over_tolerance]
+
+  uncounted = three_shelves([recounted(:random, 100), recounted(:random, 100)])
+  expect judge([uncounted], 1, with_margin: true).obstacles == [:uncounted_shelves]
+}
+
+test "a store has no margin while any sample is short" {
+  short = three_shelves([recounted(:random, 100), unchecked(), unchecked()])
+  verdict = judge([sampled_as(100, 100), short], 1, with_margin: true)
+  expect verdict.margin is none and verdict.obstacles == [:short_sample]
 }
