@@ -262,5 +262,38 @@ pub Migrations is db.Schema {
       "add_with_margin",
       "alter table stocktake add with_margin boolean not null default false",
     ),
+
+    // `room` is the most whole units that a margin could have, and `target` is what their square
+    // has to reach. It's exact: sample sizes add up to 20,000 at most, so their least common
+    // multiple is under 10^205, and these sums' denominators are under 10^640. A difference that
+    // isn't zero shows in 650 places, and the remainders of dividing to 700 don't.
+    db_rules.on_update(
+      "accepted_within_margin",
+      "stocktake",
+      """
+        new.accepted_at is null or not new.with_margin or (
+          select store.room >= 0 and round(store.room * store.room - store.target, 650) >= 0 from (
+            select
+              floor(round(new.tolerance_percent / 100
+                  * greatest(sum(sample.shelves * sample.units / sample.size), 1), 650))
+                - ceil(round(sum(sample.shelves * sample.error / sample.size), 650)) as room,
+              4 * sum(sample.shelves * sample.unsampled * sample.scatter
+                  / (sample.size * sample.size * greatest(sample.size - 1, 1)))
+                + max(power(sample.unsampled * sample.units, 2) / power(sample.size, 4)) as target
+            from (
+              select department.shelves, count(*)::numeric(1000, 700) as size,
+                department.shelves - count(*) as unsampled,
+                sum(recount.units::numeric) as units,
+                sum(abs(shelf_count.units - recount.units)::numeric) as error,
+                count(*) * sum(power((shelf_count.units - recount.units)::numeric, 2))
+                  - power(sum(abs(shelf_count.units - recount.units)::numeric), 2) as scatter
+              from department
+              join shelf_count on shelf_count.department_id = department.id
+              join recount on recount.count_id = shelf_count.id
+              where department.stocktake_id = new.id and not shelf_count.is_superseded
+                and recount.kind = 'random'
+              group by department.id) sample) store)
+        """,
+    ).ignorable(),
   ]
 }

@@ -2,10 +2,12 @@
 // another program's would.
 import json
 import keys
+import random
 import sql
 import server/db { Tx }
 import server/scenarios
 import server/test_db
+import ./estimate { Percent }
 import ./scene {
   add_store, breaks_rule, count_all, department, hire_crew, rows_read, server_keys, with_server,
 }
@@ -199,12 +201,66 @@ test "no write to one row breaks a rule that Postgres keeps" {
   })
 }
 
+// Whether Postgres would let store 1 be accepted, if it had this tolerance.
+fn passes_at(tolerance: Percent) -> Bool {
+  with db.Pool = db.new_pool(), db.Db = test_db.of_scene() {
+    db.transaction(tx => {
+      tx.rollback()
+      is_taken(edit tx, "update stocktake set tolerance_percent = {tolerance}, accepted_at = now()")
+    })
+  }
+}
+
+// Each weight is 5/3, and the largest gap is 2/9 of 270 units. That's just 60, in a store of 1,000.
+test "the database accepts a margin that ends exactly at the tolerance, and no larger" {
+  with_server(() => {
+    crew = hire_crew()
+    path = crew.begin_with_margin(["A", "B", "C"].map(name => department(name, 5, 3)), 5.99)
+    for (name, units) in [("A", 90), ("B", 70), ("C", 40)] {
+      count_all(crew.ann, path, name, 5, units)
+      crew.audit(path, units)
+    }
+
+    expect crew.sue.get("{path}/summary").json_at("margin") == `{"units":60,"upper_percent":6.00}`
+    expect breaks_rule("accepted_within_margin", "update stocktake set accepted_at = now()")
+    expect passes_at(6)
+  })
+}
+
+// The stores are small, so one unit more or less moves the percentage.
+test "the database and the server agree on the least tolerance that a margin passes" (seed: u32) {
+  set_time_limit(2m)
+  with_server(() => {
+    var rng = random.new(seed)
+    (crew, sizes) = (hire_crew(), List.filled_by(1 + rng.below(3), _ => 1 + rng.below(7)))
+    departments = List.filled_by(
+      sizes.size,
+      i => department("D{i}-", sizes[i], min(2 + rng.below(4), sizes[i])),
+    )
+    path = crew.begin_with_margin(departments, tolerance: 0)
+    for i, shelves in sizes { count_all(crew.ann, path, "D{i}-", shelves, 100) }
+    for shelf in crew.labels(path, "to_recount") {
+      _ = crew.recount(path, shelf, "random", 90 + rng.below(21))
+      _ = crew.recount(path, shelf, "suspicion", rng.below(200))
+    }
+
+    least = json.decode<Percent>(crew.sue.get("{path}/summary").json_at("margin.upper_percent"))
+    expect passes_at(least) and not passes_at(least - 0.01)
+  })
+}
+
 // How many rows the rules read to accept tonight's store, which came after the last statistics.
-fn cost_of_acceptance(earlier_shelves: Int, departments: Int, shelves: Int) -> Int {
+fn cost_of_acceptance(
+  earlier_shelves: Int,
+  departments: Int,
+  shelves: Int,
+  with_margin: Bool,
+) -> Int {
   with db.Pool = db.new_pool(), db.Db = test_db.of_scene() {
     add_store(1, 10, earlier_shelves / 10)
     _ = db.execute("analyze stocktake, department, shelf, shelf_count, recount")
     add_store(2, departments, shelves)
+    _ = db.execute("update stocktake set with_margin = {with_margin} where id = 2")
     db.transaction(tx => {
       before = rows_read(edit tx)
       expect is_taken(edit tx, "update stocktake set accepted_at = now() where id = 2")
@@ -215,8 +271,10 @@ fn cost_of_acceptance(earlier_shelves: Int, departments: Int, shelves: Int) -> I
 
 test "accepting a store of 200 departments doesn't read every recount for each of them" {
   set_time_limit(2m)
+  with_margin = each(false, true)
   with_server(() => {
-    expect cost_of_acceptance(earlier_shelves: 2000, departments: 200, shelves: 5) < 20_000
+    expect cost_of_acceptance(earlier_shelves: 2000, departments: 200, shelves: 5, with_margin)
+      < 20_000
   })
 }
 
@@ -224,8 +282,10 @@ test "accepting a store of 200 departments doesn't read every recount for each o
 test "the work of accepting a store grows no faster than the tables" {
   set_time_limit(2m)
   (earlier_shelves, departments) = (each(10, 500, 10_000), each(1, 20, 200))
+  with_margin = each(false, true)
   with_server(() => {
-    cost = cost_of_acceptance(earlier_shelves, departments, shelves: 2000 / departments)
+    cost =
+      cost_of_acceptance(earlier_shelves, departments, shelves: 2000 / departments, with_margin)
     expect cost < 20 * (earlier_shelves + 2000)
   })
 }
