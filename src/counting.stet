@@ -46,19 +46,38 @@ fn submit_count(counter: Caller<Counters>, edit tx: Tx, id: Int, new: NewCount) 
   Created(added)
 }
 
-// This waits for the department's last count, so that no counter knows which shelves are checked.
-// A shelf that was recounted on suspicion has the same chance as any other. Leaving those out would
-// keep the worst counts from the estimate.
-fn draw_sample(edit tx: Tx, locked: Locked, plan: Plan) {
+data Candidate is Row { id: Int, is_drawn: Bool }
+
+// Draws as many more shelves as the department requires. Call it only once all of them are counted,
+// so that no counter knows which are checked. A shelf that was recounted on suspicion has the same
+// chance as any other. Leaving those out would keep the worst counts from the estimate.
+pub fn draw_sample(edit tx: Tx, locked: Locked, plan: Plan) {
   // Nobody can steer or foresee the draw, as they could if its seed came from an id or the clock.
-  claim before draw(_, size, seed) {
+  claim before draw_more(counts, size, seed) {
     size == plan.required_sample
+      and Tx.all<Candidate>(_, _) returned counts
       and any Random.bytes(_) returned bytes { bytes.size == 8 and seed == bytes.load_le64(0) }
   }
 
-  ids = tx.all<Int>("select id from {locked.counts()} where department_id = {plan.id} order by id")
-  drawn = draw(ids, plan.required_sample, Random.bytes(8).load_le64(0))
+  counts = tx.all<Candidate>(
+    "select id, is_drawn from {locked.counts()} where department_id = {plan.id} order by id"
+  )
+  drawn = draw_more(counts, plan.required_sample, Random.bytes(8).load_le64(0))
   tx.must_change("update {locked.counts()} set is_drawn = true where id = any({drawn})")
+}
+
+// Picks the counts that bring a sample up to `size`.
+fn draw_more(counts: [Candidate], size: Size, seed: u64) -> List<Int> {
+  require counts.count(count => count.is_drawn) <= size
+
+  claim counts.count(count => count.is_drawn) + result.size == min(size, counts.size)
+
+  // No shelf is drawn a second time.
+  claim every id in result { counts.has(Candidate { id, is_drawn: false }) }
+  claim if are_distinct(counts.map(count => count.id)) { are_distinct(result) }
+
+  left = counts.filter(count => not count.is_drawn).map(count => count.id)
+  draw(left, size - counts.count(count => count.is_drawn), seed)
 }
 
 fn draw(ids: [Int], size: Size, seed: u64) -> List<Int> {

@@ -143,6 +143,15 @@ test "every two of five counts are as likely a draw, over 100,000 seeds" {
   expect is_even(tallies.values())
 }
 
+test "a sample is added to evenly from the counts that it doesn't have, over 100,000 seeds" {
+  counts = [1, 32, 2, 4, 64, 8, 16].map(id => Candidate { id, is_drawn: id >= 32 })
+  var tallies = Map<Int, Int>(), seeds = random.new(1)
+  for _ in 0..100_000 { tallies.increment(draw_more(counts, 4, seeds.next()).sum()) }
+
+  expect tallies.keys().sorted() == [3, 5, 6, 9, 10, 12, 17, 18, 20, 24]
+  expect is_even(tallies.values())
+}
+
 fn number_of(label: Str) -> Int {
   label.cut('-').1?.to_int() else panic("a label ends with its shelf's number")
 }
