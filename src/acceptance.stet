@@ -123,6 +123,7 @@ data Summary {
   obstacles: List<Obstacle>,
   estimate: Estimate?,
   margin: Margin?,
+  widenings: Int,
   counted_units: Int,
   corrected_units: Int,
   found_error_units: Int,
@@ -137,7 +138,7 @@ fn show_summary(caller: Caller<Reviewers>, edit tx: Tx, id: Int) -> Summary {
 }
 
 fn summarize_store(stocktake: Stocktake, loaded: [(Plan, Department)]) -> Summary {
-  claim result.stocktake.value == stocktake
+  claim result.stocktake.value == stocktake and result.widenings == stocktake.widenings
 
   // The client is shown the same verdict that acceptance goes by.
   claim if verdict.judge(
@@ -166,6 +167,7 @@ fn summarize_store(stocktake: Stocktake, loaded: [(Plan, Department)]) -> Summar
     obstacles: decided.obstacles,
     estimate: decided.estimate,
     margin: decided.margin,
+    widenings: stocktake.widenings,
     counted_units: departments.sum(department => department.counted_units),
     corrected_units: departments.sum(department => department.corrected_units),
     found_error_units: departments.sum(department => department.found_error_units),

@@ -107,9 +107,14 @@ pub data Stocktake is Row {
   tolerance_percent: Tolerance,
   with_margin: Bool,
   accepted_at: Moment?,
+  widenings: Int = 0,
 }
 
-pub Stocktake is Json { writes_null = true }
+// Only the summary shows `widenings`.
+pub Stocktake is Json {
+  writes_null = true
+  skip widenings
+}
 
 pub type Stocktakes {}
 
@@ -122,7 +127,7 @@ pub type Departments {}
 
 Departments is tables.Shared {
   name = "department"
-  fixed = ["shelves", "required_sample"]
+  fixed = ["shelves"]
 }
 
 pub type Shelves {}
@@ -246,6 +251,13 @@ pub fn lock<R>(edit tx: Tx, caller: Caller<R>, id: Int) -> Locked {
 
 pub fn Locked.stocktake(self) -> sql.Writable<Stocktakes, sql.Everyone> {
   Stocktakes.rows().where("id = {@seen.stocktake.id}")
+}
+
+// This doesn't hand out the store's row, with which a widening could also accept it.
+pub fn Locked.count_widening(self, edit tx: Tx) {
+  tx.must_change(
+    "update {Stocktakes.rows()} set widenings = widenings + 1 where id = {@seen.stocktake.id}"
+  )
 }
 
 pub fn Locked.departments(self) -> sql.Writable<Departments, sql.Everyone> {

@@ -98,7 +98,7 @@ test "no reply to a counter depends on which shelves are still to be recounted" 
     expect crew.recount(path, "A2", "suspicion", 102).status() == 201
     expect is_refused(count(crew.ann, path, "A1", 100), "already_counted")
     expect scene.recount(crew.ann, path, "A1", "random", 100).status() == 403
-    for action in ["acceptance", "departments/1/restart"] {
+    for action in ["acceptance", "widening", "departments/1/restart"] {
       expect crew.ann.post("{path}/{action}", "").status() == 403
     }
 

@@ -295,5 +295,6 @@ pub Migrations is db.Schema {
               group by department.id) sample) store)
         """,
     ).ignorable(),
+    db.step("add_widenings", "alter table stocktake add widenings integer not null default 0"),
   ]
 }

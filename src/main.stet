@@ -19,6 +19,7 @@ import ./restarts
 import ./standings
 import ./stocktakes
 import ./verdict
+import ./widening
 
 // Whichever route accepts a store has judged all of its departments by its own tolerance and with
 // any margin that it asked for, in the same transaction.
@@ -35,6 +36,26 @@ claim before acceptance.mark_accepted(_, locked, _) inside db.change {
 }
 
 claim never uses access.Locked.stocktake except [acceptance.mark_accepted]
+
+// In the same way, a store is only widened once it has been judged to be unproven.
+claim before widening.widen_samples(_, locked, loaded) inside db.change {
+  any acceptance.load(_, seen) returned found {
+    seen == locked.seen
+      and found == loaded
+      and any verdict.judge(departments, tolerance, with_margin) returned decided {
+        departments == loaded.map(each => each.1)
+          and tolerance == seen.stocktake.tolerance_percent
+          and with_margin == seen.stocktake.with_margin
+          and decided.obstacles == [:unproven]
+      }
+  }
+}
+
+// Nothing else changes a required sample.
+claim never uses access.Locked.departments except [
+  stocktakes.add_department,
+  widening.widen_samples,
+]
 
 // A store's recounts have no bound that fits in a request, so only paged lists may ask for them
 // all.
@@ -54,6 +75,7 @@ fn add_routes(edit router: http.Router<Text>) {
   recounts.add_routes(edit router)
   acceptance.add_routes(edit router)
   restarts.add_routes(edit router)
+  widening.add_routes(edit router)
   standings.add_routes(edit router)
   router.health("/healthz", () => true)
 }

@@ -88,7 +88,7 @@ test "no reply to an auditor depends on a counter's figures" {
 
     expect is_refused(crew.recount(path, "A1", "random", 100), "already_sampled")
     expect is_refused(crew.recount(path, "C1", "random", 100), "not_drawn")
-    for action in ["acceptance", "departments/1/restart"] {
+    for action in ["acceptance", "widening", "departments/1/restart"] {
       expect crew.al.post("{path}/{action}", "").status() == 403
     }
 

@@ -147,6 +147,8 @@ pub fn Crew.suspect_others(self, path: Str, found: [Int]) {
 
 pub fn Crew.accept(self, path: Str) -> Reply { @sue.post("{path}/acceptance", "") }
 
+pub fn Crew.widen(self, path: Str) -> Reply { @sue.post("{path}/widening", "") }
+
 // Adds a store whose shelves are all counted and sampled, more quickly than the routes could.
 pub fn add_store(id: Int, departments: Int, shelves: Int) {
   _ = db.execute("""

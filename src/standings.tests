@@ -101,7 +101,7 @@ test "no reply to a counter depends on whose the other standings are" {
     )
     crew.audit(path, 100)
     expect is_refused(count(crew.ann, path, "A2", 100), "already_counted")
-    for action in ["acceptance", "departments/1/restart"] {
+    for action in ["acceptance", "widening", "departments/1/restart"] {
       expect crew.ann.post("{path}/{action}", "").status() == 403
     }
 

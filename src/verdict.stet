@@ -15,6 +15,9 @@ pub fn Department.is_counted(self) -> Bool { @counts.size == @shelves }
 
 pub fn Department.is_sampled(self) -> Bool { sample_of(@counts).size >= @required_sample }
 
+// What a widening makes its required sample.
+pub fn Department.widened_sample(self) -> Shelves { min(2 * @required_sample, @shelves) }
+
 fn Department.stratum(self) -> Stratum? {
   claim (result is none) == (sample_of(@counts).size == 0)
   claim if result is some(stratum) {
@@ -87,6 +90,9 @@ pub Obstacle is Json
 pub data Verdict { estimate: Estimate?, margin: Margin?, obstacles: List<Obstacle> }
 
 pub fn Verdict.can_accept(self) -> Bool { @obstacles.is_empty() }
+
+// An estimate that's over the tolerance can't be sampled away.
+pub fn Verdict.can_widen(self) -> Bool { @obstacles == [:unproven] }
 
 pub fn judge(departments: [Department], tolerance: Tolerance, with_margin: Bool) -> Verdict {
   claim result.can_accept()
