@@ -4,6 +4,7 @@ import tasks
 import server/db { Schema }
 import server/scenarios { Reply }
 import server/test_db
+import server/two_worlds
 import ./database
 import ./estimate { Percent }
 import ./main
@@ -190,6 +191,74 @@ test "a widening whose reply was lost can be sent again" {
     expect crew.labels(path, "to_recount").size == 2
     expect summary_of(crew, path).int_at("widenings") == 1
   })
+}
+
+// Pearson's chi-squared test of 20 outcomes. A fair draw fails it less than once in a million
+// tries.
+fn is_even(tallies: [Int]) -> Bool {
+  require tallies.size == 20
+
+  expected = tallies.sum() / 20
+  tallies.sum(seen => (seen - expected).pow(2)) < 65 * expected
+}
+
+// Auditors suspect every other shelf that the first draw left, and the tallies go by those shelves'
+// places in their department.
+test "each shelf that's left is as likely to be drawn by a widening, suspected or not" {
+  set_time_limit(5m)
+  with_server(() => {
+    crew = hire_crew()
+    path = crew.begin_with_margin(List.filled_by(40, i => department("D{i}-", 30, 10)), 0)
+    for i in 0..40 { count_all(crew.ann, path, "D{i}-", 30, 100) }
+    left = crew.labels(path, "done")
+    crew.audit(path, 100)
+    for i in 0..left.size by 2 { _ = crew.recount(path, left[i], "suspicion", 7) }
+
+    expect crew.widen(path).status() == 204
+    var tallies = [0; 20]
+    for shelf in crew.labels(path, "to_recount") {
+      tallies[(left.find(shelf) else panic("no shelf is drawn twice")) % 20] += 1
+    }
+
+    expect tallies.sum() == 400 and is_even(tallies)
+  })
+}
+
+// The two widenings have no shelf in common.
+test "no reply to a counter depends on which shelves a widening drew" {
+  set_time_limit(5m)
+  two_worlds.run(with_server, worlds => {
+    crew = hire_crew()
+    (path, _) = sampled_store(crew, 1)
+    expect crew.widen(path).status() == 204
+    _ = worlds.secretly_either(
+      owner: crew.al,
+      outsiders: [crew.ann],
+      () => redraw_extra(crew, path, skipped: 0),
+      () => redraw_extra(crew, path, skipped: 2),
+    )
+    expect is_refused(scene.count(crew.ann, path, "A1", 100), "already_counted")
+    expect scene.recount(crew.ann, path, "A1", "random", 100).status() == 403
+    for action in ["acceptance", "widening", "departments/1/restart"] {
+      expect crew.ann.post("{path}/{action}", "").status() == 403
+    }
+
+    worlds.also_get(["to_recount", "done"].map(status => "{path}/shelves?status={status}"))
+    worlds.also_get(["/standings/grocery"])
+  })
+}
+
+// Puts two of the shelves that haven't been recounted in place of the widening's.
+fn redraw_extra(crew: Crew, path: Str, skipped: Int) -> Reply {
+  with db.Pool = db.new_pool(), db.Db = test_db.of_scene() {
+    _ = db.execute("""
+      update shelf_count set is_drawn = id in (select count_id from recount) or id in (
+        select id from shelf_count where id not in (select count_id from recount)
+        order by id offset {skipped} limit 2)
+      """)
+  }
+
+  crew.al.get("{path}/shelves")
 }
 
 // Store 1 has eight shelves, of which two are sampled, and a tolerance of 12.5%.

@@ -1,6 +1,7 @@
 #!/usr/bin/env python3
 """A crew counts a store through two copies of the built server at once. The summary and the
-standings are compared with a plain model in exact fractions.
+standings are compared with a plain model in exact fractions. A second store has a margin, and is
+widened until it passes.
 
 Arguments: how many departments the store has, and how many shelves each has.
 """
@@ -57,6 +58,28 @@ def percent(error, units):
     return Fraction(math.ceil(Fraction(error) / units * 10_000), 100)
 
 
+def model(departments, drawn, counted, actual):
+    """The estimate and the margin, in the words of README.md."""
+    error = units = spreads = largest_gap = 0
+    for department in departments:
+        sample = drawn.intersection(department["shelves"])
+        assert len(sample) == department["required_sample"]
+        errors = [abs(counted[shelf] - actual[shelf]) for shelf in sample]
+        N, n, U = len(department["shelves"]), len(sample), sum(actual[shelf] for shelf in sample)
+        E, Q = sum(errors), sum(each**2 for each in errors)
+        error += Fraction(N, n) * E
+        units += Fraction(N, n) * U
+        if 1 < n < N:  # A store that has a sample of one has no margin, unless that's the only shelf.
+            spreads += Fraction(N * (N - n) * (n * Q - E**2), n**2 * (n - 1))
+            largest_gap = max(largest_gap, Fraction((N - n) * U, n**2))
+    target = 4 * spreads + largest_gap**2
+    margin = math.isqrt(math.floor(target))
+    margin += margin**2 < target
+    return (
+        {"error_units": math.ceil(error), "error_percent": percent(error, units)},
+        {"units": margin, "upper_percent": percent(math.ceil(error) + margin, units)})
+
+
 def layout(client_id, departments):
     return {
         "store": "High Street", "day": "2027-03-01", "client_id": client_id, "tolerance_percent": 50,
@@ -87,15 +110,21 @@ def check_largest_layout(supervisor, client_id):
     call(supervisor, "/stocktakes", crowded, 400, separators=(",", ":"))
 
 
-def check_a_night(supervisor, client_id, client, department_count, shelf_count):
+def check_a_night(supervisor, client_id, client, with_margin, department_count, shelf_count):
     _, auditor = hire("al", "auditor")
     counters = [hire(f"counter {i}", "counter") for i in range(5)]
     departments = [[f"{d}-{s}" for s in range(shelf_count)] for d in range(department_count)]
     plan = layout(client_id, departments)
+    if with_margin:
+        plan.update(with_margin=True, tolerance_percent=0.1)
+        for department in plan["departments"]:
+            department.update(goods="toys", required_sample=min(rng.randint(2, 9), shelf_count))
     path = f"/stocktakes/{call(supervisor, '/stocktakes', plan)['id']}"
 
     actual = {shelf: rng.randint(1000, 999_000) for shelves in departments for shelf in shelves}
-    counted = {shelf: units + rng.randint(-1000, 1000) for shelf, units in actual.items()}
+    # With a margin, no shelf is out by more than the tolerance, so some widening has to pass.
+    most = {shelf: units // 1000 if with_margin else 1000 for shelf, units in actual.items()}
+    counted = {shelf: units + rng.randint(-most[shelf], most[shelf]) for shelf, units in actual.items()}
     counter = {shelf: rng.choice(counters) for shelf in actual}
     suspected = rng.sample(list(actual), len(actual) // 5)
 
@@ -108,25 +137,34 @@ def check_a_night(supervisor, client_id, client, department_count, shelf_count):
     drawn = set(labels(auditor, f"{path}/shelves?status=to_recount"))
     at_once(recount("random"), drawn)
 
-    error = units = 0
-    for department in plan["departments"]:
-        sample = drawn.intersection(department["shelves"])
-        assert len(sample) == department["required_sample"]
-        weight = Fraction(len(department["shelves"]), len(sample))
-        error += weight * sum(abs(counted[shelf] - actual[shelf]) for shelf in sample)
-        units += weight * sum(actual[shelf] for shelf in sample)
+    widenings = 0
+    estimate, margin = model(plan["departments"], drawn, counted, actual)
+    while with_margin and margin["upper_percent"] > Fraction("0.1"):
+        summary = timed(client, f"{path}/summary")
+        assert (summary["estimate"], summary["margin"], summary["obstacles"]) == (estimate, margin, ["unproven"])
+        timed(supervisor, f"{path}/widening", {}, 204)
+        widenings += 1
+        for department in plan["departments"]:
+            department["required_sample"] = min(2 * department["required_sample"], shelf_count)
+        extra = labels(auditor, f"{path}/shelves?status=to_recount")
+        assert extra and drawn.isdisjoint(extra)
+        at_once(recount("random"), extra)
+        drawn.update(extra)
+        estimate, margin = model(plan["departments"], drawn, counted, actual)
+    assert timed(supervisor, f"{path}/widening", {}, 409)["code"] == "no_widening_needed"
     corrected = counted | {shelf: actual[shelf] for shelf in drawn.union(suspected)}
 
     assert timed(supervisor, f"{path}/departments-to-recount")["items"] == []
     timed(supervisor, f"{path}/counts")
     timed(supervisor, f"{path}/acceptance", {}, 204)
     summary = timed(client, f"{path}/summary")
-    assert summary["estimate"] == {"error_units": math.ceil(error), "error_percent": percent(error, units)}
+    assert summary["estimate"] == estimate
+    assert summary["margin"] == (margin if with_margin else None) and summary["widenings"] == widenings
     assert summary["counted_units"] == sum(counted.values())
     assert summary["corrected_units"] == sum(corrected.values())
     assert summary["found_error_units"] == sum(abs(counted[shelf] - corrected[shelf]) for shelf in actual)
 
-    standings = timed(supervisor, "/standings/grocery")["items"]
+    standings = timed(supervisor, f"/standings/{plan['departments'][0]['goods']}")["items"]
     assert len(standings) == len(counters)
     for standing in standings:
         shelves = [shelf for shelf in actual if counter[shelf][0] == standing["counter_id"]]
@@ -158,7 +196,8 @@ try:
     _, supervisor = hire("sue", "supervisor")
     client_id, client = hire("acme", "client")
     check_largest_layout(supervisor, client_id)
-    check_a_night(supervisor, client_id, client, *map(int, sys.argv[1:] or [20, 23]))
+    for with_margin in [False, True]:
+        check_a_night(supervisor, client_id, client, with_margin, *map(int, sys.argv[1:] or [20, 23]))
 finally:
     for server in servers:
         server.terminate()

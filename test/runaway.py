@@ -1,6 +1,7 @@
 #!/usr/bin/env python3
 """A store is summarized and accepted, however many recounts it has: the most that the limit allows,
-or the millions that a looping scanner could store before there was one.
+or the millions that a looping scanner could store before there was one. The largest stores
+are widened too, beside all of those recounts.
 """
 import http.client, json, os, shutil, subprocess, sys, time
 
@@ -24,21 +25,22 @@ def run_sql(statements):
     subprocess.run(["psql", "-Xq", "-v", "ON_ERROR_STOP=1", os.environ["DATABASE_URL"], "-c", statements], check=True)
 
 
-def add_store(id, departments, shelves, suspicions):
-    """Each shelf is counted as 100, and each department's first has a random recount of 100.
+def add_store(id, departments, shelves, suspicions, sampled=1, with_margin=False):
+    """Each shelf is counted as 100, and each department's first `sampled` have a random recount of 100.
     `suspicions` selects a count's id and the units of each recount on suspicion, oldest first.
 
     Those go around the table's rules and foreign keys, which would take minutes over so many.
     """
     run_sql(f"""
-        insert into stocktake (store, day, client_id, tolerance_percent) values ('High Street', current_date, 1, 1);
+        insert into stocktake (store, day, client_id, tolerance_percent, with_margin)
+          values ('High Street', current_date, 1, {0 if with_margin else 1}, {with_margin});
         insert into department (stocktake_id, name, goods, shelves, required_sample)
-          select {id}, 'D' || n, 'grocery', {shelves}, 1 from generate_series(1, {departments}) n;
+          select {id}, 'D' || n, 'grocery', {shelves}, {sampled} from generate_series(1, {departments}) n;
         insert into shelf (stocktake_id, department_id, label)
           select stocktake_id, id, name || '-' || n from department, generate_series(1, {shelves}) n
           where stocktake_id = {id} order by id, n;
         insert into shelf_count (stocktake_id, department_id, shelf_id, counter_id, units, seconds, is_drawn)
-          select stocktake_id, department_id, id, 1, 100, 60, label like '%-1' from shelf
+          select stocktake_id, department_id, id, 1, 100, 60, split_part(label, '-', 2)::int <= {sampled} from shelf
           where stocktake_id = {id} order by id;
         insert into recount (stocktake_id, count_id, auditor_id, kind, units)
           select {id}, id, 1, 'random', 100 from shelf_count where stocktake_id = {id} and is_drawn""")
@@ -85,6 +87,24 @@ def check_largest_store():
     call(ADMIN, "/stocktakes/2/acceptance", {}, 204)
 
 
+def check_largest_widening(id, departments, shelves):
+    """Half of the shelves are sampled, so a widening draws the most that one can."""
+    path = f"/stocktakes/{id}"
+    add_store(id, departments, shelves, f"select id, 130 from shelf_count where stocktake_id = {id}",
+              sampled=shelves // 2, with_margin=True)
+    assert call(ADMIN, f"{path}/summary")["margin"] == {"units": 100, "upper_percent": 0.01}
+    assert call(ADMIN, f"{path}/acceptance", {}, 409)["code"] == "unproven"
+    call(ADMIN, f"{path}/widening", {}, 204)
+    assert call(ADMIN, f"{path}/summary")["obstacles"] == ["short_sample"]
+
+    run_sql(f"""
+        insert into recount (stocktake_id, count_id, auditor_id, kind, units)
+          select {id}, id, 1, 'random', 100 from shelf_count where stocktake_id = {id} and is_drawn
+          on conflict do nothing""")
+    assert call(ADMIN, f"{path}/summary")["margin"] == {"units": 0, "upper_percent": 0}
+    call(ADMIN, f"{path}/acceptance", {}, 204)
+
+
 def wait_until_up():
     for _ in range(600):
         try:
@@ -105,6 +125,8 @@ try:
     call(ADMIN, "/accounts", {"name": "al", "role": "auditor"}, 201)
     check_stuck_scanner(call(ADMIN, "/accounts/2/token", {}, 201)["token"])
     check_largest_store()
+    check_largest_widening(3, 200, 100)
+    check_largest_widening(4, 1, 20_000)
 finally:
     server.terminate()
     server.wait()
