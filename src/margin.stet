@@ -21,19 +21,39 @@ pub fn margin(strata: [Stratum]) -> Margin {
 
   var spreads = fraction(0, 1)
   for at, stratum in strata {
-    invariant spreads.value() == sum_of_spreads(strata[..at])
+    invariant spreads.value() == sum_of_spreads(strata[..at]) and spreads.bottom.value() > 0
 
     spreads = spreads.plus(spread(stratum))
   }
 
-  // The department with the largest gap gives the largest root.
+  // The department with the largest gap needs the most units.
   var units = 0
-  for stratum in strata {
-    units = max(units, spreads.times(4).plus(gap(stratum).squared()).root_rounded_up())
+  for at, stratum in strata {
+    invariant units >= 0
+    invariant every tried: Int {
+      if tried >= 0 {
+        covers(tried, spreads.value(), strata[..at]) == (tried >= units)
+      }
+    }
+
+    units = max(units, units_needed(spreads, stratum))
   }
 
   upper = estimate.estimate(strata).error_units + units
   Margin { units, upper_percent: estimate.percent_of(upper, strata) }
+}
+
+fn units_needed(spreads: Fraction, stratum: Stratum) -> Int {
+  claim result >= 0
+  claim if spreads.bottom.value() > 0 {
+    every tried: Int {
+      if tried >= 0 {
+        square_reaches(tried, target(spreads.value(), exact_gap(stratum))) == (tried >= result)
+      }
+    }
+  }
+
+  spreads.times(4).plus(gap(stratum).squared()).root_rounded_up()
 }
 
 // How far the department's estimated error would vary from one draw to another, as a variance.
@@ -89,8 +109,12 @@ fn Fraction.is_within_square_of(self, root: Int) -> Bool {
 
 // This is a search, since the library's square root isn't proved.
 fn Fraction.root_rounded_up(self) -> Int {
-  claim result >= 0 and square_reaches(result, @value())
-  claim result == 0 or not square_reaches(result - 1, @value())
+  claim result >= 0
+  claim if @bottom.value() > 0 {
+    every tried: Int {
+      if tried >= 0 { square_reaches(tried, @value()) == (tried >= result) }
+    }
+  }
 
   var too_few = -1, enough = 0
   while not @is_within_square_of(enough) {
@@ -147,8 +171,10 @@ spec fn target(spreads: Ratio, one_gap: Ratio) -> Ratio {
 }
 
 // What's enough with every gap is enough with the largest.
+spec fn covers(units: Int, spreads: Ratio, strata: [Stratum]) -> Bool {
+  every stratum in strata { square_reaches(units, target(spreads, exact_gap(stratum))) }
+}
+
 spec fn is_enough(units: Int, strata: [Stratum]) -> Bool {
-  every stratum in strata {
-    square_reaches(units, target(sum_of_spreads(strata), exact_gap(stratum)))
-  }
+  covers(units, sum_of_spreads(strata), strata)
 }

@@ -59,7 +59,7 @@ pub fn sample_of(counts: [Count]) -> Sample {
   claim result.size == counts.count(count => count.sampled_units() is not none)
   claim result.units == counts.sum(count => count.sampled_units() else 0)
   claim result.error == counts.sum(overcount) + counts.sum(undercount)
-  claim result.squared_error == counts.sum(count => square(overcount(count) + undercount(count)))
+  claim result.squared_error == counts.sum(squared_error_of)
 
   // No mistake is hidden by another.
   claim every count in counts { overcount(count) + undercount(count) <= result.error }
@@ -77,7 +77,13 @@ pub fn sample_of(counts: [Count]) -> Sample {
   Sample { size, units, error, squared_error }
 }
 
-spec fn square(n: Int) -> Int { n * n }
+spec fn squared_error_of(count: Count) -> Int {
+  if count.sampled_units() is some(found) {
+    (count.units - found) * (count.units - found)
+  } else {
+    0
+  }
+}
 
 spec fn overcount(count: Count) -> Int {
   if count.sampled_units() is some(found) and count.units > found { count.units - found } else { 0 }
@@ -93,6 +99,11 @@ pub proof fn suspicion_never_enters_the_sample(a: [Count], b: [Count]) {
   require every i in 0..a.size { differ_only_on_suspicion(a[i], b[i]) }
 
   claim sample_of(a) == sample_of(b)
+
+  prove every i in 0..a.size { a[i].sampled_units() == b[i].sampled_units() }
+  prove every i in 0..a.size { squared_error_of(a[i]) == squared_error_of(b[i]) }
+  prove a.sum(overcount) == b.sum(overcount)
+  prove a.sum(undercount) == b.sum(undercount)
 }
 
 pub spec fn differ_only_on_suspicion(a: Count, b: Count) -> Bool {
