@@ -163,3 +163,28 @@ pub proof fn is_exact_alone(stratum: Stratum, most: Int) {
 
   prove weighted_units([stratum]) == stratum.units * stratum.shelves
 }
+
+// Adding units to the estimate never gives a smaller share. Nor does adding none give a larger one,
+// if every shelf was sampled, since `error_units` then wasn't rounded.
+pub proof fn compare_with_percent(strata: [Stratum], added: Int, percent: Percent) {
+  require added >= 0
+
+  claim if estimate(strata) returns found {
+    if is_percent_of(percent, found.error_units + added, strata) {
+      percent >= found.error_percent
+        and if added == 0 and strata.all(stratum => stratum.sampled == stratum.shelves) {
+          percent == found.error_percent
+        }
+    }
+  }
+
+  whole_samples_weigh_one(strata)
+}
+
+proof fn whole_samples_weigh_one(strata: [Stratum]) {
+  claim if strata.all(stratum => stratum.sampled == stratum.shelves) {
+    weighted_error(strata) == strata.sum(stratum => stratum.error) * scale_of(strata)
+  }
+
+  if not strata.is_empty() { whole_samples_weigh_one(strata[..strata.size - 1]) }
+}

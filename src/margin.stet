@@ -19,6 +19,12 @@ pub fn margin(strata: [Stratum]) -> Margin {
     estimate.is_percent_of(result.upper_percent, found.error_units + result.units, strata)
   }
 
+  // A margin never makes a store look better, and no luck is left once every shelf is sampled.
+  claim result.upper_percent >= estimate.estimate(strata).error_percent
+  claim if strata.all(stratum => stratum.sampled == stratum.shelves) {
+    result.units == 0 and result.upper_percent == estimate.estimate(strata).error_percent
+  }
+
   var spreads = fraction(0, 1)
   for at, stratum in strata {
     invariant spreads.value() == sum_of_spreads(strata[..at]) and spreads.bottom.value() > 0
@@ -39,8 +45,13 @@ pub fn margin(strata: [Stratum]) -> Margin {
     units = max(units, units_needed(spreads, stratum))
   }
 
-  upper = estimate.estimate(strata).error_units + units
-  Margin { units, upper_percent: estimate.percent_of(upper, strata) }
+  upper_percent = estimate.percent_of(estimate.estimate(strata).error_units + units, strata)
+  proof estimate.compare_with_percent(strata, units, upper_percent)
+  prove if strata.all(stratum => stratum.sampled == stratum.shelves) {
+    covers(0, spreads.value(), strata)
+  }
+
+  Margin { units, upper_percent }
 }
 
 fn units_needed(spreads: Fraction, stratum: Stratum) -> Int {
@@ -158,6 +169,8 @@ spec fn exact_gap(stratum: Stratum) -> Ratio {
 }
 
 spec fn sum_of_spreads(strata: [Stratum]) -> Ratio {
+  claim if strata.all(stratum => stratum.sampled == stratum.shelves) { result.top == 0 }
+
   last = strata.last() else return Ratio { top: 0, bottom: 1 }
   sum(sum_of_spreads(strata[..strata.size - 1]), exact_spread(last))
 }

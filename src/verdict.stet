@@ -124,6 +124,12 @@ pub fn judge(departments: [Department], tolerance: Tolerance, with_margin: Bool)
     Int(result.obstacles[i - 1]) < Int(result.obstacles[i])
   }
 
+  // Sampling more is no way out of an estimate that's over the tolerance.
+  claim result.can_widen() == result.obstacles.has(:unproven)
+  claim if result.can_widen() {
+    with_margin and result.estimate is some(found) and found.error_percent <= tolerance
+  }
+
   // An error within the tolerance never makes up for a missing sample.
   claim every department in departments {
     if sampled_shelves(department) < department.required_sample { not result.can_accept() }
@@ -171,6 +177,25 @@ pub proof fn a_refused_store_has_a_department_to_recount(
 
   claim if judge(departments, tolerance, with_margin: false) returns verdict {
     verdict.can_accept() or any department in departments { is_over(department.counts, tolerance) }
+  }
+
+  stays_within(strata_of(departments), tolerance.units)
+}
+
+// With a margin too, a crew always has a way forward.
+pub proof fn a_crew_is_never_stuck(
+  departments: [Department],
+  tolerance: Tolerance,
+  with_margin: Bool,
+) {
+  require every department in departments { is_complete(department) }
+
+  claim if judge(departments, tolerance, with_margin) returns verdict {
+    verdict.can_accept()
+      or (verdict.can_widen() and any department in departments {
+        department.required_sample < department.widened_sample() <= department.shelves
+      })
+      or any department in departments { is_over(department.counts, tolerance) }
   }
 
   stays_within(strata_of(departments), tolerance.units)

@@ -39,6 +39,16 @@ fn widen(caller: Caller<Supervisors>, edit tx: Tx, id: Int) {
 }
 
 fn widen_samples(edit tx: Tx, locked: Locked, loaded: [(Plan, Department)]) {
+  // Each sample that can grow is drawn to twice its size, or to all of its shelves.
+  claim if succeeds {
+    every (plan, department) in loaded {
+      doubled = min(2 * department.required_sample, department.shelves)
+      doubled == plan.required_sample or any counting.draw_sample(_, _, wider) returned _ {
+        wider.id == plan.id and wider.required_sample == doubled
+      }
+    }
+  }
+
   locked.count_widening(edit tx)
   for (plan, department) in loaded {
     required_sample = department.widened_sample()
