@@ -64,7 +64,10 @@ fn units_needed(spreads: Fraction, stratum: Stratum) -> Int {
     }
   }
 
-  spreads.times(4).plus(gap(stratum).squared()).root_rounded_up()
+  goal = spreads.times(4).plus(gap(stratum).squared())
+  prove goal.value() == target(spreads.value(), exact_gap(stratum))
+  prove if spreads.bottom.value() > 0 { goal.bottom.value() > 0 }
+  goal.root_rounded_up()
 }
 
 // How far the department's estimated error would vary from one draw to another, as a variance.
@@ -129,15 +132,21 @@ fn Fraction.root_rounded_up(self) -> Int {
 
   var too_few = -1, enough = 0
   while not @is_within_square_of(enough) {
+    invariant -1 <= too_few < enough and (too_few < 0 or not square_reaches(too_few, @value()))
+
     too_few = enough
     enough = 2 * enough + 1
   }
 
   while enough - too_few > 1 {
+    invariant -1 <= too_few < enough and (too_few < 0 or not square_reaches(too_few, @value()))
+    invariant square_reaches(enough, @value())
+
     middle = too_few + (enough - too_few) / 2
     if @is_within_square_of(middle) { enough = middle } else { too_few = middle }
   }
 
+  proof squares_only_grow(enough, @value())
   enough
 }
 
@@ -153,6 +162,17 @@ spec fn sum(a: Ratio, b: Ratio) -> Ratio {
 
 spec fn square_reaches(root: Int, target: Ratio) -> Bool {
   root * root * target.bottom >= target.top
+}
+
+proof fn squares_only_grow(root: Int, goal: Ratio) {
+  require root >= 0 and square_reaches(root, goal)
+  require root == 0 or not square_reaches(root - 1, goal)
+
+  claim if goal.bottom > 0 {
+    every tried: Int {
+      if tried >= 0 { square_reaches(tried, goal) == (tried >= root) }
+    }
+  }
 }
 
 // N × (N − n) × (n × Q − E²) / (n² × (n − 1))

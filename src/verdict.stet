@@ -140,6 +140,10 @@ pub fn judge(departments: [Department], tolerance: Tolerance, with_margin: Bool)
   is_sampled = departments.all(each => each.is_sampled())
   allowance = if with_margin and is_sampled { some(margin.margin(strata)) } else { none }
 
+  prove (is_sampled and departments.all(each => each.is_counted()))
+    == departments.all(department => is_complete(department))
+  prove if is_sampled { store is not none }
+
   var obstacles = List<Obstacle>()
   if not departments.all(each => each.is_counted()) { obstacles.push(:uncounted_shelves) }
   if not is_sampled { obstacles.push(:short_sample) }
