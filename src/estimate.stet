@@ -61,6 +61,7 @@ fn weigh(strata: [Stratum]) -> Sums {
 
   var error = Integer.from_int(0), units = Integer.from_int(0), scale = Integer.from_int(1)
   for at, stratum in strata {
+    // Each variable is exact for the departments so far.
     invariant error.value() == weighted_error(strata[..at])
     invariant units.value() == weighted_units(strata[..at])
     invariant scale.value() == scale_of(strata[..at])

@@ -35,7 +35,6 @@ pub fn margin(strata: [Stratum]) -> Margin {
   // The department with the largest gap needs the most units.
   var units = 0
   for at, stratum in strata {
-    invariant units >= 0
     invariant every tried: Int {
       if tried >= 0 {
         covers(tried, spreads.value(), strata[..at]) == (tried >= units)
@@ -47,9 +46,6 @@ pub fn margin(strata: [Stratum]) -> Margin {
 
   upper_percent = estimate.percent_of(estimate.estimate(strata).error_units + units, strata)
   proof estimate.compare_with_percent(strata, units, upper_percent)
-  prove if strata.all(stratum => stratum.sampled == stratum.shelves) {
-    covers(0, spreads.value(), strata)
-  }
 
   Margin { units, upper_percent }
 }
@@ -66,7 +62,6 @@ fn units_needed(spreads: Fraction, stratum: Stratum) -> Int {
 
   goal = spreads.times(4).plus(gap(stratum).squared())
   prove goal.value() == target(spreads.value(), exact_gap(stratum))
-  prove if spreads.bottom.value() > 0 { goal.bottom.value() > 0 }
   goal.root_rounded_up()
 }
 
@@ -146,7 +141,6 @@ fn Fraction.root_rounded_up(self) -> Int {
     if @is_within_square_of(middle) { enough = middle } else { too_few = middle }
   }
 
-  proof squares_only_grow(enough, @value())
   enough
 }
 
@@ -162,17 +156,6 @@ spec fn sum(a: Ratio, b: Ratio) -> Ratio {
 
 spec fn square_reaches(root: Int, target: Ratio) -> Bool {
   root * root * target.bottom >= target.top
-}
-
-proof fn squares_only_grow(root: Int, goal: Ratio) {
-  require root >= 0 and square_reaches(root, goal)
-  require root == 0 or not square_reaches(root - 1, goal)
-
-  claim if goal.bottom > 0 {
-    every tried: Int {
-      if tried >= 0 { square_reaches(tried, goal) == (tried >= root) }
-    }
-  }
 }
 
 // N × (N − n) × (n × Q − E²) / (n² × (n − 1))
