@@ -6,12 +6,12 @@ on speed and accuracy. Speed goes by the seconds that counters report, which not
 NOTES.md has the open questions and the finer rules.
 
 1. A **supervisor** sets out the store's departments and shelves, how many shelves each department
-   must have sampled, and the error that the client tolerates.
+   must have sampled, the error that the client tolerates, and whether it needs a margin.
 2. **Counters** submit each shelf's total. A department's last count draws its random sample, which
    they aren't shown.
 3. **Auditors** recount the drawn shelves, and any that they suspect, without seeing the first count.
-4. The supervisor restarts departments that are over the tolerance, or accepts the store. The
-   **client** reads the summary.
+4. The supervisor restarts departments that are over the tolerance, widens the samples of a store
+   that's unproven, or accepts the store. The **client** reads the summary.
 
 A random recount stands for `shelves / sampled shelves` of its department. With those weights,
 
@@ -21,6 +21,28 @@ Recounts on suspicion stay out of that. What recounts of both kinds have correct
 it, with no weights, and can send a department back but never stops acceptance:
 
     found_error_units = Σ |counted − corrected|
+
+## The margin
+
+A small sample can be lucky, so a layout may have `"with_margin": true`. Each department then has to
+require two recounts or more, unless it has one shelf. Say that a department has N shelves, and that
+its n random recounts found U units, with errors that add up to E and whose squares add up to Q.
+
+    spread = N × (N − n) × (n × Q − E²) / (n² × (n − 1))
+    gap    = (N − n) × U / n²
+
+Both are 0 if n = N. The gap allows for a bad shelf that the sample missed. Once every sample is in,
+the summary's `margin` has two figures, each rounded up:
+
+    units         = √(4 × Σ spread + (the largest gap)²)
+    upper_percent = 100 × (error_units + units) / Σ weight × recounted
+
+A store with no other obstacle is `unproven` if `upper_percent` is over the tolerance. A supervisor
+can then widen it, which doubles each department's `required_sample`, up to all of its shelves, and
+draws the extra shelves at random.
+
+**The margin is an allowance, and no guarantee.** A store that passes can still be further out than
+its tolerance, as when a few shelves that weren't drawn hold most of the error.
 
 ## Running it
 
@@ -57,6 +79,31 @@ call "$client" /stocktakes/1/summary    # The total was right, and the error is 
 call "$counter" /standings/grocery
 ```
 
+Then widen a store of eight shelves, on which every count is right:
+
+```sh
+audit() {
+  for shelf in $(call "$auditor" '/stocktakes/2/shelves?status=to_recount' | grep -o 'B[1-8]'); do
+    call "$auditor" /stocktakes/2/recounts --json "{\"shelf\": \"$shelf\", \"kind\": \"random\", \"units\": 100}"
+  done
+}
+
+call "$supervisor" /stocktakes --json '{"store": "Mill Lane", "day": "2027-03-02", "client_id": 2,
+  "tolerance_percent": 12.5, "with_margin": true,
+  "departments": [{"name": "Jars", "goods": "grocery", "required_sample": 2,
+    "shelves": ["B1", "B2", "B3", "B4", "B5", "B6", "B7", "B8"]}]}'
+for n in 1 2 3 4 5 6 7 8; do
+  call "$counter" /stocktakes/2/counts --json "{\"shelf\": \"B$n\", \"units\": 100, \"seconds\": 90}"
+done
+audit
+call "$client" /stocktakes/2/summary                 # No error, but a margin of 300 units, or 37.50%.
+call "$supervisor" /stocktakes/2/acceptance -X POST  # 409 unproven
+call "$supervisor" /stocktakes/2/widening -X POST    # It now requires four, and two more are drawn.
+audit
+call "$client" /stocktakes/2/summary                 # The margin is down to 100 units, or 12.50%.
+call "$supervisor" /stocktakes/2/acceptance -X POST
+```
+
 ## Routes
 
 The admin can do all that a supervisor can. The crew is everyone but clients.
@@ -66,7 +113,7 @@ The admin can do all that a supervisor can. The crew is everyone but clients.
 | `POST /accounts` | admin | Adds an account, with a `name` and a `role` |
 | `POST`, `DELETE /accounts/:id/token` | admin | Replaces or revokes its token |
 | `GET /accounts` | supervisor | Lists the accounts |
-| `POST /stocktakes` | supervisor | Sets out a store |
+| `POST /stocktakes` | supervisor | Sets out a store, `with_margin` or not |
 | `GET /stocktakes`, `/stocktakes/:id` | crew, its client | Lists the stores, or shows one's departments |
 | `GET /stocktakes/:id/shelves` | crew | Lists shelves, by `department_id` or by `status`: `to_count`, `to_recount` or `done`. To a counter, every counted shelf is `done` |
 | `POST /stocktakes/:id/counts` | counter | Submits a shelf's total |
@@ -74,7 +121,8 @@ The admin can do all that a supervisor can. The crew is everyone but clients.
 | `GET /stocktakes/:id/counts` | supervisor | Lists each shelf's count, recounts and corrected total |
 | `GET /stocktakes/:id/departments-to-recount` | supervisor | Lists those whose estimated or found error is over the tolerance, with the most miscounted units first |
 | `POST /stocktakes/:id/departments/:department_id/restart` | supervisor | Has one of those counted and sampled afresh |
-| `GET /stocktakes/:id/summary` | supervisor, its client | Shows the totals, the found errors, the estimates and any `obstacles`: `uncounted_shelves`, `short_sample` or `over_tolerance` |
+| `POST /stocktakes/:id/widening` | supervisor | Doubles an `unproven` store's samples. An accepted store gets 409 `already_accepted`, and any other 409 `no_widening_needed` |
+| `GET /stocktakes/:id/summary` | supervisor, its client | Shows the totals, the found errors, the estimates, the `margin`, the number of `widenings` and any `obstacles`: `uncounted_shelves`, `short_sample`, `over_tolerance` or `unproven` |
 | `POST /stocktakes/:id/acceptance` | supervisor | Accepts the count for good, or answers 409 with the first obstacle as its `code` |
 | `GET /standings`, `/standings/:goods` | counter, supervisor | Lists kinds of goods, or ranks one's counters, over the last 30 `days` (1 to 366) |
 | `GET /healthz` | anyone | Says whether the server is up |
@@ -91,22 +139,31 @@ always ends the account's current one, even if that was issued after the first t
   That just those two are read is only tested.
 - A department's sampled error is its overcounts plus its undercounts. A store's estimate has at
   least all of its departments' sampled errors, and is zero only if they all are.
-- Recounts on suspicion never change a department's sample, or a store's estimate or obstacles. A
-  shelf's total is its latest recount of either kind.
+- Recounts on suspicion never change a department's sample, or a store's estimate, margin or
+  obstacles. A shelf's total is its latest recount of either kind.
 - A department's found error is its corrections upward plus those downward, so none hides another.
   It's zero before any recount, and the store's is the sum of its departments'.
 - The estimate, of a store or of one department, is the exact weighted figure, rounded up once.
+- The margin's two figures are those of the formulas above. `upper_percent` is never below
+  `error_percent`, and once every shelf is sampled the margin is 0 units and the two are equal.
 - A store is acceptable exactly when every shelf is counted, every department has its required
-  random recounts, and the estimate is within the tolerance. Each of those that fails is listed as
-  an obstacle, in that order. The summary has that verdict, and each department's totals.
-- A store is accepted only after that verdict on all of its departments, by its own tolerance, in
-  the same transaction. The route locks the store before it reads them, and a verdict that passes
-  always leads it to accept.
+  random recounts, the estimate is within the tolerance, and so is `upper_percent` if it has a
+  margin. Each of the first three that fails is listed as an obstacle, in that order, and `unproven`
+  when only the last does. The summary has that verdict, and each department's totals.
+- A store is accepted only after that verdict on all of its departments, by its own tolerance and
+  `with_margin`, in the same transaction. The route locks the store before it reads them, and a
+  verdict that passes always leads it to accept.
+- In the same way, a store is widened exactly when its verdict is `unproven`, so never while its
+  estimate is over the tolerance. Each sample that can grow is then drawn to twice its size, or to
+  all of its shelves. Storing the new `required_sample` and `widenings` is only tested.
 - A department needs a recount exactly when its whole sample is in, and either that sample or its
   found error is over the tolerance. Just those are listed, by the larger of their estimated and found
-  units and then by id, and the route restarts no other. A fully counted and sampled store that's
-  refused always has one.
-- A draw picks the required number of different counts, and is given a fresh random seed.
+  units and then by id, and the route restarts no other.
+- A fully counted and sampled store can be accepted, can be widened to require at least one more
+  shelf, or has a department to recount. A margin can't be worked out from a sample of one in a
+  larger department, and that such a layout is refused is only tested.
+- A draw picks as many different counts as its sample lacks, none of them drawn before, and is given
+  a fresh random seed.
 - A counter's speed is rounded down and their error up, from the sums that the database gives. Each
   is listed once, with their own figures and ranks, best first.
 - The overall rank goes by the sum of the ranks for speed and accuracy, and accuracy wins a tie. It's
@@ -120,12 +177,13 @@ handlers that pass a store's rows on and send the result as JSON. They don't rul
 
 **Checked at run time,** by Postgres, whichever route or program writes. It refuses:
 - a random recount of a shelf that wasn't drawn
-- an acceptance while a shelf is uncounted, a sample is short or the error is over the tolerance
+- an acceptance while a shelf is uncounted, a sample is short or the error is over the tolerance,
+  with its margin if the store has one
 - any change to an accepted store, or to its departments, shelves, counts or recounts
 - a shelf, count or recount that's filed under another store than its parent's
 
 It goes by the rows as they stand. Until a store is accepted, only this server keeps its tolerance,
-required samples, draw and figures from being edited.
+`with_margin`, required samples, draw and figures from being edited.
 
 **Only tested:**
 - The SQL. That includes each counter's sums of errors and corrected totals, which the standings work
@@ -134,11 +192,13 @@ required samples, draw and figures from being edited.
   two of five shelves over 600 draws on the server, whenever they were counted and whether or not
   they were suspected, and a large department's sample is spread evenly. A slight bias in the SQL
   around the draw would pass, such as a shelf that's drawn 45% of the time and not 40%.
+  A widening's draw is tested over 100,000 seeds too, and over 40 departments on the server.
+- That a widening keeps the earlier draw and its recounts.
 - That no reply to an auditor depends on a counter's figures, and none to a counter on whose the
   other standings are. Every route is called in two worlds that differ only in that, and has to
   answer the same. This leaves out timing, and what a supervisor's decision gives away: anyone in
-  the crew can see that a store was accepted or a department restarted. It also leaves out what a
-  counter can work out by watching the standings change as colleagues work.
+  the crew can see that a store was accepted or widened, or a department restarted. It also leaves
+  out what a counter can work out by watching the standings change as colleagues work.
 - That no reply to a counter depends on which shelves are still to be recounted, in the same way.
   The standings are live, so they do show when a random recount has been made.
 - Repeats, and the limit of 20 recounts on suspicion. Only one route can add a recount, and Postgres
@@ -149,5 +209,5 @@ required samples, draw and figures from being edited.
 
 test/night.py compares two copies of the built server with a model in exact fractions, and
 test/crowd.py floods one with requests for standings. test/runaway.py accepts a store that has 2
-million recounts stored, and the largest store with 20 on every shelf. slow/ has more scripts for the
-largest store.
+million recounts stored and the largest store with 20 on every shelf, and widens stores of that size.
+slow/ has more scripts for the largest store.
