@@ -1,7 +1,7 @@
 # Notes
 
 ## Open questions
-None.
+- Is it right that a department's draw ends amendments for all of its shelves? The ticket names only those that are waiting for a random recount, or have had a recount. But if the rest could still be amended, a counter could find the sample by sending each shelf's figure again, which rule 9 forbids. So they all get `too_late`, and a department's last count, which draws the sample, can never be amended.
 
 ## Rules that must always hold
 1. Overcounts and undercounts never cancel out in an error figure.
@@ -17,6 +17,8 @@ None.
 11. A store with a margin is never accepted while its estimate plus that margin is over the tolerance, and recounts on suspicion never change the margin.
 12. Nobody chooses a widening's extra shelves, and it never drops or repeats a random recount.
 13. A crew is never stuck: a fully counted and sampled store can be accepted, can be widened to draw at least one more shelf, or has a department to recount.
+14. An amendment never changes a figure that an auditor has been sent to check, or has checked.
+15. Only the counter who submitted a count can amend it, and the supervisor can always see what they first submitted.
 
 ## Other rules
 - One server has one crew, and all of its members see every store's layout. An account has one role for good.
@@ -34,7 +36,11 @@ None.
 - The departments to recount don't go by the margin, so an `unproven` store may have some or none.
 - One bad department doesn't stop a store that passes as a whole. It's listed to recount, and the client sees its error.
 - A kind of goods is named in lower-case letters, digits and hyphens. Goods are similar if that name is the same.
-- A count is final, and only an auditor's recount corrects it. A shelf has one random recount at most.
+- A count can be amended any number of times, until it has a recount or its department's sample is drawn. After that only an auditor's recount corrects it. A shelf has one random recount at most.
+- An amended figure is the counter's own in every total, estimate and standing, and the slip is no error. The count keeps its `seconds`, its time and its place in the list of counts.
+- After the refusals for a role, bad input, an accepted store and an unknown shelf, an amendment gets 409 `not_counted`, `not_your_count` or `too_late`, in that order. So does one that sends the figure that the count already has.
+- `too_late` doesn't give its reason, though before the draw a counter can tell from it that their shelf was recounted on suspicion.
+- `first_units` is the first figure of a shelf's current count, so a restart begins it afresh. Figures between the first and the latest aren't kept.
 - A recount on suspicion is a repeat if the count's latest recount is also on suspicion, by the same auditor, with the same units. A repeat adds nothing, and answers 201 with that recount's `id`.
 - A count may have 20 recounts on suspicion. Another that isn't a repeat gets 409 `too_many_recounts`. Every other refusal comes before both rules.
 - That limit never stops a random recount, and after a restart each new count has its own 20. Recounts that were stored before there was a limit all stay, and count toward it.
