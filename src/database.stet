@@ -296,5 +296,8 @@ pub Migrations is db.Schema {
         """,
     ).ignorable(),
     db.step("add_widenings", "alter table stocktake add widenings integer not null default 0"),
+
+    // It's null until a count is amended. An accepted store's rows couldn't be filled in.
+    db.step("add_first_units", "alter table shelf_count add first_units integer"),
   ]
 }

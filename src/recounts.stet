@@ -88,7 +88,15 @@ fn group_by_count(rows: [StoredRecount]) -> Map<Int, List<Recount>> {
   found
 }
 
-data StoredCount is Row { id: Int, shelf_id: Int, counter_id: Int, units: Units, seconds: Int }
+data StoredCount is Row {
+  id: Int,
+  shelf_id: Int,
+  counter_id: Int,
+  units: Units,
+  first_units: Units?,
+  seconds: Int,
+}
+
 data Labeled is Row { id: Int, label: Text }
 
 data Figures is Json {
@@ -96,6 +104,7 @@ data Figures is Json {
   counter_id: Int,
   seconds: Int,
   counted_units: Units,
+  first_units: Units,
   recounts: List<Recount>,
   corrected_units: Units,
 }
@@ -123,6 +132,7 @@ fn list_counts(
       counter_id: stored.counter_id,
       seconds: stored.seconds,
       counted_units: count.units,
+      first_units: stored.first_units else stored.units,
       recounts: count.recounts,
       corrected_units: count.total(),
     }

@@ -1,12 +1,15 @@
 import keys
 import random
 import tasks
-import server/db
+import server/db { Schema }
 import server/scenarios { Reply, TestClient }
 import server/test_db
 import server/two_worlds
+import ./database
+import ./main
 import ./scene {
-  Crew, count, count_all, department, hire, hire_crew, is_refused, server_keys, with_server,
+  Crew, admin, count, count_all, department, hire, hire_crew, is_refused, old_stores, server_keys,
+  with_server,
 }
 
 with scenarios
@@ -50,8 +53,8 @@ test "only supervisors see a shelf's figures, and only auditors recount it" {
     _ = crew.recount(path, "A1", "random", 91)
 
     expect crew.sue.get("{path}/counts").json_at("items.0")
-      == `{"shelf":"A1","counter_id":4,"seconds":60,"counted_units":98765,"recounts":`
-        + `[{"kind":"suspicion","units":90},{"kind":"random","units":91}],"corrected_units":91}`
+      == `{"shelf":"A1","counter_id":4,"seconds":60,"counted_units":98765,"first_units":98765,`
+        + `"recounts":[{"kind":"suspicion","units":90},{"kind":"random","units":91}],"corrected_units":91}`
     for other in [crew.al, crew.ann, crew.client] {
       expect other.get("{path}/counts").status() == 403
     }
@@ -59,6 +62,16 @@ test "only supervisors see a shelf's figures, and only auditors recount it" {
     for other in [crew.sue, crew.ann, crew.client] {
       expect other.post("{path}/recounts", `{"shelf":"A1","kind":"suspicion","units":1}`).status()
         == 403
+    }
+  })
+}
+
+test "a count from before there were amendments is its own first figure, accepted or not" {
+  before_amendments = database.Migrations.steps[..40]
+  test_db.run(main.main, before_amendments, inserts: [old_stores], () => {
+    for id in 1..=2 {
+      listed = admin().get("/stocktakes/{id}/counts")
+      expect List.filled_by(8, i => listed.int_at("items.{i}.first_units")) == List.filled(8, 100)
     }
   })
 }

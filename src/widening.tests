@@ -1,5 +1,4 @@
 import keys
-import sql
 import tasks
 import server/db { Schema }
 import server/scenarios { Reply }
@@ -9,7 +8,8 @@ import ./database
 import ./estimate { Percent }
 import ./main
 import ./scene {
-  Crew, admin, count_all, department, hire, hire_crew, is_refused, server_keys, with_server,
+  Crew, admin, count_all, department, hire, hire_crew, is_refused, old_stores, server_keys,
+  with_server,
 }
 
 with scenarios
@@ -279,20 +279,6 @@ test "a store without a margin is judged by its estimate, and can't be widened" 
     expect_no_margin()
   })
 }
-
-const old_stores: Sql = """
-  insert into stocktake (store, day, client_id, tolerance_percent)
-    select 'High Street', '2027-01-01', 1, 12.5 from generate_series(1, 2);
-  insert into department (stocktake_id, name, goods, shelves, required_sample)
-    select id, 'A', 'grocery', 8, 2 from stocktake order by id;
-  insert into shelf (stocktake_id, department_id, label)
-    select stocktake_id, id, 'A' || n from department, generate_series(1, 8) n;
-  insert into shelf_count (stocktake_id, department_id, shelf_id, counter_id, units, seconds, is_drawn)
-    select stocktake_id, department_id, id, 1, 100, 60, label in ('A3', 'A6') from shelf;
-  insert into recount (stocktake_id, count_id, auditor_id, kind, units)
-    select stocktake_id, id, 1, 'random', 100 from shelf_count where is_drawn;
-  update stocktake set accepted_at = now() where id = 2
-  """
 
 test "a store from before there were margins has none, whether it's open or accepted" {
   before_margins = database.Migrations.steps[..37]
