@@ -141,7 +141,7 @@ pub type Counts {}
 
 Counts is tables.Shared {
   name = "shelf_count"
-  fixed = ["shelf_id", "counter_id", "units", "seconds"]
+  fixed = ["shelf_id", "counter_id", "seconds"]
 }
 
 pub type Recounts {}

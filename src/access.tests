@@ -4,7 +4,7 @@ import server/scenarios
 import server/test_db
 import ./acceptance
 import ./scene {
-  add_store, admin, count, count_all, department, hire, layout, open_account, rows_read,
+  add_store, admin, amend, count, count_all, department, hire, layout, open_account, rows_read,
   server_keys, signed_in, with_server,
 }
 
@@ -28,6 +28,7 @@ fn set_up_client(name: Str) -> Customer {
   count_all(crew.ann, path, "{name}A", 1, 10)
   crew.audit(path, 20)
   _ = count(crew.ann, path, "{name}B1", 10)
+  _ = amend(crew.ann, path, "{name}B1", 11)
   _ = crew.sue.post("/stocktakes", layout(client_id, departments, name))
   _ = crew.client.get("/stocktakes?after={crew.client.get("/stocktakes?limit=1").text_at("next")}")
   _ = crew.ann.get("/standings/grocery")
@@ -41,7 +42,7 @@ fn set_up_client(name: Str) -> Customer {
     ],
     refused: [
       (crew.sue, "POST DELETE /accounts/*"),
-      (crew.ann, "POST DELETE /* except /stocktakes/:id/counts"),
+      (crew.ann, "POST DELETE /* except /stocktakes/:id/counts /stocktakes/:id/amendments"),
       (crew.al, "POST DELETE /* except /stocktakes/:id/recounts"),
       (
         crew.ann,

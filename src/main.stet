@@ -12,6 +12,7 @@ import server/slots { SlotTable, Slots }
 import ./acceptance
 import ./access { Role }
 import ./accounts
+import ./amendments
 import ./counting
 import ./database
 import ./recounts
@@ -72,6 +73,7 @@ fn add_routes(edit router: http.Router<Text>) {
   accounts.add_routes(edit router)
   stocktakes.add_routes(edit router)
   counting.add_routes(edit router)
+  amendments.add_routes(edit router)
   recounts.add_routes(edit router)
   acceptance.add_routes(edit router)
   restarts.add_routes(edit router)

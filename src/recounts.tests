@@ -101,6 +101,7 @@ test "no reply to an auditor depends on a counter's figures" {
 
     expect is_refused(crew.recount(path, "A1", "random", 100), "already_sampled")
     expect is_refused(crew.recount(path, "C1", "random", 100), "not_drawn")
+    expect scene.amend(crew.al, path, "C1", 100).status() == 403
     for action in ["acceptance", "widening", "departments/1/restart"] {
       expect crew.al.post("{path}/{action}", "").status() == 403
     }
@@ -111,9 +112,11 @@ test "no reply to an auditor depends on a counter's figures" {
   })
 }
 
+// C1 gets its figure by an amendment.
 fn count_odd_shelves(counter: TestClient, path: Str, units: [Int; 5], seconds: Int) -> Reply {
   for i, shelf in ["A1", "B1", "B3", "B5"] { _ = count(counter, path, shelf, units[i], seconds) }
-  count(counter, path, "C1", units[4], seconds)
+  _ = count(counter, path, "C1", units[0], seconds)
+  scene.amend(counter, path, "C1", units[4])
 }
 
 test "the database refuses a random recount of a shelf that wasn't drawn" {

@@ -114,6 +114,10 @@ pub fn count_all(counter: TestClient, path: Str, name: Str, shelves: Int, units:
   }
 }
 
+pub fn amend(counter: TestClient, path: Str, shelf: Str, units: Int) -> Reply {
+  counter.post("{path}/amendments", json.object().put("shelf", shelf).put("units", units).finish())
+}
+
 pub fn Crew.labels(self, path: Str, status: Str) -> List<Text> {
   reply = @al.get("{path}/shelves?status={status}")
   var labels = List<Text>()

@@ -1,0 +1,221 @@
+import keys
+import tasks
+import server/db { Schema }
+import server/scenarios
+import server/test_db
+import ./database
+import ./main
+import ./scene {
+  Crew, admin, amend, count, count_all, department, hire, hire_crew, is_refused, server_keys,
+  with_server,
+}
+
+with scenarios
+with Keys, keys.KeyChecks = server_keys()
+
+// Ann has typed 1000 for A1, in a store whose three shelves will all be drawn.
+fn slip(crew: Crew) -> Text {
+  path = crew.begin([department("A", 3, 3)])
+  expect count(crew.ann, path, "A1", 1000).status() == 201
+  path
+}
+
+// Each item in the list of counts, with its `counted_units` and its `first_units`.
+fn listed(crew: Crew, path: Str) -> List<(Text, Int, Int)> {
+  reply = crew.sue.get("{path}/counts")
+  List.filled_by(
+    reply.int_at("items.size"),
+    i => (
+      reply.text_at("items.{i}.shelf"),
+      reply.int_at("items.{i}.counted_units"),
+      reply.int_at("items.{i}.first_units"),
+    ),
+  )
+}
+
+fn anns_error(crew: Crew) -> Text {
+  crew.ann.get("/standings/grocery").json_at("items.0.error_percent")
+}
+
+test "an amended figure is the counter's own, and the slip is no error" {
+  with_server(() => {
+    crew = hire_crew()
+    path = slip(crew)
+    expect amend(crew.ann, path, "A1", 100).status() == 204
+    summary = crew.client.get("{path}/summary")
+    expect summary.int_at("counted_units") == 100 and summary.int_at("corrected_units") == 100
+    expect summary.int_at("found_error_units") == 0
+    expect crew.sue.get("{path}/counts").json_at("items")
+      == `[{"shelf":"A1","counter_id":4,"seconds":60,"counted_units":100,"first_units":1000,`
+        + `"recounts":[],"corrected_units":100}]`
+    standings = crew.ann.get("/standings/grocery")
+    expect standings.int_at("items.0.shelves") == 1
+    expect standings.int_at("items.0.units_per_hour") == 6000
+
+    for shelf in ["A2", "A3"] { _ = count(crew.ann, path, shelf, 100) }
+    crew.audit(path, 100)
+    expect crew.client.get("{path}/summary").int_at("estimate.error_units") == 0
+    expect anns_error(crew) == "0.00"
+    expect listed(crew, path) == [("A1", 100, 1000), ("A2", 100, 100), ("A3", 100, 100)]
+    expect crew.accept(path).status() == 204
+    expect is_refused(amend(crew.ann, path, "A1", 100), "already_accepted")
+  })
+}
+
+test "a count can be amended again until the draw, and a restart begins it afresh" {
+  with_server(() => {
+    (crew, bob) = (hire_crew(), hire("bob", "counter"))
+    path = slip(crew)
+    _ = count(crew.ann, path, "A2", 100)
+    for units in [10, 110, 110] { expect amend(crew.ann, path, "A1", units).status() == 204 }
+    expect listed(crew, path) == [("A1", 110, 1000), ("A2", 100, 100)]
+
+    _ = count(crew.ann, path, "A3", 100)
+    expect is_refused(amend(crew.ann, path, "A1", 100), "too_late")
+    crew.audit(path, 100)
+    expect is_refused(amend(crew.ann, path, "A1", 100), "too_late")
+    summary = crew.client.get("{path}/summary")
+    expect summary.json_at("estimate") == `{"error_units":10,"error_percent":3.34}`
+    expect summary.int_at("found_error_units") == 10
+    expect summary.json_at("obstacles") == `["over_tolerance"]` and anns_error(crew) == "3.34"
+
+    expect crew.sue.post("{path}/departments/1/restart", "").status() == 204
+    expect is_refused(amend(crew.ann, path, "A1", 100), "not_counted")
+    _ = count(bob, path, "A1", 90)
+    expect is_refused(amend(crew.ann, path, "A1", 100), "not_your_count")
+    expect amend(bob, path, "A1", 100).status() == 204
+    expect listed(crew, path) == [("A1", 100, 90)] and anns_error(crew) == "3.34"
+  })
+}
+
+test "a recount on suspicion ends amendments, for that shelf alone" {
+  with_server(() => {
+    (crew, bob) = (hire_crew(), hire("bob", "counter"))
+    path = slip(crew)
+    expect crew.recount(path, "A1", "suspicion", 100).status() == 201
+    for units in [100, 1000] {
+      expect is_refused(amend(crew.ann, path, "A1", units), "too_late")
+      expect is_refused(amend(bob, path, "A1", units), "not_your_count")
+    }
+
+    expect crew.client.get("{path}/summary").int_at("found_error_units") == 900
+
+    _ = count(crew.ann, path, "A2", 1000)
+    expect amend(crew.ann, path, "A2", 100).status() == 204
+    expect listed(crew, path) == [("A1", 1000, 1000), ("A2", 100, 1000)]
+  })
+}
+
+test "an amendment needs a counter, a counted shelf and a count's limits" {
+  with_server(() => {
+    crew = hire_crew()
+    path = slip(crew)
+    unknown = amend(crew.ann, path, "Z9", 100)
+    expect unknown.status() == 404 and unknown.text_at("code") == "unknown_shelf"
+    expect amend(crew.ann, "/stocktakes/9", "A1", 100).status() == 404
+    expect is_refused(amend(crew.ann, path, "A2", 100), "not_counted")
+    for units in [-1, 1_000_001] { expect amend(crew.ann, path, "A1", units).status() == 400 }
+    for other in [crew.al, crew.sue, crew.client, admin()] {
+      expect amend(other, path, "A1", 100).status() == 403
+    }
+
+    expect listed(crew, path) == [("A1", 1000, 1000)]
+    for units in [0, 1_000_000] {
+      expect amend(crew.ann, path, "A1", units).status() == 204
+      expect listed(crew, path) == [("A1", units, 1000)]
+    }
+  })
+}
+
+test "a draw ends amendments with the same reply for all of its department, and for no other" {
+  with_server(() => {
+    crew = hire_crew()
+    departments = [department("A", 5, 2), department("B", 2, 2)]
+    (path, next_door) = (crew.begin(departments), crew.begin(departments))
+    count_all(crew.ann, path, "A", 5, 100)
+    _ = count(crew.ann, path, "B1", 100)
+    count_all(crew.ann, next_door, "A", 1, 100)
+    count_all(crew.ann, next_door, "B", 1, 100)
+
+    for _ in ["before the random recounts", "and after"] {
+      replies = List.filled_by(5, i => amend(crew.ann, path, "A{i + 1}", 100))
+      expect replies.all(reply => is_refused(reply, "too_late") and reply.body == replies[0].body)
+      crew.audit(path, 100)
+    }
+
+    expect amend(crew.ann, path, "B1", 7).status() == 204
+    expect amend(crew.ann, next_door, "A1", 8).status() == 204
+    expect listed(crew, path) == List.filled_by(5, i => ("A{i + 1}", 100, 100)) + [("B1", 7, 100)]
+    expect listed(crew, next_door) == [("A1", 8, 100), ("B1", 100, 100)]
+  })
+}
+
+test "an amended count keeps its time, and so its place in the standings' period" {
+  with_server(() => with db.Pool = db.new_pool(), db.Db = test_db.of_scene() {
+    crew = hire_crew()
+    path = slip(crew)
+    _ = db.execute("update shelf_count set counted_at = counted_at - interval '40 days'")
+    expect amend(crew.ann, path, "A1", 100).status() == 204
+    expect crew.sue.get("/standings/grocery?days=39").int_at("items.size") == 0
+    expect crew.sue.get("/standings/grocery?days=41").int_at("items.0.units_per_hour") == 6000
+  })
+}
+
+test "a count from before there were amendments can be amended" {
+  before_amendments = database.Migrations.steps[..40]
+  old_count: Sql = """
+    insert into account (name, role) values ('ann', 'counter');
+    insert into stocktake (store, day, client_id, tolerance_percent)
+      values ('High Street', '2027-01-01', 1, 2);
+    insert into department (stocktake_id, name, goods, shelves, required_sample)
+      values (1, 'A', 'grocery', 2, 1);
+    insert into shelf (stocktake_id, department_id, label) values (1, 1, 'A1'), (1, 1, 'A2');
+    insert into shelf_count (stocktake_id, department_id, shelf_id, counter_id, units, seconds)
+      values (1, 1, 1, 2, 1000, 60)
+    """
+  test_db.run(main.main, before_amendments, inserts: [old_count], () => {
+    expect amend(scene.signed_in("ann", 2), "/stocktakes/1", "A1", 100).status() == 204
+    expect listed(hire_crew(), "/stocktakes/1") == [("A1", 100, 1000)]
+  })
+}
+
+// The supervisor looks as soon as an auditor has come into it, and that figure has to stand.
+test "an amendment that races a draw or a recount is either before it, or refused" {
+  is_draw = each(false, true)
+  with_server(() => {
+    (crew, bob) = (hire_crew(), hire("bob", "counter"))
+    path = slip(crew)
+    _ = count(bob, path, "A2", 100)
+    figures = tasks.map_index(4, i => {
+      if i != 1 {
+        reply = amend(crew.ann, path, "A1", 100 + i)
+        expect reply.status() == 204 or is_refused(reply, "too_late")
+        return if reply.status() == 204 { 100 + i } else { 1000 }
+      }
+
+      reply = if is_draw {
+        count(bob, path, "A3", 100)
+      } else {
+        crew.recount(path, "A1", "suspicion", 7)
+      }
+
+      expect reply.status() == 201
+      listed(crew, path)[0].1
+    })
+
+    expect listed(crew, path)[0] == ("A1", figures[1], 1000)
+    taken = [figures[0], figures[2], figures[3]].filter(units => units != 1000)
+    expect if taken.is_empty() { figures[1] == 1000 } else { taken.has(figures[1]) }
+  })
+}
+
+test "an amendment that's sent again under its key doesn't undo a later one" {
+  with_server(() => {
+    crew = hire_crew()
+    (path, keyed) = (slip(crew), crew.ann.with_header("idempotency-key", "k"))
+    expect amend(keyed, path, "A1", 10).status() == 204
+    expect amend(crew.ann, path, "A1", 100).status() == 204
+    expect amend(keyed, path, "A1", 10).status() == 204
+    expect listed(crew, path) == [("A1", 100, 1000)]
+  })
+}
