@@ -299,5 +299,18 @@ pub Migrations is db.Schema {
 
     // It's null until a count is amended. An accepted store's rows couldn't be filled in.
     db.step("add_first_units", "alter table shelf_count add first_units integer"),
+    db_rules.on_update(
+      "count_keeps_its_first_figure",
+      "shelf_count",
+      "coalesce(new.first_units, new.units) = coalesce(old.first_units, old.units)",
+    ).ignorable(),
+    db_rules.on_update(
+      "count_is_amended_before_its_audit",
+      "shelf_count",
+      """
+        new.units = old.units
+          or (not old.is_drawn and not exists (select 1 from recount where count_id = old.id))
+        """,
+    ).ignorable(),
   ]
 }

@@ -81,6 +81,41 @@ test "a store's row can't be replaced, to accept it or to open it again" {
   })
 }
 
+// Count 1 is drawn, count 2 was recounted on suspicion, and count 3 is neither.
+test "a figure isn't changed once it's drawn or recounted" {
+  with_server(() => {
+    crew = hire_crew()
+    path = crew.begin([department("A", 1, 1), department("B", 3, 1)])
+    count_all(crew.ann, path, "A", 1, 100)
+    count_all(crew.ann, path, "B", 2, 100)
+    _ = crew.recount(path, "B1", "suspicion", 100)
+    for id in 1..=2 {
+      expect breaks_rule(
+        "count_is_amended_before_its_audit",
+        "update shelf_count set first_units = units, units = 7 where id = {id}",
+      )
+    }
+
+    expect not breaks_rule("", "update shelf_count set first_units = units, units = 7 where id = 3")
+  })
+}
+
+test "a count's first figure isn't lost or changed, whether it has been amended or not" {
+  is_amended = each(false, true)
+  with_server(() => {
+    crew = hire_crew()
+    path = crew.begin([department("A", 2, 1)])
+    count_all(crew.ann, path, "A", 1, 1000)
+    if is_amended {
+      expect scene.amend(crew.ann, path, "A1", 100).status() == 204
+    }
+
+    rule = "count_keeps_its_first_figure"
+    expect breaks_rule(rule, "update shelf_count set first_units = 7")
+    expect breaks_rule(rule, "update shelf_count set first_units = null, units = 7")
+  })
+}
+
 const columns: List<(Literal, List<Literal>)> = [
   ("stocktake", ["store", "accepted_at"]),
   ("department", ["stocktake_id", "name"]),
