@@ -7,7 +7,8 @@ import random { Rng }
 import server/scenarios { TestClient }
 import ./estimate { Percent }
 import ./scene {
-  Crew, breaks_rule, count, department, hire, hire_crew, is_refused, server_keys, with_server,
+  Crew, amend, breaks_rule, count, department, hire, hire_crew, is_refused, server_keys,
+  with_server,
 }
 import ./tally { Count, Kind, Recount, Shelves, Units }
 import ./verdict { Department }
@@ -24,7 +25,15 @@ table Aisle | shelves: Shelves | required_sample: Shelves | goods: Str {
 const counters: List<Text> = ["ann", "bo", "cy"]
 
 // One count of a shelf. It stands until its department is restarted, or the crew moves on.
-data Work { aisle: Aisle, shelf: Text, counter: Int, seconds: Int, count: Count, stands: Bool }
+data Work {
+  aisle: Aisle,
+  shelf: Text,
+  counter: Int,
+  seconds: Int,
+  first_units: Units,
+  count: Count,
+  stands: Bool,
+}
 
 type Tour { crew: Crew, clients: List<TestClient>, rng: Rng, path: Text, work: List<Work> }
 
@@ -46,7 +55,38 @@ fn Tour.count_shelf(edit self, shelf: Text) {
   (counter, units, seconds) = (@rng.below(counters.size), @some_units(), 1 + @rng.below(90))
   expect count(@clients[counter], @path, shelf, units, seconds).status() == 201
   aisle = Aisle.from_name(shelf[..shelf.size - 1]) else panic("a label is an aisle and a digit")
-  @work.push(Work { aisle, shelf, counter, seconds, count: Count { units }, stands: true })
+  @work.push(Work {
+    aisle,
+    shelf,
+    counter,
+    seconds,
+    first_units: units,
+    count: Count { units },
+    stands: true,
+  })
+}
+
+// It's usually one of the latest counts, sent by its own counter, so that many are in time.
+fn Tour.amend_a_count(edit self) {
+  earlier = @work[@work.size - 1 - @rng.below(min(@work.size, 3))]
+  (shelf, aisle, units) = (copy earlier.shelf, earlier.aisle, @some_units())
+  counter = if @rng.chance(0.8) { earlier.counter } else { @rng.below(counters.size) }
+  reply = amend(@clients[counter], @path, shelf, units)
+
+  is_drawn = @work.count(work => work.stands and work.aisle == aisle) == aisle.shelves
+  edit current = @work.first_where(work => work.stands and work.shelf == shelf) else {
+    expect is_refused(reply, "not_counted")
+    return
+  }
+
+  if current.counter != counter {
+    expect is_refused(reply, "not_your_count")
+  } else if is_drawn or not current.count.recounts.is_empty() {
+    expect is_refused(reply, "too_late")
+  } else {
+    expect reply.status() == 204
+    current.count.units = units
+  }
 }
 
 fn Tour.recount_shelf(edit self, shelf: Text, kind: Kind) {
@@ -120,12 +160,25 @@ fn Tour.compare_standings(self, goods: Str) {
   expect shown.sorted_by(figures => figures.name) == expected
 }
 
+data Listed is json.Json { shelf: Text, seconds: Int, counted_units: Units, first_units: Units }
+
+fn Tour.compare_counts(self) {
+  expect json.decode<List<Listed>>(@crew.sue.get("{@path}/counts").json_at("items"))
+    == @work.filter(work => work.stands).map(work => Listed {
+      shelf: work.shelf,
+      seconds: work.seconds,
+      counted_units: work.count.units,
+      first_units: work.first_units,
+    })
+}
+
 fn Tour.compare(self) {
   @compare_summary()
+  @compare_counts()
   for goods in ["grocery", "toys"] { @compare_standings(goods) }
 }
 
-// Counts and samples what's left, with recounts on suspicion in between.
+// Counts and samples what's left, with recounts on suspicion and amendments in between.
 fn Tour.finish_store(edit self) {
   for status in ["to_count", "to_recount"] {
     var shelves = @crew.labels(@path, status)
@@ -133,6 +186,7 @@ fn Tour.finish_store(edit self) {
     for i, shelf in shelves {
       if status == "to_count" { @count_shelf(shelf) } else { @recount_shelf(shelf, :random) }
       if @rng.chance(0.6) { @suspect_a_shelf() }
+      if @rng.chance(0.6) { @amend_a_count() }
       if i == shelves.size / 2 { @compare() }
     }
   }

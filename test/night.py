@@ -1,7 +1,7 @@
 #!/usr/bin/env python3
-"""A crew counts a store through two copies of the built server at once. The summary and the
-standings are compared with a plain model in exact fractions. A second store has a margin, and is
-widened until it passes.
+"""A crew counts a store through two copies of the built server at once, and amends some slips. The
+summary and the standings are compared with a plain model in exact fractions. A second store has a
+margin, and is widened until it passes.
 
 Arguments: how many departments the store has, and how many shelves each has.
 """
@@ -131,7 +131,22 @@ def check_a_night(supervisor, client_id, client, with_margin, department_count, 
     def recount(kind):
         return lambda shelf: call(auditor, f"{path}/recounts", {"shelf": shelf, "kind": kind, "units": actual[shelf]})
 
-    at_once(lambda shelf: call(counter[shelf][1], f"{path}/counts", {"shelf": shelf, "units": counted[shelf], "seconds": 90}), actual)
+    def submit(shelf):
+        call(counter[shelf][1], f"{path}/counts", {"shelf": shelf, "units": first[shelf], "seconds": 90})
+        if shelf in slips:
+            amend(shelf, counted[shelf], 204)
+
+    def amend(shelf, units, status):
+        return call(counter[shelf][1], f"{path}/amendments", {"shelf": shelf, "units": units}, status)
+
+    # Each department's last shelf is held back, since its count ends amendments.
+    last = {shelves[-1] for shelves in departments}
+    slips = {shelf for shelf in actual if shelf not in last and rng.random() < 0.1}
+    first = counted | {shelf: counted[shelf] // 10 for shelf in slips}
+    at_once(submit, [shelf for shelf in actual if shelf not in last])
+    at_once(submit, last)
+    for shelves in departments:
+        assert amend(rng.choice(shelves), 0, 409)["code"] == "too_late"
     at_once(recount("suspicion"), suspected)
     assert timed(supervisor, f"{path}/acceptance", {}, 409)["code"] == "short_sample"
     drawn = set(labels(auditor, f"{path}/shelves?status=to_recount"))
@@ -155,7 +170,8 @@ def check_a_night(supervisor, client_id, client, with_margin, department_count, 
     corrected = counted | {shelf: actual[shelf] for shelf in drawn.union(suspected)}
 
     assert timed(supervisor, f"{path}/departments-to-recount")["items"] == []
-    timed(supervisor, f"{path}/counts")
+    for item in timed(supervisor, f"{path}/counts")["items"]:
+        assert (item["first_units"], item["counted_units"]) == (first[item["shelf"]], counted[item["shelf"]])
     timed(supervisor, f"{path}/acceptance", {}, 204)
     summary = timed(client, f"{path}/summary")
     assert summary["estimate"] == estimate

@@ -1,7 +1,7 @@
 #!/usr/bin/env python3
 """A store is summarized and accepted, however many recounts it has: the most that the limit allows,
 or the millions that a looping scanner could store before there was one. The largest stores
-are widened too, beside all of those recounts.
+are widened and amended too, beside all of those recounts.
 """
 import http.client, json, os, shutil, subprocess, sys, time
 
@@ -105,6 +105,28 @@ def check_largest_widening(id, departments, shelves):
     call(ADMIN, f"{path}/acceptance", {}, 204)
 
 
+def check_largest_amendment(id, counter_id, counter):
+    """All but one of a department's 20,000 shelves are counted, so none is drawn yet."""
+    path = f"/stocktakes/{id}"
+    run_sql(f"""
+        insert into stocktake (store, day, client_id, tolerance_percent) values ('High Street', current_date, 1, 1);
+        insert into department (stocktake_id, name, goods, shelves, required_sample)
+          values ({id}, 'D', 'grocery', 20000, 1);
+        insert into shelf (stocktake_id, department_id, label)
+          select stocktake_id, id, name || n from department, generate_series(1, 20000) n
+          where stocktake_id = {id} order by n;
+        insert into shelf_count (stocktake_id, department_id, shelf_id, counter_id, units, seconds)
+          select stocktake_id, department_id, id, {counter_id}, 100, 60 from shelf
+          where stocktake_id = {id} and label <> 'D20000' order by id""")
+    for units in [0, 1_000_000]:  # before Postgres has statistics, and after
+        call(counter, f"{path}/amendments", {"shelf": "D1", "units": units}, 204)
+        first = call(ADMIN, f"{path}/counts?limit=1000")["items"][0]
+        assert (first["shelf"], first["counted_units"], first["first_units"]) == ("D1", units, 100)
+        run_sql("analyze shelf_count, recount")
+    call(counter, f"{path}/counts", {"shelf": "D20000", "units": 100, "seconds": 60}, 201)
+    assert call(counter, f"{path}/amendments", {"shelf": "D1", "units": 100}, 409)["code"] == "too_late"
+
+
 def wait_until_up():
     for _ in range(600):
         try:
@@ -127,6 +149,8 @@ try:
     check_largest_store()
     check_largest_widening(3, 200, 100)
     check_largest_widening(4, 1, 20_000)
+    call(ADMIN, "/accounts", {"name": "ann", "role": "counter"}, 201)
+    check_largest_amendment(5, 3, call(ADMIN, "/accounts/3/token", {}, 201)["token"])
 finally:
     server.terminate()
     server.wait()
