@@ -18,6 +18,29 @@ data Amendment is Json { shelf: Label, units: Units }
 data Submitted is Row { id: Int, department_id: Int, counter_id: Int }
 
 fn submit_amendment(counter: Caller<Counters>, edit tx: Tx, id: Int, new: Amendment) {
+  // It's all under the store's lock, so no draw or recount comes between the checks and the write.
+  claim before counting.find_shelf(_, seen, _) {
+    any access.lock(_, _, _) returned locked { locked.seen == seen }
+  }
+
+  // Only the caller's own count is changed, only in time, and to the figure that they sent.
+  claim before replace_figure(_, locked, count, units) {
+    access.lock(_, _, _) returned locked
+      and any Tx.one<Submitted>(_, _) returned found { found == some(count) }
+      and count.counter_id == counter.id
+      and is_too_late(_, locked, count) returned false
+      and units == new.units
+  }
+
+  // Their own count is never refused while there's time.
+  claim after Tx.one<Submitted>(_, _) returned found {
+    if found is some(count) and count.counter_id == counter.id { is_too_late called }
+  }
+
+  claim after is_too_late(_, _, _) returned is_late {
+    if not is_late { replace_figure called }
+  }
+
   locked = access.lock(edit tx, counter, id)
   shelf = counting.find_shelf(edit tx, locked.seen, new.shelf)
   count = tx.one<Submitted>("select * from {locked.counts()} where shelf_id = {shelf.id}")
@@ -30,15 +53,17 @@ fn submit_amendment(counter: Caller<Counters>, edit tx: Tx, id: Int, new: Amendm
     fail error.conflict("That count can no longer be amended.", code: "too_late")
   }
 
-  tx.must_change("""
-    update {locked.counts()} set first_units = coalesce(first_units, units), units = {new.units}
-    where id = {count.id}
-    """)
+  replace_figure(edit tx, locked, count, new.units)
 }
 
 // A draw closes the whole department. If it only closed the shelves that were drawn, a counter
 // could find those by sending each figure again. A widening may yet draw the others, too.
 fn is_too_late(edit tx: Tx, locked: Locked, count: Submitted) -> Bool {
+  // It's in time exactly when neither a drawn shelf nor a recount was found.
+  claim if succeeds {
+    result != (Tx.one<Int>(_, _) returned none and Tx.one<RecentRecount>(_, _) returned none)
+  }
+
   drawn = tx.one<Int>("""
     select id from {locked.counts()} where department_id = {count.department_id} and is_drawn limit 1
     """)
@@ -46,4 +71,11 @@ fn is_too_late(edit tx: Tx, locked: Locked, count: Submitted) -> Bool {
 
   tx.one<RecentRecount>("select * from {locked.seen.latest_recounts(count.id, 1)} latest")
     is not none
+}
+
+fn replace_figure(edit tx: Tx, locked: Locked, count: Submitted, units: Units) {
+  tx.must_change("""
+    update {locked.counts()} set first_units = coalesce(first_units, units), units = {units}
+    where id = {count.id}
+    """)
 }
