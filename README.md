@@ -7,8 +7,8 @@ NOTES.md has the open questions and the finer rules.
 
 1. A **supervisor** sets out the store's departments and shelves, how many shelves each department
    must have sampled, the error that the client tolerates, and whether it needs a margin.
-2. **Counters** submit each shelf's total. A department's last count draws its random sample, which
-   they aren't shown.
+2. **Counters** submit each shelf's total, and may amend a slip. A department's last count draws its
+   random sample, which they aren't shown.
 3. **Auditors** recount the drawn shelves, and any that they suspect, without seeing the first count.
 4. The supervisor restarts departments that are over the tolerance, widens the samples of a store
    that's unproven, or accepts the store. The **client** reads the summary.
@@ -21,6 +21,16 @@ Recounts on suspicion stay out of that. What recounts of both kinds have correct
 it, with no weights, and can send a department back but never stops acceptance:
 
     found_error_units = Σ |counted − corrected|
+
+## Amending a count
+
+A counter can amend their own count, as often as they like, **until that shelf is recounted on
+suspicion or its department's last shelf is counted.** That last count draws the sample, so it can't
+be amended itself. From then on every shelf in the department is `too_late`, drawn or not, since a
+difference would give the sample away. After a restart, the new counts can be amended.
+
+The new figure is the counter's own in every total, estimate and standing, and the slip is no error.
+The supervisor's list of counts keeps the figure that was first submitted, as `first_units`.
 
 ## The margin
 
@@ -69,7 +79,8 @@ client=$(token 2) counter=$(token 3) auditor=$(token 4) supervisor=$(token 5)
 call "$supervisor" /stocktakes --json '{"store": "High Street", "day": "2027-03-01", "client_id": 2,
   "tolerance_percent": 1.5,
   "departments": [{"name": "Tins", "goods": "grocery", "required_sample": 2, "shelves": ["A1", "A2"]}]}'
-call "$counter" /stocktakes/1/counts --json '{"shelf": "A1", "units": 101, "seconds": 90}'
+call "$counter" /stocktakes/1/counts --json '{"shelf": "A1", "units": 1011, "seconds": 90}'
+call "$counter" /stocktakes/1/amendments --json '{"shelf": "A1", "units": 101}'
 call "$counter" /stocktakes/1/counts --json '{"shelf": "A2", "units": 99, "seconds": 110}'
 call "$auditor" '/stocktakes/1/shelves?status=to_recount'
 call "$auditor" /stocktakes/1/recounts --json '{"shelf": "A1", "kind": "random", "units": 100}'
@@ -117,8 +128,9 @@ The admin can do all that a supervisor can. The crew is everyone but clients.
 | `GET /stocktakes`, `/stocktakes/:id` | crew, its client | Lists the stores, or shows one's departments |
 | `GET /stocktakes/:id/shelves` | crew | Lists shelves, by `department_id` or by `status`: `to_count`, `to_recount` or `done`. To a counter, every counted shelf is `done` |
 | `POST /stocktakes/:id/counts` | counter | Submits a shelf's total |
+| `POST /stocktakes/:id/amendments` | counter | Gives their own count of a `shelf` new `units`, or answers 409 `not_counted`, `not_your_count` or `too_late` |
 | `POST /stocktakes/:id/recounts` | auditor | Submits a recount, whose `kind` is `random` or `suspicion`. A count may have 20 on suspicion, and a repeat of its latest adds nothing |
-| `GET /stocktakes/:id/counts` | supervisor | Lists each shelf's count, recounts and corrected total |
+| `GET /stocktakes/:id/counts` | supervisor | Lists each shelf's count, its `first_units`, its recounts and its corrected total |
 | `GET /stocktakes/:id/departments-to-recount` | supervisor | Lists those whose estimated or found error is over the tolerance, with the most miscounted units first |
 | `POST /stocktakes/:id/departments/:department_id/restart` | supervisor | Has one of those counted and sampled afresh |
 | `POST /stocktakes/:id/widening` | supervisor | Doubles an `unproven` store's samples. An accepted store gets 409 `already_accepted`, and any other 409 `no_widening_needed` |
@@ -164,6 +176,9 @@ always ends the account's current one, even if that was issued after the first t
   larger department, and that such a layout is refused is only tested.
 - A draw picks as many different counts as its sample lacks, none of them drawn before, and is given
   a fresh random seed.
+- A count that the route has found is amended exactly when it's the caller's own, and no drawn shelf
+  in its department and no recount of it was found, under the store's lock. Finding those, and
+  storing the new figure, are only tested.
 - A counter's speed is rounded down and their error up, from the sums that the database gives. Each
   is listed once, with their own figures and ranks, best first.
 - The overall rank goes by the sum of the ranks for speed and accuracy, and accuracy wins a tie. It's
@@ -177,13 +192,15 @@ handlers that pass a store's rows on and send the result as JSON. They don't rul
 
 **Checked at run time,** by Postgres, whichever route or program writes. It refuses:
 - a random recount of a shelf that wasn't drawn
+- a change to a count's figure once it's drawn or recounted, or one that loses its first figure
 - an acceptance while a shelf is uncounted, a sample is short or the error is over the tolerance,
   with its margin if the store has one
 - any change to an accepted store, or to its departments, shelves, counts or recounts
 - a shelf, count or recount that's filed under another store than its parent's
 
 It goes by the rows as they stand. Until a store is accepted, only this server keeps its tolerance,
-`with_margin`, required samples, draw and figures from being edited.
+`with_margin`, required samples, draw, `seconds` and recounts from being edited, a count from being
+deleted, and anyone but its counter from amending it.
 
 **Only tested:**
 - The SQL. That includes each counter's sums of errors and corrected totals, which the standings work
@@ -200,7 +217,8 @@ It goes by the rows as they stand. Until a store is accepted, only this server k
   the crew can see that a store was accepted or widened, or a department restarted. It also leaves
   out what a counter can work out by watching the standings change as colleagues work.
 - That no reply to a counter depends on which shelves are still to be recounted, in the same way.
-  The standings are live, so they do show when a random recount has been made.
+  That includes the replies to amendments. The standings are live, so they do show when a random
+  recount has been made.
 - Repeats, and the limit of 20 recounts on suspicion. Only one route can add a recount, and Postgres
   doesn't keep that limit for other programs.
 - That a store's figures and the standings take a few rows for each shelf, however many recounts are
@@ -209,5 +227,5 @@ It goes by the rows as they stand. Until a store is accepted, only this server k
 
 test/night.py compares two copies of the built server with a model in exact fractions, and
 test/crowd.py floods one with requests for standings. test/runaway.py accepts a store that has 2
-million recounts stored and the largest store with 20 on every shelf, and widens stores of that size.
-slow/ has more scripts for the largest store.
+million recounts stored and the largest store with 20 on every shelf, and widens and amends stores of
+that size. slow/ has more scripts for the largest store.
