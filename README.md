@@ -145,50 +145,52 @@ always ends the account's current one, even if that was issued after the first t
 
 ## What's proved, and what's only tested
 
-**Proved,** for any rows that the database returns:
+The proofs cover what's worked out and decided from the rows that the database returns. Finding the
+right rows, storing a decision, and passing figures on to a reply are only tested. Nor do the proofs
+rule out a panic, which fails that request.
+
+**Proved about the figures:**
 - Each department gets its own counts, and each count its own recounts, with none lost or repeated.
-- A count's random recount and its latest one give the same total and sample as all of its recounts.
-  That just those two are read is only tested.
-- A department's sampled error is its overcounts plus its undercounts. A store's estimate has at
-  least all of its departments' sampled errors, and is zero only if they all are.
+- A shelf's total is its latest recount of either kind. Only that one and its random one affect a
+  store's figures.
 - Recounts on suspicion never change a department's sample, or a store's estimate, margin or
-  obstacles. A shelf's total is its latest recount of either kind.
-- A department's found error is its corrections upward plus those downward, so none hides another.
-  It's zero before any recount, and the store's is the sum of its departments'.
-- The estimate, of a store or of one department, is the exact weighted figure, rounded up once.
+  obstacles.
+- Overcounts and undercounts add up, in both a department's sampled error and its found error.
+- A found error is zero before any recount, and the store's is the sum of its departments'.
+- The estimate, of a store or of one department, is the exact weighted figure, rounded up once. A
+  store's is at least the sum of the errors in its samples, and is zero only if there are none.
 - The margin's two figures are those of the formulas above. `upper_percent` is never below
   `error_percent`, and once every shelf is sampled the margin is 0 units and the two are equal.
+
+**Proved about the decisions:**
 - A store is acceptable exactly when every shelf is counted, every department has its required
   random recounts, the estimate is within the tolerance, and so is `upper_percent` if it has a
   margin. Each of the first three that fails is listed as an obstacle, in that order, and `unproven`
   when only the last does. The summary has that verdict, and each department's totals.
-- A store is accepted only after that verdict on all of its departments, by its own tolerance and
-  `with_margin`, in the same transaction. The route locks the store before it reads them, and a
-  verdict that passes always leads it to accept.
-- In the same way, a store is widened exactly when its verdict is `unproven`, so never while its
-  estimate is over the tolerance. Each sample that can grow is then drawn to twice its size, or to
-  all of its shelves. Storing the new `required_sample` and `widenings` is only tested.
-- A department needs a recount exactly when its whole sample is in, and either that sample or its
-  found error is over the tolerance. Just those are listed, by the larger of their estimated and found
-  units and then by id, and the route restarts no other.
+- When a supervisor asks, an open store is accepted exactly when it's acceptable, and widened exactly
+  when it's `unproven`. So a store whose estimate is over the tolerance is never widened.
+- A widening asks for a draw that doubles each sample, up to all of the department's shelves.
+- A draw picks as many different shelves as the sample lacks, none of them drawn before, and is given
+  a fresh random seed. That a department's last count starts its draw, and that each draw is carried
+  out, are only tested.
+- A department is listed to recount exactly when its whole sample is in, and either its estimate or
+  its found error is over the tolerance. The list is ordered by the larger of those two in units,
+  most first, and then by id.
+- Only a listed department can be restarted. That each listed one can be is only tested.
 - A fully counted and sampled store can be accepted, can be widened to require at least one more
-  shelf, or has a department to recount. A margin can't be worked out from a sample of one in a
-  larger department, and that such a layout is refused is only tested.
-- A draw picks as many different counts as its sample lacks, none of them drawn before, and is given
-  a fresh random seed.
-- A count that the route has found is amended exactly when it's the caller's own, and no drawn shelf
-  in its department and no recount of it was found, under the store's lock. Finding those, and
-  storing the new figure, are only tested.
-- A counter's speed is rounded down and their error up, from the sums that the database gives. Each
-  is listed once, with their own figures and ranks, best first.
+  shelf, or has a department to recount. This relies on refusing a layout that has a margin and
+  samples just one of a department's several shelves, which is only tested.
+- An amendment is allowed exactly when the count is the caller's own, and no recount of it and no
+  drawn shelf in its department was found. Finding those, and keeping `first_units`, are only tested.
+- Accepting, widening and restarting lock the store before they read its figures. Amending locks it
+  before looking for a draw or a recount.
+
+**Proved about the standings:**
+- A counter's speed is rounded down and their error up. Each counter is listed once, with their own
+  figures and ranks, best first.
 - The overall rank goes by the sum of the ranks for speed and accuracy, and accuracy wins a tie. It's
   shared only by counters whose two figures are the same. A counter who is better on one, and no
   worse on the other, ranks higher.
-- The standings only read the crew's history while they hold a slot. That this leaves room for other
-  requests is only tested.
-
-The proofs stop at the SQL, since they can't see which rows a statement reads or writes, and at the
-handlers that pass a store's rows on and send the result as JSON. They don't rule out a panic.
 
 **Checked at run time,** by Postgres, whichever route or program writes. It refuses:
 - a random recount of a shelf that wasn't drawn
@@ -223,6 +225,7 @@ deleted, and anyone but its counter from amending it.
   doesn't keep that limit for other programs.
 - That a store's figures and the standings take a few rows for each shelf, however many recounts are
   stored.
+- That requests for standings take turns, and leave room for other requests.
 - Who may see and do what, retries and simultaneous requests.
 
 test/night.py compares two copies of the built server with a model in exact fractions, and
