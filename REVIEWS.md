@@ -45,3 +45,50 @@ README.md or NOTES.md allows each of these, but each could hurt someone. Every t
 6. **A counter chooses their own speed.** Reporting 1 second for a shelf of 100 gave 360,000 units an
    hour, and first place over an equally accurate colleague. An honest slip in `seconds` can't be
    amended either.
+
+## 2027-01-08, at 04b976c: no bug found
+
+### What was tried
+This looked where the review above didn't. It used the built server over HTTP, and loaded the largest
+data by SQL.
+- Upgrading databases that the builds at b8e23e7 and 11d5a71 had written, with the old server still
+  running. Figures, tokens and an idempotency key carried over, a half-counted store was finished,
+  and the build from before margins couldn't accept an `unproven` store.
+- Cutting database connections 1,190 times during 100 stores, each with an amendment, a restart, a
+  widening and an acceptance, and retrying under keys. Nothing was lost or done twice. Freezing one of
+  two busy servers held up that store's writes for 30 s, and lost none that had been answered 201.
+- The ranks in 200 standings against a separate model, with ties and restarts, and each counter's own
+  view of them. Counts a minute either side of 1, 30 and 366 days old.
+- 184 acceptances at the lowest tolerance that passes, or 0.01% below it, with and without a margin,
+  in up to 200 departments. Postgres's rules refused none that the server allowed.
+- A store of 20,000 shelves after Postgres had planned for empty or tiny tables, and after a year of
+  7.3 million counts. Standings over all of those took 12 s, and nothing else over 3 s. Drawing 1,000
+  shelves beside an old count with 2 million recounts took 0.1 s.
+- 3,000 counters on one store, 300 at a time. Another store's counts waited under 1 s.
+- 40 requests at once under one key, 20 replacements of one token at once, a repeat with a revoked
+  token, labels such as `NULL` and `{a,b}`, `truncate` after an acceptance, and README.md's walkthroughs.
+
+### For the owner to decide
+The documents allow these too, and the six above still stand. Every tolerance is 2%, with no margin.
+
+7. **Restarts can redraw a sample until it passes, and the client isn't told.** 20 shelves were counted
+   as 100, though four had 50, so the store was 11% out. Four were sampled. Whenever that failed, the
+   department was restarted and the same figures were sent again. All 40 such stores were accepted,
+   14 at once and the rest after one to nine restarts. The summary after nine had an estimate of 0%,
+   `found_error_units` 0, the wrong total and no sign of a restart. Should it count restarts, as it
+   does widenings?
+8. **A late resend can undo a correction,** if it has no `Idempotency-Key`. A shelf counted as 100 was
+   recounted on suspicion as 1000, and then at random as 100. The same auditor's 1000 came again, as
+   from a stuck scanner, and wasn't a repeat. The store of 200 units was accepted with
+   `corrected_units` 1100. Likewise, an old count that came again after a restart became the new one,
+   and the colleague who really counted the shelf again got `already_counted`.
+9. **A store set out for the wrong client can't be withdrawn.** With a wrong `client_id`, that client
+   could read its summary, and the right one got 404. Setting it out again left the first one
+   visible, and Ann's standing had five shelves for the store's three.
+10. **Mistakes found on suspicion cost a counter nothing.** Ann and Bob each counted 100 shelves as 100,
+    in the same time. All of Bob's were sampled, and right. Two of Ann's were, and 40 others were found
+    on suspicion to have 200. Ann ranked first, with 0% error and 8,400 units an hour to his 6,000,
+    since the units that she missed count toward her speed.
+11. **A counter can tell that their shelf is suspected.** Before the draw, sending its figure again as
+    an amendment went from 204 to 409 `too_late` once an auditor had recounted it. The counter could
+    then tidy that shelf to match, before any random recount.
