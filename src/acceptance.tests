@@ -1,12 +1,14 @@
 import keys
 import sql
 import tasks
-import server/db
+import server/db { Schema }
 import server/scenarios { kill, start }
 import server/test_db
+import ./database
 import ./estimate
+import ./main
 import ./scene {
-  Crew, breaks_rule, count, count_all, department, hire, hire_crew, is_refused, server_keys,
+  Crew, admin, breaks_rule, count, count_all, department, hire, hire_crew, is_refused, server_keys,
   with_server,
 }
 
@@ -274,5 +276,83 @@ test "a store with a margin is accepted only if its estimate plus that is within
       and summary.json_at("acceptable") == "false"
     expect is_refused(crew.accept(paths[0]), "unproven")
     expect crew.accept(paths[1]).status() == 204
+  })
+}
+
+fn obstacles(crew: Crew, path: Str) -> Text {
+  crew.client.get("{path}/summary").json_at("obstacles")
+}
+
+test "a store isn't accepted until what's been found is within its tolerance" {
+  with_server(() => {
+    crew = hire_crew()
+    path = crew.begin([department("A", 10, 2)])
+    count_all(crew.ann, path, "A", 10, 100)
+    undrawn = crew.labels(path, "done")
+    crew.suspect_others(path, [50, 150])
+    crew.audit(path, 100)
+
+    summary = crew.client.get("{path}/summary")
+    expect summary.int_at("estimate.error_units") == 0
+    expect summary.int_at("found_error_units") == 100 and summary.int_at("corrected_units") == 1000
+    expect summary.json_at("acceptable") == "false"
+    expect obstacles(crew, path) == `["found_too_much"]`
+    expect is_refused(crew.accept(path), "found_too_much")
+    expect crew.sue.get("{path}/departments-to-recount").text_at("items.0.name") == "A"
+
+    // That's 21 in 999, and then 20 in 1,000.
+    _ = crew.recount(path, undrawn[0], "suspicion", 89)
+    _ = crew.recount(path, undrawn[1], "suspicion", 110)
+    expect obstacles(crew, path) == `["found_too_much"]`
+    _ = crew.recount(path, undrawn[0], "suspicion", 90)
+    expect crew.accept(path).status() == 204
+  })
+}
+
+test "too much that's found comes after a short sample, and before a margin" {
+  with_server(() => {
+    crew = hire_crew()
+    path = crew.begin_with_margin([department("A", 10, 2)], tolerance: 2)
+    count_all(crew.ann, path, "A", 10, 100)
+    undrawn = crew.labels(path, "done")
+    crew.suspect_others(path, [50, 150])
+    _ = crew.recount(path, crew.labels(path, "to_recount")[0], "random", 100)
+    expect obstacles(crew, path) == `["short_sample"]`
+
+    crew.audit(path, 100)
+    expect obstacles(crew, path) == `["found_too_much"]`
+    expect crew.client.get("{path}/summary").json_at("margin")
+      == `{"units":400,"upper_percent":40.00}`
+    expect is_refused(crew.widen(path), "no_widening_needed")
+
+    for shelf in undrawn[..2] { _ = crew.recount(path, shelf, "suspicion", 100) }
+    expect obstacles(crew, path) == `["unproven"]`
+  })
+}
+
+// Each store has ten shelves that were counted as 100, and two were found to have 50 and 150.
+test "a store that was accepted before found errors counted still has no obstacles" {
+  before_found_errors = database.Migrations.steps[..43]
+  stores: Sql = """
+    insert into stocktake (store, day, client_id, tolerance_percent)
+      select 'High Street', '2027-01-01', 1, 2 from generate_series(1, 2);
+    insert into department (stocktake_id, name, goods, shelves, required_sample)
+      select id, 'A', 'grocery', 10, 2 from stocktake order by id;
+    insert into shelf (stocktake_id, department_id, label)
+      select stocktake_id, id, 'A' || n from department, generate_series(1, 10) n;
+    insert into shelf_count (stocktake_id, department_id, shelf_id, counter_id, units, seconds, is_drawn)
+      select stocktake_id, department_id, id, 1, 100, 60, label in ('A1', 'A2') from shelf order by id;
+    insert into recount (stocktake_id, count_id, auditor_id, kind, units)
+      select shelf.stocktake_id, shelf_count.id, 1, found.kind, found.units
+      from (values ('A1', 'random', 100), ('A2', 'random', 100),
+        ('A3', 'suspicion', 50), ('A4', 'suspicion', 150)) found (label, kind, units)
+      join shelf using (label) join shelf_count on shelf_id = shelf.id;
+    update stocktake set accepted_at = now() where id = 1
+    """
+  test_db.run(main.main, before_found_errors, inserts: [stores], () => {
+    accepted = admin().get("/stocktakes/1/summary")
+    expect accepted.int_at("found_error_units") == 100
+    expect accepted.json_at("acceptable") == "true" and accepted.json_at("obstacles") == "[]"
+    expect is_refused(admin().post("/stocktakes/2/acceptance", ""), "found_too_much")
   })
 }
