@@ -135,6 +135,9 @@ pub fn judge(departments: [Department], tolerance: Tolerance, with_margin: Bool)
     if sampled_shelves(department) < department.required_sample { not result.can_accept() }
   }
 
+  // However well its sample agrees, a store never passes while it's known to be too far out.
+  claim if is_known_to_be_over(departments, tolerance) { not result.can_accept() }
+
   strata = strata_of(departments)
   store = if strata.size == departments.size { some(estimate.estimate(strata)) } else { none }
   is_sampled = departments.all(each => each.is_sampled())
@@ -170,6 +173,13 @@ pub spec fn sampled_shelves(department: Department) -> Int {
 spec fn is_complete(department: Department) -> Bool {
   department.counts.size == department.shelves
     and sampled_shelves(department) >= department.required_sample
+}
+
+// The units that recounts of either kind have corrected are over the tolerance's share of the
+// store.
+spec fn is_known_to_be_over(departments: [Department], tolerance: Tolerance) -> Bool {
+  10_000 * departments.sum(department => found_error(department.counts))
+    > tolerance.units * departments.sum(department => department.counts.sum(count => count.total()))
 }
 
 // A crew is never left with a store that's over the tolerance, and nothing to count again.
