@@ -13,12 +13,13 @@
 7. A client sees only their own stores, and no reply tells a counter whose the other standings are.
 8. Nothing that auditors send can leave a store too large to summarize or accept.
 9. A counter's list of shelves is the same whichever were drawn, and no other reply tells them which are still to be recounted.
-10. Errors that were found never cancel each other out, and those found on suspicion never change an estimate or an obstacle.
+10. Errors that were found never cancel each other out, and those found on suspicion never change an estimate, and decide no obstacle but `found_too_much`.
 11. A store with a margin is never accepted while its estimate plus that margin is over the tolerance, and recounts on suspicion never change the margin.
 12. Nobody chooses a widening's extra shelves, and it never drops or repeats a random recount.
 13. A crew is never stuck: a fully counted and sampled store can be accepted, can be widened to draw at least one more shelf, or has a department to recount.
 14. An amendment never changes a figure that an auditor has been sent to check, or has checked.
 15. Only the counter who submitted a count can amend it, and the supervisor can always see what they first submitted.
+16. No store is accepted while its found errors are over its tolerance, and such a store has a department to recount once it's fully counted and sampled.
 
 ## Other rules
 - One server has one crew, and all of its members see every store's layout. An account has one role for good.
@@ -29,9 +30,11 @@
 - Totals are whole units and not money, and every unit weighs the same.
 - Labels are compared exactly, so "A1", "a1" and "A1 " are three shelves. A layout's JSON may take 12 MiB.
 - A tolerance is from 0 to 99.99%, in hundredths. An error of exactly the tolerance passes.
-- Without `with_margin`, acceptance goes by the estimate alone, and the supervisor chooses how large a sample is enough. It's false if left out, and for stores that were set out before there were margins.
+- Without `with_margin`, acceptance allows nothing for the luck of the draw, and the supervisor chooses how large a sample is enough. It's false if left out, and for stores that were set out before there were margins.
 - With it, a layout gets 400 if a department of more than one shelf requires a sample of 1.
-- `margin` is null without `with_margin`, and while any sample is short. A store that's `over_tolerance` still shows it.
+- `margin` is null without `with_margin`, and while any sample is short. A store that has `over_tolerance` or `found_too_much` still shows it.
+- `found_too_much` is only ever a store's one obstacle, where it would otherwise be acceptable or `unproven`. Found errors of exactly the tolerance's share pass, and any in a store with no units is too much.
+- An accepted store has no obstacles, even if it was accepted before there was `found_too_much`.
 - `unproven` is only ever a store's one obstacle. An `upper_percent` of exactly the tolerance passes.
 - The departments to recount don't go by the margin, so an `unproven` store may have some or none.
 - One bad department doesn't stop a store that passes as a whole. It's listed to recount, and the client sees its error.
@@ -46,7 +49,7 @@
 - That limit never stops a random recount, and after a restart each new count has its own 20. Recounts that were stored before there was a limit all stay, and count toward it.
 - To a counter every counted shelf is `done`, so `status=to_recount` gives them an empty list. They do see each department's required sample, so they know if that's all of its shelves.
 - The supervisor's list of counts shows every recount, so a page answers 507 if one of its shelves has millions. Only a shelf from before the limit of 20 can, and its store can still be summarized and accepted.
-- Exactly the required number of shelves is drawn. Only an `unproven` store can be widened, so an estimate that's over the tolerance can't be sampled away.
+- Exactly the required number of shelves is drawn. Only an `unproven` store can be widened, so an estimated or found error that's over the tolerance can't be sampled away.
 - Widening an accepted store gets 409 `already_accepted`, and any other that isn't `unproven` 409 `no_widening_needed`.
 - Each shelf that a department hasn't yet drawn has the same chance in a widening, suspected or not. The extra recounts are random ones like any other, in the estimate and the standings.
 - Every reply and every rule goes by the widened `required_sample`, so a department that was listed to recount isn't while its wider sample is short.

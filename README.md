@@ -18,9 +18,12 @@ A random recount stands for `shelves / sampled shelves` of its department. With 
     error_percent = 100 × Σ weight × |counted − recounted| / Σ weight × recounted
 
 Recounts on suspicion stay out of that. What recounts of both kinds have corrected is shown beside
-it, with no weights, and can send a department back but never stops acceptance:
+it, with no weights:
 
     found_error_units = Σ |counted − corrected|
+
+If that's more than the tolerance's share of `corrected_units`, a department is sent back, and a
+store has `found_too_much`. It can't be accepted or widened, however well its sample agrees.
 
 ## Amending a count
 
@@ -134,7 +137,7 @@ The admin can do all that a supervisor can. The crew is everyone but clients.
 | `GET /stocktakes/:id/departments-to-recount` | supervisor | Lists those whose estimated or found error is over the tolerance, with the most miscounted units first |
 | `POST /stocktakes/:id/departments/:department_id/restart` | supervisor | Has one of those counted and sampled afresh |
 | `POST /stocktakes/:id/widening` | supervisor | Doubles an `unproven` store's samples. An accepted store gets 409 `already_accepted`, and any other 409 `no_widening_needed` |
-| `GET /stocktakes/:id/summary` | supervisor, its client | Shows the totals, the found errors, the estimates, the `margin`, the number of `widenings` and any `obstacles`: `uncounted_shelves`, `short_sample`, `over_tolerance` or `unproven` |
+| `GET /stocktakes/:id/summary` | supervisor, its client | Shows the totals, the found errors, the estimates, the `margin`, the number of `widenings` and any `obstacles`: `uncounted_shelves`, `short_sample`, `over_tolerance`, `found_too_much` or `unproven` |
 | `POST /stocktakes/:id/acceptance` | supervisor | Accepts the count for good, or answers 409 with the first obstacle as its `code` |
 | `GET /standings`, `/standings/:goods` | counter, supervisor | Lists kinds of goods, or ranks one's counters, over the last 30 `days` (1 to 366) |
 | `GET /healthz` | anyone | Says whether the server is up |
@@ -153,8 +156,9 @@ rule out a panic, which fails that request.
 - Each department gets its own counts, and each count its own recounts, with none lost or repeated.
 - A shelf's total is its latest recount of either kind. Only that one and its random one affect a
   store's figures.
-- Recounts on suspicion never change a department's sample, or a store's estimate, margin or
-  obstacles.
+- Recounts on suspicion never change a department's sample, or a store's estimate or margin. All
+  that they can do to its obstacles is put `found_too_much` in place of `unproven` or of none, or
+  take it away.
 - Overcounts and undercounts add up, in both a department's sampled error and its found error.
 - A found error is zero before any recount, and the store's is the sum of its departments'.
 - The estimate, of a store or of one department, is the exact weighted figure, rounded up once. A
@@ -163,12 +167,14 @@ rule out a panic, which fails that request.
   `error_percent`, and once every shelf is sampled the margin is 0 units and the two are equal.
 
 **Proved about the decisions:**
-- A store is acceptable exactly when every shelf is counted, every department has its required
-  random recounts, the estimate is within the tolerance, and so is `upper_percent` if it has a
-  margin. Each of the first three that fails is listed as an obstacle, in that order, and `unproven`
-  when only the last does. The summary has that verdict, and each department's totals.
+- An open store is acceptable exactly when every shelf is counted, every department has its required
+  random recounts, and the tolerance covers the estimate, the found errors, and `upper_percent` if it
+  has a margin. Each of the first three that fails is listed as an obstacle, in that order. If none
+  does, the first of the other two that fails is listed, as `found_too_much` or `unproven`. The
+  summary has that verdict, or no obstacles once the store is accepted, and each department's totals.
 - When a supervisor asks, an open store is accepted exactly when it's acceptable, and widened exactly
-  when it's `unproven`. So a store whose estimate is over the tolerance is never widened.
+  when it's `unproven`. So a store whose estimate or found error is over the tolerance is never
+  widened.
 - A widening asks for a draw that doubles each sample, up to all of the department's shelves.
 - A draw picks as many different shelves as the sample lacks, none of them drawn before, and is given
   a fresh random seed. That a department's last count starts its draw, and that each draw is carried
@@ -180,6 +186,7 @@ rule out a panic, which fails that request.
 - A fully counted and sampled store can be accepted, can be widened to require at least one more
   shelf, or has a department to recount. This relies on refusing a layout that has a margin and
   samples just one of a department's several shelves, which is only tested.
+- If such a store's found errors are over the tolerance, it always has a department to recount.
 - An amendment is allowed exactly when the count is the caller's own, and no recount of it and no
   drawn shelf in its department was found. Finding those, and keeping `first_units`, are only tested.
 - Accepting, widening and restarting lock the store before they read its figures. Amending locks it

@@ -140,13 +140,17 @@ fn show_summary(caller: Caller<Reviewers>, edit tx: Tx, id: Int) -> Summary {
 fn summarize_store(stocktake: Stocktake, loaded: [(Plan, Department)]) -> Summary {
   claim result.stocktake.value == stocktake and result.widenings == stocktake.widenings
 
-  // The client is shown the same verdict that acceptance goes by.
+  // The client is shown the same verdict that acceptance goes by, and an acceptance stands.
   claim if verdict.judge(
     loaded.map(each => each.1),
     stocktake.tolerance_percent,
     stocktake.with_margin,
   ) returns decided {
-    result.obstacles == decided.obstacles
+    (if stocktake.accepted_at is none {
+      result.obstacles == decided.obstacles
+    } else {
+      result.obstacles.is_empty()
+    })
       and result.estimate == decided.estimate
       and result.margin == decided.margin
   }
@@ -161,10 +165,13 @@ fn summarize_store(stocktake: Stocktake, loaded: [(Plan, Department)]) -> Summar
   decided =
     verdict.judge(loaded.map(each => each.1), stocktake.tolerance_percent, stocktake.with_margin)
   departments = loaded.map(((plan, department)) => summarize(plan, department))
+
+  // A store may have been accepted before its found errors could stop it.
+  obstacles = if stocktake.accepted_at is none { decided.obstacles } else { List<Obstacle>() }
   Summary {
     stocktake: Flat(stocktake),
-    acceptable: decided.can_accept(),
-    obstacles: decided.obstacles,
+    acceptable: obstacles.is_empty(),
+    obstacles,
     estimate: decided.estimate,
     margin: decided.margin,
     widenings: stocktake.widenings,
@@ -202,6 +209,8 @@ fn refusal(obstacle: Obstacle) -> error.Error {
     :short_sample =>
       error.conflict("A department needs more random recounts.", code: "short_sample")
     :over_tolerance => error.conflict("The error is over the tolerance.", code: "over_tolerance")
+    :found_too_much =>
+      error.conflict("The errors that were found are over the tolerance.", code: "found_too_much")
     :unproven =>
       error.conflict("The error plus its margin is over the tolerance.", code: "unproven")
   }

@@ -83,10 +83,10 @@ test "errors that are found on suspicion show in the summary, though the totals 
     summary = crew.client.get("{path}/summary")
     expect summary.int_at("counted_units") == 500 and summary.int_at("corrected_units") == 500
     expect summary.json_at("estimate") == `{"error_units":0,"error_percent":0.00}`
-    expect summary.json_at("acceptable") == "true"
+    expect summary.json_at("acceptable") == "false"
     expect summary.int_at("found_error_units") == 220
     expect summary.int_at("departments.0.found_error_units") == 220
-    expect crew.accept(path).status() == 204
+    expect is_refused(crew.accept(path), "found_too_much")
   })
 }
 
@@ -97,7 +97,7 @@ test "nothing changes an accepted store, even a recount that races its acceptanc
     count_all(crew.ann, path, "A", 1, 100)
     crew.audit(path, 100)
     totals = tasks.map_index(3, i => {
-      if i == 1 { _ = crew.recount(path, "A1", "suspicion", 7) } else { _ = crew.accept(path) }
+      if i == 1 { _ = crew.recount(path, "A1", "suspicion", 99) } else { _ = crew.accept(path) }
       if i == 1 {
         none
       } else {

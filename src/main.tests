@@ -193,17 +193,21 @@ fn Tour.finish_store(edit self) {
 }
 
 fn Tour.accept_or_restart(edit self) {
-  if verdict.judge(@departments(), 2, with_margin: false).can_accept() {
+  obstacle = verdict.judge(@departments(), 2, with_margin: false).obstacles.first() else {
     expect @crew.accept(@path).status() == 204
     return @next_store()
   }
 
   layout = @crew.sue.get(@path)
-  expect is_refused(@crew.accept(@path), "over_tolerance")
-  expect breaks_rule(
-    "accepted_within_tolerance",
-    "update stocktake set accepted_at = now() where id = {layout.int_at("id")}",
-  )
+  expect obstacle is :over_tolerance | :found_too_much
+  expect is_refused(@crew.accept(@path), obstacle.name)
+  if obstacle == :over_tolerance {
+    expect breaks_rule(
+      "accepted_within_tolerance",
+      "update stocktake set accepted_at = now() where id = {layout.int_at("id")}",
+    )
+  }
+
   for i, each in @departments() {
     reply = @crew.sue.post("{@path}/departments/{layout.int_at("departments.{i}.id")}/restart", "")
     expect reply.status() == if each.needs_recount(2) { 204 } else { 409 }

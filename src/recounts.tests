@@ -199,11 +199,14 @@ test "a restart gives a shelf 20 more, and what's refused anyway is no repeat" {
 
     count_all(crew.ann, path, "A", 1, 100)
     crew.audit(path, 100)
-    for units in 20..40 { expect suspect(crew.al, path, units).status() == 201 }
+    for units in List.filled_by(19, i => 20 + i) + [100] {
+      expect suspect(crew.al, path, units).status() == 201
+    }
+
     expect is_refused(suspect(crew.al, path, 40), "too_many_recounts")
     expect stored_recounts(crew, path) == 21
     expect crew.accept(path).status() == 204
-    expect is_refused(suspect(crew.al, path, 39), "already_accepted")
+    expect is_refused(suspect(crew.al, path, 100), "already_accepted")
   })
 }
 

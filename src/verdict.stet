@@ -15,6 +15,8 @@ pub fn Department.is_counted(self) -> Bool { @counts.size == @shelves }
 
 pub fn Department.is_sampled(self) -> Bool { sample_of(@counts).size >= @required_sample }
 
+fn Department.corrected_units(self) -> Int { @counts.sum(count => Int(count.total())) }
+
 // What a widening makes its required sample.
 pub fn Department.widened_sample(self) -> Shelves { min(2 * @required_sample, @shelves) }
 
@@ -66,11 +68,11 @@ pub fn Department.needs_recount(self, tolerance: Tolerance) -> Bool {
 
   if not @is_sampled() { return false }
   found = @estimate() else panic("a department requires at least one sampled shelf")
-  corrected = @counts.sum(count => Int(count.total()))
 
   // Rounding the percentage up never moves it across the tolerance.
   proof is_exact_alone(@stratum() else never, tolerance.units)
-  found.error_percent > tolerance or 10_000 * found_error(@counts) > tolerance.units * corrected
+  found.error_percent > tolerance
+    or 10_000 * found_error(@counts) > tolerance.units * @corrected_units()
 }
 
 // Within one department, every recount has the same weight.
@@ -82,7 +84,7 @@ spec fn has_found_too_much(counts: [Count], tolerance: Tolerance) -> Bool {
   10_000 * found_error(counts) > tolerance.units * counts.sum(count => count.total())
 }
 
-pub type Obstacle = uncounted_shelves | short_sample | over_tolerance | unproven
+pub type Obstacle = uncounted_shelves | short_sample | over_tolerance | found_too_much | unproven
 pub Obstacle is Json
 
 // There is no estimate until every department has a sampled shelf, and no margin until each has its
@@ -91,7 +93,7 @@ pub data Verdict { estimate: Estimate?, margin: Margin?, obstacles: List<Obstacl
 
 pub fn Verdict.can_accept(self) -> Bool { @obstacles.is_empty() }
 
-// An estimate that's over the tolerance can't be sampled away.
+// An error that's over the tolerance, whether estimated or found, can't be sampled away.
 pub fn Verdict.can_widen(self) -> Bool { @obstacles == [:unproven] }
 
 pub fn judge(departments: [Department], tolerance: Tolerance, with_margin: Bool) -> Verdict {
@@ -99,6 +101,7 @@ pub fn judge(departments: [Department], tolerance: Tolerance, with_margin: Bool)
     == (departments.all(department => is_complete(department))
       and result.estimate is some(found)
       and found.error_percent <= tolerance
+      and not is_known_to_be_over(departments, tolerance)
       and (not with_margin
         or (result.margin is some(allowed) and allowed.upper_percent <= tolerance)))
   claim (result.estimate is none) == departments.any(department => sampled_shelves(department) == 0)
@@ -115,9 +118,14 @@ pub fn judge(departments: [Department], tolerance: Tolerance, with_margin: Bool)
     == departments.any(department => sampled_shelves(department) < department.required_sample)
   claim result.obstacles.has(:over_tolerance)
     == (result.estimate is some(found) and found.error_percent > tolerance)
+  claim result.obstacles.has(:found_too_much)
+    == (departments.all(department => is_complete(department))
+      and not result.obstacles.has(:over_tolerance)
+      and is_known_to_be_over(departments, tolerance))
   claim result.obstacles.has(:unproven)
     == (departments.all(department => is_complete(department))
       and not result.obstacles.has(:over_tolerance)
+      and not is_known_to_be_over(departments, tolerance)
       and result.margin is some(allowed)
       and allowed.upper_percent > tolerance)
   claim every i in 1..result.obstacles.size {
@@ -151,11 +159,22 @@ pub fn judge(departments: [Department], tolerance: Tolerance, with_margin: Bool)
   if not departments.all(each => each.is_counted()) { obstacles.push(:uncounted_shelves) }
   if not is_sampled { obstacles.push(:short_sample) }
   if store is some(found) and found.error_percent > tolerance { obstacles.push(:over_tolerance) }
+  if obstacles.is_empty() and found_exceeds(departments, tolerance) {
+    obstacles.push(:found_too_much)
+  }
+
   if obstacles.is_empty() and allowance is some(allowed) and allowed.upper_percent > tolerance {
     obstacles.push(:unproven)
   }
 
   Verdict { estimate: store, margin: allowance, obstacles }
+}
+
+fn found_exceeds(departments: [Department], tolerance: Tolerance) -> Bool {
+  claim result == is_known_to_be_over(departments, tolerance)
+
+  found = departments.sum(department => found_error(department.counts))
+  10_000 * found > tolerance.units * departments.sum(department => department.corrected_units())
 }
 
 fn strata_of(departments: [Department]) -> List<Stratum> {
@@ -190,10 +209,23 @@ pub proof fn a_refused_store_has_a_department_to_recount(
   require every department in departments { is_complete(department) }
 
   claim if judge(departments, tolerance, with_margin: false) returns verdict {
-    verdict.can_accept() or any department in departments { is_over(department.counts, tolerance) }
+    verdict.can_accept()
+      or verdict.obstacles == [:found_too_much]
+      or any department in departments { is_over(department.counts, tolerance) }
   }
 
   stays_within(strata_of(departments), tolerance.units)
+}
+
+// The same goes for what's been found: a store is no worse than its worst department.
+pub proof fn found_errors_lead_to_a_department(departments: [Department], tolerance: Tolerance) {
+  claim if is_known_to_be_over(departments, tolerance) {
+    any department in departments { has_found_too_much(department.counts, tolerance) }
+  }
+
+  if not departments.is_empty() {
+    found_errors_lead_to_a_department(departments[..departments.size - 1], tolerance)
+  }
 }
 
 // With a margin too, a crew always has a way forward.
@@ -209,14 +241,18 @@ pub proof fn a_crew_is_never_stuck(
       or (verdict.can_widen() and any department in departments {
         department.required_sample < department.widened_sample() <= department.shelves
       })
-      or any department in departments { is_over(department.counts, tolerance) }
+      or any department in departments {
+        is_over(department.counts, tolerance) or has_found_too_much(department.counts, tolerance)
+      }
   }
 
   stays_within(strata_of(departments), tolerance.units)
+  found_errors_lead_to_a_department(departments, tolerance)
 }
 
-// Whatever is found on suspicion, a store has the same estimate, margin and obstacles.
-pub proof fn suspicion_never_changes_a_verdict(
+// Whatever is found on suspicion, a store has the same estimate and margin. It has the same
+// obstacles too, except that `found_too_much` may stand in for `unproven`, or for none.
+pub proof fn suspicion_only_decides_found_too_much(
   a: [Department],
   b: [Department],
   tolerance: Tolerance,
@@ -226,7 +262,13 @@ pub proof fn suspicion_never_changes_a_verdict(
   require every i in 0..a.size { differ_only_on_suspicion(a[i], b[i]) }
 
   claim if judge(a, tolerance, with_margin) returns first {
-    if judge(b, tolerance, with_margin) returns second { first == second }
+    if judge(b, tolerance, with_margin) returns second {
+      first.estimate == second.estimate
+        and first.margin == second.margin
+        and (first.obstacles == second.obstacles
+          or is_only_held_by_found_errors(first, second)
+          or is_only_held_by_found_errors(second, first))
+    }
   }
 
   prove every i in 0..a.size { sample_of(a[i].counts) == sample_of(b[i].counts) } by {
@@ -237,6 +279,10 @@ pub proof fn suspicion_never_changes_a_verdict(
   prove strata_of(a) == strata_of(b)
   prove a.all(each => each.is_counted()) == b.all(each => each.is_counted())
   prove a.all(each => each.is_sampled()) == b.all(each => each.is_sampled())
+}
+
+spec fn is_only_held_by_found_errors(held: Verdict, other: Verdict) -> Bool {
+  held.obstacles == [:found_too_much] and (other.can_accept() or other.can_widen())
 }
 
 spec fn differ_only_on_suspicion(a: Department, b: Department) -> Bool {

@@ -49,11 +49,21 @@ fn corrected(counted: tally.Units, found: tally.Units) -> Department {
   three_shelves([recounted(:random, 100), recounted(:random, 100), suspected])
 }
 
-test "a found error is a share of the corrected total, and is never an obstacle" {
+test "a found error is a share of the corrected total, and only changes the obstacles" {
   expect not corrected(97, 100).needs_recount(1) and corrected(100, 97).needs_recount(1)
   expect corrected(100, 101).needs_recount(0) and not corrected(100, 100).needs_recount(0)
-  expect judge([corrected(1_000_000, 0)], 0, with_margin: false)
-    == judge([sampled_as(100, 100)], 0, with_margin: false)
+  expect judge([corrected(1_000_000, 0)], 0, with_margin: false) == Verdict {
+    ..judge([sampled_as(100, 100)], 0, with_margin: false),
+    obstacles: [:found_too_much],
+  }
+}
+
+test "found errors are judged over the whole store, and never cancel out" {
+  expect judge([corrected(97, 100)], 1, with_margin: false).can_accept()
+  expect judge([corrected(100, 97)], 1, with_margin: false).obstacles == [:found_too_much]
+  expect judge([corrected(106, 100), sampled_as(100, 100)], 1, with_margin: false).can_accept()
+  expect judge([corrected(104, 100), corrected(97, 100)], 1, with_margin: false).obstacles
+    == [:found_too_much]
 }
 
 test "any error that's found in a department with no units is over the tolerance" {
@@ -61,6 +71,9 @@ test "any error that's found in a department with no units is over the tolerance
   emptied = Count { units: 1, recounts: [Recount { kind: :suspicion, units: 0 }] }
   expect three_shelves([empty, empty, emptied]).needs_recount(99.99)
   expect not three_shelves([empty, empty, empty]).needs_recount(0)
+  expect judge([three_shelves([empty, empty, emptied])], 99.99, with_margin: false).obstacles
+    == [:found_too_much]
+  expect judge([three_shelves([empty, empty, empty])], 0, with_margin: false).can_accept()
 }
 
 // The third shelf's gap is 50 units of the 300.

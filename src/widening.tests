@@ -203,16 +203,16 @@ fn is_even(tallies: [Int]) -> Bool {
 }
 
 // Auditors suspect every other shelf that the first draw left, and the tallies go by those shelves'
-// places in their department.
+// places in their department. They find too little there to stop the widening.
 test "each shelf that's left is as likely to be drawn by a widening, suspected or not" {
   set_time_limit(5m)
   with_server(() => {
     crew = hire_crew()
-    path = crew.begin_with_margin(List.filled_by(40, i => department("D{i}-", 30, 10)), 0)
-    for i in 0..40 { count_all(crew.ann, path, "D{i}-", 30, 100) }
+    path = crew.begin_with_margin(List.filled_by(40, i => department("D{i}-", 30, 10)), 0.1)
+    for i in 0..40 { count_all(crew.ann, path, "D{i}-", 30, 1000) }
     left = crew.labels(path, "done")
-    crew.audit(path, 100)
-    for i in 0..left.size by 2 { _ = crew.recount(path, left[i], "suspicion", 7) }
+    crew.audit(path, 1000)
+    for i in 0..left.size by 2 { _ = crew.recount(path, left[i], "suspicion", 998) }
 
     expect crew.widen(path).status() == 204
     var tallies = [0; 20]

@@ -84,14 +84,19 @@ def check_largest_store():
     listed = call(ADMIN, "/stocktakes/2/departments-to-recount")["items"]
     assert [(each["name"], each["found_error_units"]) for each in listed] == [(f"D{n}", 1000) for n in range(1, 201)]
     assert len(call(ADMIN, "/stocktakes/2/counts?limit=1000")["items"][999]["recounts"]) == 20
+
+    # What's been found is 10 in 110, or just over 9.09%.
+    run_sql("update stocktake set tolerance_percent = 9.09 where id = 2")
+    assert call(ADMIN, "/stocktakes/2/acceptance", {}, 409)["code"] == "found_too_much"
+    run_sql("update stocktake set tolerance_percent = 9.1 where id = 2")
     call(ADMIN, "/stocktakes/2/acceptance", {}, 204)
 
 
 def check_largest_widening(id, departments, shelves):
     """Half of the shelves are sampled, so a widening draws the most that one can."""
     path = f"/stocktakes/{id}"
-    add_store(id, departments, shelves, f"select id, 130 from shelf_count where stocktake_id = {id}",
-              sampled=shelves // 2, with_margin=True)
+    suspicions = f"select id, n from generate_series(99, 100) n, shelf_count where stocktake_id = {id} order by n"
+    add_store(id, departments, shelves, suspicions, sampled=shelves // 2, with_margin=True)
     assert call(ADMIN, f"{path}/summary")["margin"] == {"units": 100, "upper_percent": 0.01}
     assert call(ADMIN, f"{path}/acceptance", {}, 409)["code"] == "unproven"
     call(ADMIN, f"{path}/widening", {}, 204)
