@@ -202,8 +202,8 @@ rule out a panic, which fails that request.
 **Checked at run time,** by Postgres, whichever route or program writes. It refuses:
 - a random recount of a shelf that wasn't drawn
 - a change to a count's figure once it's drawn or recounted, or one that loses its first figure
-- an acceptance while a shelf is uncounted, a sample is short or the error is over the tolerance,
-  with its margin if the store has one
+- an acceptance while a shelf is uncounted, a sample is short, the found errors are over the
+  tolerance, or the estimate is, with its margin if the store has one
 - any change to an accepted store, or to its departments, shelves, counts or recounts
 - a shelf, count or recount that's filed under another store than its parent's
 

@@ -312,5 +312,21 @@ pub Migrations is db.Schema {
           or (not old.is_drawn and not exists (select 1 from recount where count_id = old.id))
         """,
     ).ignorable(),
+
+    // A count's latest recount is found as `access.newest_first` finds it, and for the same reason.
+    db_rules.on_update(
+      "accepted_within_found_errors",
+      "stocktake",
+      """
+        new.accepted_at is null or 0 >= (
+          select sum(100 * abs(shelf_count.units - coalesce(latest.units, shelf_count.units))
+            - new.tolerance_percent * coalesce(latest.units, shelf_count.units))
+          from shelf_count left join lateral (
+            select recount.units from recount
+            where recount.count_id between shelf_count.id and shelf_count.id
+            order by recount.count_id desc, recount.id desc limit 1) latest on true
+          where shelf_count.stocktake_id = new.id and not shelf_count.is_superseded)
+        """,
+    ).ignorable(),
   ]
 }

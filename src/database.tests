@@ -262,7 +262,8 @@ test "the database accepts a margin that ends exactly at the tolerance, and no l
   })
 }
 
-// The stores are small, so one unit more or less moves the percentage.
+// The stores are small, so one unit more or less moves the percentage. Each shelf's last recount
+// bears out its counter, so that no found error comes into it.
 test "the database and the server agree on the least tolerance that a margin passes" (seed: u32) {
   set_time_limit(2m)
   with_server(() => {
@@ -276,11 +277,50 @@ test "the database and the server agree on the least tolerance that a margin pas
     for i, shelves in sizes { count_all(crew.ann, path, "D{i}-", shelves, 100) }
     for shelf in crew.labels(path, "to_recount") {
       _ = crew.recount(path, shelf, "random", 90 + rng.below(21))
-      _ = crew.recount(path, shelf, "suspicion", rng.below(200))
+      for units in [rng.below(200), 100] { _ = crew.recount(path, shelf, "suspicion", units) }
     }
 
     least = json.decode<Percent>(crew.sue.get("{path}/summary").json_at("margin.upper_percent"))
     expect passes_at(least) and not passes_at(least - 0.01)
+  })
+}
+
+// Every sample agrees, though a random recount may come before or after those on suspicion.
+test "the database and the server agree on the least tolerance that found errors pass" (seed: u32) {
+  set_time_limit(2m)
+  with_server(() => {
+    var rng = random.new(seed)
+    crew = hire_crew()
+    path = crew.begin([department("A", 4, 2), department("B", 3, 1)])
+    count_all(crew.ann, path, "A", 4, 100)
+    count_all(crew.ann, path, "B", 3, 100)
+    shelves = crew.labels(path, "to_recount") + crew.labels(path, "done")
+    for _ in ["before the random recounts", "and after"] {
+      for shelf in shelves {
+        if rng.chance(0.4) {
+          _ = crew.recount(path, shelf, "suspicion", 70 + rng.below(61))
+        }
+      }
+
+      crew.audit(path, 100)
+    }
+
+    summary = crew.sue.get("{path}/summary")
+    found = summary.int_at("found_error_units")
+    least = Percent.units((10_000 * found).ceil_div(summary.int_at("corrected_units")))
+    expect passes_at(least) and not passes_at(least - 0.01)
+  })
+}
+
+test "the database accepts found errors of exactly the tolerance, and no more" {
+  with_server(() => {
+    crew = hire_crew()
+    path = crew.begin([department("A", 10, 2)], tolerance: 1.99)
+    count_all(crew.ann, path, "A", 10, 100)
+    crew.suspect_others(path, [90, 110])
+    crew.audit(path, 100)
+    expect breaks_rule("accepted_within_found_errors", "update stocktake set accepted_at = now()")
+    expect passes_at(2)
   })
 }
 
@@ -309,7 +349,7 @@ test "accepting a store of 200 departments doesn't read every recount for each o
   with_margin = each(false, true)
   with_server(() => {
     expect cost_of_acceptance(earlier_shelves: 2000, departments: 200, shelves: 5, with_margin)
-      < 20_000
+      < 24_000
   })
 }
 

@@ -201,13 +201,14 @@ fn Tour.accept_or_restart(edit self) {
   layout = @crew.sue.get(@path)
   expect obstacle is :over_tolerance | :found_too_much
   expect is_refused(@crew.accept(@path), obstacle.name)
-  if obstacle == :over_tolerance {
-    expect breaks_rule(
-      "accepted_within_tolerance",
-      "update stocktake set accepted_at = now() where id = {layout.int_at("id")}",
-    )
-  }
-
+  expect breaks_rule(
+    if obstacle == :over_tolerance {
+      "accepted_within_tolerance"
+    } else {
+      "accepted_within_found_errors"
+    },
+    "update stocktake set accepted_at = now() where id = {layout.int_at("id")}",
+  )
   for i, each in @departments() {
     reply = @crew.sue.post("{@path}/departments/{layout.int_at("departments.{i}.id")}/restart", "")
     expect reply.status() == if each.needs_recount(2) { 204 } else { 409 }
