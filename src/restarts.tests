@@ -1,7 +1,14 @@
 import keys
+import sql
 import tasks
-import server/scenarios
-import ./scene { Crew, count_all, department, hire_crew, is_refused, server_keys, with_server }
+import server/db { Schema }
+import server/scenarios { Reply }
+import server/test_db
+import ./database
+import ./main
+import ./scene {
+  Crew, admin, count_all, department, hire_crew, is_refused, server_keys, with_server,
+}
 
 with scenarios
 with Keys, keys.KeyChecks = server_keys()
@@ -121,5 +128,63 @@ test "the list goes by the larger of the estimated and the found error, and then
 
     _ = crew.recount(path, suspected, "suspicion", 150)
     expect listed(crew, path) == [("Tins", 50, 10), ("Dairy", 0, 50)]
+  })
+}
+
+// A department's `required_sample` and its `restarts`.
+fn effort(reply: Reply, department: Str) -> (Int, Int) {
+  (reply.int_at("{department}.required_sample"), reply.int_at("{department}.restarts"))
+}
+
+test "each restart doubles its department's sample, and the client sees how many there were" {
+  with_server(() => {
+    crew = hire_crew()
+    path = crew.begin([department("Tins", 5, 2), department("Jars", 3, 1)])
+    count_all(crew.ann, path, "Jars", 3, 100)
+    crew.audit(path, 100)
+    for restarts, (drawn, required) in [(2, 4), (4, 5), (5, 5)] {
+      count_all(crew.ann, path, "Tins", 5, 100)
+      expect crew.labels(path, "to_recount").size == drawn
+      crew.audit(path, 50)
+      expect crew.client.get("{path}/summary").json_at("obstacles") == `["over_tolerance"]`
+      expect effort(crew.sue.get("{path}/departments-to-recount"), "items.0") == (drawn, restarts)
+
+      expect crew.sue.post("{path}/departments/1/restart", "").status() == 204
+      expect effort(crew.client.get("{path}/summary"), "departments.0") == (required, restarts + 1)
+    }
+
+    summary = crew.client.get("{path}/summary")
+    expect effort(summary, "departments.1") == (1, 0)
+    expect summary.int_at("restarts") == 3 and summary.int_at("widenings") == 0
+  })
+}
+
+// Each store's five shelves were counted three times. Store 1 is accepted, and store 2 is far out.
+test "restarts from before they were shown are counted, and double nothing" {
+  before_restarts_showed = database.Migrations.steps[..43]
+  stores: Sql = """
+    insert into stocktake (store, day, client_id, tolerance_percent)
+      select 'High Street', '2027-01-01', 1, 2 from generate_series(1, 2);
+    insert into department (stocktake_id, name, goods, shelves, required_sample)
+      select id, 'A', 'grocery', 5, 2 from stocktake order by id;
+    insert into shelf (stocktake_id, department_id, label)
+      select stocktake_id, id, 'A' || n from department, generate_series(1, 5) n;
+    insert into shelf_count
+      (stocktake_id, department_id, shelf_id, counter_id, units, seconds, is_drawn, is_superseded)
+      select stocktake_id, department_id, id, 1, 100, 60, label in ('A1', 'A2'), round < 3
+      from shelf, generate_series(1, 3) round order by round, id;
+    insert into recount (stocktake_id, count_id, auditor_id, kind, units)
+      select stocktake_id, id, 1, 'random', case when is_superseded or stocktake_id = 2 then 50 else 100 end
+      from shelf_count where is_drawn;
+    update stocktake set accepted_at = now() where id = 1
+    """
+  test_db.run(main.main, before_restarts_showed, inserts: [stores], () => {
+    for id in 1..=2 {
+      summary = admin().get("/stocktakes/{id}/summary")
+      expect effort(summary, "departments.0") == (2, 2) and summary.int_at("restarts") == 2
+    }
+
+    expect admin().post("/stocktakes/2/departments/2/restart", "").status() == 204
+    expect effort(admin().get("/stocktakes/2/summary"), "departments.0") == (4, 3)
   })
 }
