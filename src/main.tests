@@ -35,7 +35,15 @@ data Work {
   stands: Bool,
 }
 
-type Tour { crew: Crew, clients: List<TestClient>, rng: Rng, path: Text, work: List<Work> }
+// `restarted` has an aisle for each restart in tonight's store.
+type Tour {
+  crew: Crew,
+  clients: List<TestClient>,
+  rng: Rng,
+  path: Text,
+  work: List<Work>,
+  restarted: List<Aisle> = [],
+}
 
 fn Tour.next_store(edit self) {
   @path = @crew.begin(
@@ -44,6 +52,14 @@ fn Tour.next_store(edit self) {
     )
   )
   for edit work in @work { work.stands = false }
+  @restarted.clear()
+}
+
+fn Tour.restarts(self, aisle: Aisle) -> Int { @restarted.count(each => each == aisle) }
+
+// Each try needs twice the sample of the one before, so a department soon has no luck left to try.
+fn Tour.required_sample(self, aisle: Aisle) -> Shelves {
+  min(aisle.required_sample << @restarts(aisle), aisle.shelves)
 }
 
 // Most figures are so close that the store's error is near its tolerance. A few are zero.
@@ -105,7 +121,7 @@ fn Tour.suspect_a_shelf(edit self) {
 fn Tour.departments(self) -> List<Department> {
   Aisle.all.map(aisle => Department {
     shelves: aisle.shelves,
-    required_sample: aisle.required_sample,
+    required_sample: @required_sample(aisle),
     counts: @work.filter(work => work.stands and work.aisle == aisle).map(work => work.count),
   })
 }
@@ -116,6 +132,8 @@ fn Tour.compare_summary(self) {
   expect summary.json_at("obstacles") == json.encode(decided.obstacles)
   expect summary.json_at("estimate") == json.encode(decided.estimate)
   for i, each in @departments() {
+    expect summary.int_at("departments.{i}.required_sample") == each.required_sample
+    expect summary.int_at("departments.{i}.restarts") == @restarts(Aisle.all[i])
     expect summary.json_at("departments.{i}.estimate") == json.encode(each.estimate())
     expect summary.int_at("departments.{i}.counted_units")
       == each.counts.sum(count => Int(count.units))
@@ -124,6 +142,7 @@ fn Tour.compare_summary(self) {
     expect summary.int_at("departments.{i}.found_error_units") == tally.found_error(each.counts)
   }
 
+  expect summary.int_at("restarts") == @restarted.size and summary.int_at("widenings") == 0
   expect summary.int_at("found_error_units")
     == tally.found_error(@work.filter(work => work.stands).map(work => work.count))
 }
@@ -190,6 +209,10 @@ fn Tour.finish_store(edit self) {
       if i == shelves.size / 2 { @compare() }
     }
   }
+
+  for each in @departments() {
+    expect tally.sample_of(each.counts).size == each.required_sample
+  }
 }
 
 fn Tour.accept_or_restart(edit self) {
@@ -212,8 +235,10 @@ fn Tour.accept_or_restart(edit self) {
   for i, each in @departments() {
     reply = @crew.sue.post("{@path}/departments/{layout.int_at("departments.{i}.id")}/restart", "")
     expect reply.status() == if each.needs_recount(2) { 204 } else { 409 }
+    if not each.needs_recount(2) { continue }
+    @restarted.push(Aisle.all[i])
     for edit work in @work {
-      if work.aisle == Aisle.all[i] and each.needs_recount(2) { work.stands = false }
+      if work.aisle == Aisle.all[i] { work.stands = false }
     }
   }
 }
