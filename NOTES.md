@@ -20,12 +20,13 @@
 14. An amendment never changes a figure that an auditor has been sent to check, or has checked.
 15. Only the counter who submitted a count can amend it, and the supervisor can always see what they first submitted.
 16. No store is accepted while its found errors are over its tolerance, and such a store has a department to recount once it's fully counted and sampled.
+17. A store's summary counts every restart, and each restart doubles its department's required sample, up to all of its shelves.
 
 ## Other rules
 - One server has one crew, and all of its members see every store's layout. An account has one role for good.
 - A request that began before its token was revoked may still finish, unless its body took more than a few seconds to arrive.
 - An account may have 100 requests open on a server. Any more get 429.
-- A store's layout, tolerance and `with_margin` can't be changed, and its required samples only by a widening. If they're wrong, set out a new stocktake.
+- A store's layout, tolerance and `with_margin` can't be changed, and its required samples only by a widening or a restart. If they're wrong, set out a new stocktake.
 - A store has 1 to 200 departments and up to 20,000 shelves, whose labels are unique in it. A shelf has up to 1,000,000 units, and takes 1 to 86,400 seconds.
 - Totals are whole units and not money, and every unit weighs the same.
 - Labels are compared exactly, so "A1", "a1" and "A1 " are three shelves. A layout's JSON may take 12 MiB.
@@ -53,7 +54,8 @@
 - Widening an accepted store gets 409 `already_accepted`, and any other that isn't `unproven` 409 `no_widening_needed`.
 - Each shelf that a department hasn't yet drawn has the same chance in a widening, suspected or not. The extra recounts are random ones like any other, in the estimate and the standings.
 - Every reply and every rule goes by the widened `required_sample`, so a department that was listed to recount isn't while its wider sample is short.
-- A restarted department keeps its widened `required_sample` for its next draw, and a restart doesn't reset `widenings`.
+- A restart doubles `required_sample` as it stands, widened or not. It neither adds to `widenings` nor resets it.
+- Restarts from before they were shown are counted in `restarts`, and have doubled nothing.
 - A shelf that was recounted on suspicion can still be drawn. It then needs a random recount too, which is compared with the counter's own figure.
 - A recount on suspicion doesn't replace a random one in the estimate, even if the random one was a slip. Restarting the department does.
 - A store has no estimate until every department has a random recount. It's provisional until every sample is complete.

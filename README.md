@@ -10,8 +10,9 @@ NOTES.md has the open questions and the finer rules.
 2. **Counters** submit each shelf's total, and may amend a slip. A department's last count draws its
    random sample, which they aren't shown.
 3. **Auditors** recount the drawn shelves, and any that they suspect, without seeing the first count.
-4. The supervisor restarts departments that are over the tolerance, widens the samples of a store
-   that's unproven, or accepts the store. The **client** reads the summary.
+4. The supervisor restarts departments that are over the tolerance, which doubles their samples,
+   widens the samples of a store that's unproven, or accepts the store. The **client** reads the
+   summary, which counts every restart and widening.
 
 A random recount stands for `shelves / sampled shelves` of its department. With those weights,
 
@@ -135,9 +136,9 @@ The admin can do all that a supervisor can. The crew is everyone but clients.
 | `POST /stocktakes/:id/recounts` | auditor | Submits a recount, whose `kind` is `random` or `suspicion`. A count may have 20 on suspicion, and a repeat of its latest adds nothing |
 | `GET /stocktakes/:id/counts` | supervisor | Lists each shelf's count, its `first_units`, its recounts and its corrected total |
 | `GET /stocktakes/:id/departments-to-recount` | supervisor | Lists those whose estimated or found error is over the tolerance, with the most miscounted units first |
-| `POST /stocktakes/:id/departments/:department_id/restart` | supervisor | Has one of those counted and sampled afresh |
+| `POST /stocktakes/:id/departments/:department_id/restart` | supervisor | Has one of those counted and sampled afresh. It adds one to its `restarts`, and doubles its `required_sample`, up to all of its shelves |
 | `POST /stocktakes/:id/widening` | supervisor | Doubles an `unproven` store's samples. An accepted store gets 409 `already_accepted`, and any other 409 `no_widening_needed` |
-| `GET /stocktakes/:id/summary` | supervisor, its client | Shows the totals, the found errors, the estimates, the `margin`, the number of `widenings` and any `obstacles`: `uncounted_shelves`, `short_sample`, `over_tolerance`, `found_too_much` or `unproven` |
+| `GET /stocktakes/:id/summary` | supervisor, its client | Shows the totals, the found errors, the estimates, the `margin`, the numbers of `widenings` and `restarts`, and any `obstacles`: `uncounted_shelves`, `short_sample`, `over_tolerance`, `found_too_much` or `unproven` |
 | `POST /stocktakes/:id/acceptance` | supervisor | Accepts the count for good, or answers 409 with the first obstacle as its `code` |
 | `GET /standings`, `/standings/:goods` | counter, supervisor | Lists kinds of goods, or ranks one's counters, over the last 30 `days` (1 to 366) |
 | `GET /healthz` | anyone | Says whether the server is up |
@@ -161,6 +162,7 @@ rule out a panic, which fails that request.
   take it away.
 - Overcounts and undercounts add up, in both a department's sampled error and its found error.
 - A found error is zero before any recount, and the store's is the sum of its departments'.
+- A store's `restarts` is the sum of its departments'. Counting those is only tested.
 - The estimate, of a store or of one department, is the exact weighted figure, rounded up once. A
   store's is at least the sum of the errors in its samples, and is zero only if there are none.
 - The margin's two figures are those of the formulas above. `upper_percent` is never below
@@ -182,7 +184,8 @@ rule out a panic, which fails that request.
 - A department is listed to recount exactly when its whole sample is in, and either its estimate or
   its found error is over the tolerance. The list is ordered by the larger of those two in units,
   most first, and then by id.
-- Only a listed department can be restarted. That each listed one can be is only tested.
+- Only a listed department can be restarted, and a restart asks for twice its sample, up to all of
+  its shelves. That each listed one can be restarted is only tested.
 - A fully counted and sampled store can be accepted, can be widened to require at least one more
   shelf, or has a department to recount. This relies on refusing a layout that has a margin and
   samples just one of a department's several shelves, which is only tested.

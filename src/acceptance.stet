@@ -6,7 +6,7 @@ import sql { Row }
 import server/db { Tx }
 import server/http
 import server/verbs { Verbs }
-import ./access { Caller, Locked, Reviewers, Seen, Stocktake, Supervisors }
+import ./access { Caller, Locked, Restarted, Reviewers, Seen, Stocktake, Supervisors }
 import ./estimate { Estimate }
 import ./margin { Margin }
 import ./recounts
@@ -23,27 +23,30 @@ pub fn add_routes(edit router: http.Router<Text>) {
 
 data StoredCount is Row { id: Int, department_id: Int, units: Units }
 
-// Reads all that a verdict depends on.
+// Reads all that a verdict or a summary depends on.
 pub fn load(edit tx: Tx, seen: Seen) -> List<(Plan, Department)> {
   // All that was read goes into the result.
   claim if succeeds {
-    any assemble(plans, rows, recounts_of) returned assembled {
+    any assemble(plans, rows, recounts_of, restarts) returned assembled {
       result == assembled
         and stocktakes.plans(_, seen) returned plans
         and Tx.all<StoredCount>(_, _) returned rows
+        and Tx.all<Restarted>(_, _) returned restarts
         and any recounts.by_count(_, _) returned found { identical(found, recounts_of) }
     }
   }
 
   recounted = recounts.by_count(edit tx, seen.deciding_recounts())
   counts = tx.all<StoredCount>("select id, department_id, units from {seen.counts()}")
-  assemble(stocktakes.plans(edit tx, seen), counts, recounted)
+  restarted = tx.all<Restarted>("select * from {seen.restarts()} restarted")
+  assemble(stocktakes.plans(edit tx, seen), counts, recounted, restarted)
 }
 
 fn assemble(
   plans: [Plan],
   rows: [StoredCount],
   recounted: Map<Int, List<Recount>>,
+  restarted: [Restarted],
 ) -> List<(Plan, Department)> {
   claim result.map(each => each.0) == plans
 
@@ -69,6 +72,7 @@ fn assemble(
       shelves: plan.shelves,
       required_sample: plan.required_sample,
       counts: counts.get(plan.id) else [],
+      restarts: restarted.filter(row => row.department_id == plan.id).sum(row => row.restarts),
     }
 
     (plan, department)
@@ -87,6 +91,7 @@ spec fn counts_of(
 
 pub data DepartmentSummary {
   plan: Flat<Plan>,
+  restarts: Int,
   counted_shelves: Int,
   sampled_shelves: Int,
   counted_units: Int,
@@ -100,7 +105,7 @@ pub DepartmentSummary is Json { writes_null = true }
 pub fn summarize(plan: Plan, department: Department) -> DepartmentSummary {
   spec counts = department.counts
   claim result.plan.value == plan and result.estimate == department.estimate()
-  claim result.counted_shelves == counts.size
+  claim result.restarts == department.restarts and result.counted_shelves == counts.size
   claim result.sampled_shelves == verdict.sampled_shelves(department)
   claim result.counted_units == counts.sum(count => count.units)
   claim result.corrected_units == counts.sum(count => count.total())
@@ -108,6 +113,7 @@ pub fn summarize(plan: Plan, department: Department) -> DepartmentSummary {
 
   DepartmentSummary {
     plan: Flat(plan),
+    restarts: department.restarts,
     counted_shelves: department.counts.size,
     sampled_shelves: tally.sample_of(department.counts).size,
     counted_units: department.counts.sum(count => Int(count.units)),
@@ -124,6 +130,7 @@ data Summary {
   estimate: Estimate?,
   margin: Margin?,
   widenings: Int,
+  restarts: Int,
   counted_units: Int,
   corrected_units: Int,
   found_error_units: Int,
@@ -158,6 +165,7 @@ fn summarize_store(stocktake: Stocktake, loaded: [(Plan, Department)]) -> Summar
   claim result.acceptable == result.obstacles.is_empty()
   claim result.departments.size == loaded.size
   claim every i in 0..loaded.size { result.departments[i] == summarize(loaded[i].0, loaded[i].1) }
+  claim result.restarts == result.departments.sum(each => each.restarts)
   claim result.counted_units == result.departments.sum(each => each.counted_units)
   claim result.corrected_units == result.departments.sum(each => each.corrected_units)
   claim result.found_error_units == result.departments.sum(each => each.found_error_units)
@@ -175,6 +183,7 @@ fn summarize_store(stocktake: Stocktake, loaded: [(Plan, Department)]) -> Summar
     estimate: decided.estimate,
     margin: decided.margin,
     widenings: stocktake.widenings,
+    restarts: departments.sum(department => department.restarts),
     counted_units: departments.sum(department => department.counted_units),
     corrected_units: departments.sum(department => department.corrected_units),
     found_error_units: departments.sum(department => department.found_error_units),

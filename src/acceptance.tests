@@ -42,9 +42,9 @@ test "a night's count, from the first shelf to acceptance" {
     expect summary.json_at("acceptable") == "true" and summary.json_at("accepted_at") != "null"
     expect summary.int_at("counted_units") == 1200 and summary.int_at("corrected_units") == 1200
     expect summary.json_at("departments.1")
-      == `{"id":2,"name":"B","goods":"grocery","shelves":2,"required_sample":2,"counted_shelves":2,`
-        + `"sampled_shelves":2,"counted_units":200,"corrected_units":200,"found_error_units":20,`
-        + `"estimate":{"error_units":20,"error_percent":10.00}}`
+      == `{"id":2,"name":"B","goods":"grocery","shelves":2,"required_sample":2,"restarts":0,`
+        + `"counted_shelves":2,"sampled_shelves":2,"counted_units":200,"corrected_units":200,`
+        + `"found_error_units":20,"estimate":{"error_units":20,"error_percent":10.00}}`
     expect hire("rival", "client").get("{path}/summary").status() == 404
     for other in [crew.ann, crew.al] { expect other.get("{path}/summary").status() == 403 }
   })

@@ -176,9 +176,20 @@ pub fn Seen.shelves(self) -> sql.Rows<Shelves> {
   Shelves.rows().where("stocktake_id = {@stocktake.id}").read_only()
 }
 
-// The counts that stand. Those from before a department's restart are only kept for the standings.
+// The counts that stand. Those from before a department's restart leave the store's figures.
 pub fn Seen.counts(self) -> sql.Rows<Counts> {
   Counts.rows().where("stocktake_id = {@stocktake.id} and not is_superseded").read_only()
+}
+
+pub data Restarted is Row { department_id: Int, restarts: Int }
+
+// Only a department that's fully counted is restarted, so each restart has superseded one count of
+// each of its shelves. Going by those also covers stores from before restarts were shown.
+pub fn Seen.restarts(self) -> sql.Rows<Restarted> {
+  """
+    select department_id, count(*) / count(distinct shelf_id) as restarts from {Counts.rows()}
+    where stocktake_id = {@stocktake.id} and is_superseded group by department_id
+    """
 }
 
 pub fn Seen.recounts(self) -> sql.Rows<Recounts> {

@@ -54,6 +54,7 @@ claim before widening.widen_samples(_, locked, loaded) inside db.change {
 
 // Nothing else changes a required sample.
 claim never uses access.Locked.departments except [
+  restarts.start_again,
   stocktakes.add_department,
   widening.widen_samples,
 ]

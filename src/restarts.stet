@@ -7,6 +7,7 @@ import server/verbs { Verbs }
 import ./acceptance { DepartmentSummary }
 import ./access { Caller, Locked, Supervisors }
 import ./stocktakes { Plan }
+import ./tally { Shelves }
 import ./verdict { Department, Tolerance }
 
 pub fn add_routes(edit router: http.Router<Text>) {
@@ -55,16 +56,19 @@ fn miscounted(listed: DepartmentSummary) -> Int {
 }
 
 // A bad sample can only be put aside by counting every shelf again, for a new draw. And a sample
-// has to be finished first, so that a counter's mistakes can't go unrecorded.
+// has to be finished first, so that a counter's mistakes can't go unrecorded. Each draw is twice
+// the last, or the same wrong figures could be sent until a lucky sample passed them.
 fn restart(caller: Caller<Supervisors>, edit tx: Tx, id: Int, department_id: Int) {
   claim before acceptance.load(_, seen) {
     any access.lock(_, _, _) returned locked { locked.seen == seen }
   }
 
-  claim before supersede(_, locked, restarted) {
+  claim before start_again(_, locked, restarted, required_sample) {
     any acceptance.load(_, seen) returned loaded {
       seen == locked.seen and any (plan, department) in loaded {
-        plan.id == restarted and department.needs_recount(seen.stocktake.tolerance_percent)
+        plan.id == restarted
+          and department.needs_recount(seen.stocktake.tolerance_percent)
+          and required_sample == min(2 * department.required_sample, department.shelves)
       }
     }
   }
@@ -77,10 +81,13 @@ fn restart(caller: Caller<Supervisors>, edit tx: Tx, id: Int, department_id: Int
     fail error.conflict("That department isn't one to recount.", code: "no_recount_needed")
   }
 
-  supersede(edit tx, locked, department_id)
+  start_again(edit tx, locked, department_id, department.doubled_sample())
 }
 
-fn supersede(edit tx: Tx, locked: Locked, department_id: Int) {
+fn start_again(edit tx: Tx, locked: Locked, department_id: Int, required_sample: Shelves) {
+  tx.must_change(
+    "update {locked.departments()} set required_sample = {required_sample} where id = {department_id}"
+  )
   tx.must_change(
     "update {locked.counts()} set is_superseded = true where department_id = {department_id}"
   )

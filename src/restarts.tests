@@ -45,18 +45,20 @@ test "a restarted department needs every shelf counted again, and a new sample" 
     expect crew.ann.post("{path}/departments/1/restart", "").status() == 403
     statuses = tasks.map_index(2, _ => crew.sue.post("{path}/departments/1/restart", "").status())
     expect statuses.sorted() == [204, 409]
+    expect crew.client.get("{path}/summary").int_at("restarts") == 1
+    expect crew.client.get("{other}/summary").int_at("restarts") == 0
     expect crew.labels(path, "to_count") == ["A1", "A2", "A3"]
     expect is_refused(crew.recount(path, "A1", "random", 100), "not_counted")
     expect is_refused(crew.accept(path), "uncounted_shelves")
 
     count_all(crew.ann, path, "A", 3, 101)
-    expect crew.labels(path, "to_recount").size == 2
+    expect crew.labels(path, "to_recount").size == 3
     expect is_refused(crew.accept(path), "short_sample")
     crew.audit(path, 100)
     expect crew.accept(path).status() == 204
     summary = crew.client.get("{path}/summary")
     expect summary.json_at("estimate") == `{"error_units":3,"error_percent":0.75}`
-    expect summary.int_at("counted_units") == 403 and summary.int_at("corrected_units") == 401
+    expect summary.int_at("counted_units") == 403 and summary.int_at("corrected_units") == 400
   })
 }
 

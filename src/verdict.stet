@@ -7,9 +7,13 @@ import ./tally { Count, Shelves, found_error, sample_of }
 // The largest error that a client accepts.
 pub type Tolerance = Percent where 0 <= it < 100
 
-// `counts` has one for each shelf that has been counted.
-pub data Department { shelves: Shelves, required_sample: Shelves, counts: List<Count> }
-  where counts.size <= shelves
+// `counts` has one for each shelf that has been counted since the last restart.
+pub data Department {
+  shelves: Shelves,
+  required_sample: Shelves,
+  counts: List<Count>,
+  restarts: Int = 0,
+} where counts.size <= shelves
 
 pub fn Department.is_counted(self) -> Bool { @counts.size == @shelves }
 
@@ -17,8 +21,8 @@ pub fn Department.is_sampled(self) -> Bool { sample_of(@counts).size >= @require
 
 fn Department.corrected_units(self) -> Int { @counts.sum(count => Int(count.total())) }
 
-// What a widening makes its required sample.
-pub fn Department.widened_sample(self) -> Shelves { min(2 * @required_sample, @shelves) }
+// What a widening or a restart makes its required sample.
+pub fn Department.doubled_sample(self) -> Shelves { min(2 * @required_sample, @shelves) }
 
 fn Department.stratum(self) -> Stratum? {
   claim (result is none) == (sample_of(@counts).size == 0)
@@ -239,7 +243,7 @@ pub proof fn a_crew_is_never_stuck(
   claim if judge(departments, tolerance, with_margin) returns verdict {
     verdict.can_accept()
       or (verdict.can_widen() and any department in departments {
-        department.required_sample < department.widened_sample() <= department.shelves
+        department.required_sample < department.doubled_sample() <= department.shelves
       })
       or any department in departments {
         is_over(department.counts, tolerance) or has_found_too_much(department.counts, tolerance)

@@ -51,7 +51,7 @@ fn widen_samples(edit tx: Tx, locked: Locked, loaded: [(Plan, Department)]) {
 
   locked.count_widening(edit tx)
   for (plan, department) in loaded {
-    required_sample = department.widened_sample()
+    required_sample = department.doubled_sample()
     if required_sample == plan.required_sample { continue }
     tx.must_change(
       "update {locked.departments()} set required_sample = {required_sample} where id = {plan.id}"

@@ -122,7 +122,7 @@ test "every department is widened, and none is listed to recount until its wider
   })
 }
 
-test "an estimate that's over the tolerance can't be widened, and a restart keeps the wider sample" {
+test "an estimate that's over the tolerance can't be widened, and a restart doubles the wider sample" {
   with_server(() => {
     crew = hire_crew()
     (path, _) = sampled_store(crew, 12.5)
@@ -135,7 +135,7 @@ test "an estimate that's over the tolerance can't be widened, and a restart keep
     expect crew.sue.post("{path}/departments/1/restart", "").status() == 204
     expect is_refused(crew.widen(path), "no_widening_needed")
     count_all(crew.ann, path, "A", 8, 100)
-    expect crew.labels(path, "to_recount").size == 4
+    expect crew.labels(path, "to_recount").size == 8
     expect summary_of(crew, path).int_at("widenings") == 1
   })
 }
