@@ -153,6 +153,10 @@ pub fn Crew.accept(self, path: Str) -> Reply { @sue.post("{path}/acceptance", ""
 
 pub fn Crew.widen(self, path: Str) -> Reply { @sue.post("{path}/widening", "") }
 
+pub fn give(supervisor: TestClient, path: Str, client_id: Int) -> Reply {
+  supervisor.post("{path}/client", json.object().put("client_id", client_id).finish())
+}
+
 // Adds a store whose shelves are all counted and sampled, more quickly than the routes could.
 pub fn add_store(id: Int, departments: Int, shelves: Int) {
   _ = db.execute("""

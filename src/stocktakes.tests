@@ -1,6 +1,9 @@
 import keys
 import server/scenarios
-import ./scene { asking_for_margin, department, hire, hire_crew, layout, server_keys, with_server }
+import ./scene {
+  asking_for_margin, count, count_all, department, give, hire, hire_crew, is_refused, layout,
+  open_account, server_keys, signed_in, with_server,
+}
 
 with scenarios
 with Keys, keys.KeyChecks = server_keys()
@@ -65,5 +68,37 @@ test "a store with a margin needs two sampled shelves, in a department that has 
       expect crew.ann.get("/stocktakes/{id}").json_at("with_margin") == shown
       expect crew.client.get("/stocktakes/{id}/summary").json_at("with_margin") == shown
     }
+  })
+}
+
+test "a store that was set out for the wrong client can be given to the right one" {
+  with_server(() => {
+    (crew, best_id) = (hire_crew(), open_account("best", "client"))
+    (acme, best) = (crew.client, signed_in("best", best_id))
+    path = crew.begin([department("A", 3, 1)])
+    count_all(crew.ann, path, "A", 2, 100)
+    for _ in 0..2 { expect give(crew.sue, path, best_id).status() == 204 }
+
+    expect acme.get(path).status() == 404 and acme.get("{path}/summary").status() == 404
+    expect acme.get("/stocktakes").int_at("items.size") == 0
+    expect best.get("{path}/summary").int_at("counted_units") == 200
+    expect crew.ann.get("/standings/grocery").int_at("items.0.shelves") == 2
+
+    anns_id = crew.sue.get("{path}/counts").int_at("items.0.counter_id")
+    for id in [anns_id, 999] { expect give(crew.sue, path, id).status() == 400 }
+    for other in [crew.ann, crew.al, acme, best] {
+      expect give(other, path, crew.client_id).status() == 403
+    }
+
+    expect give(crew.sue, "/stocktakes/9", best_id).status() == 404
+
+    _ = count(crew.ann, path, "A3", 100)
+    crew.audit(path, 100)
+    expect crew.accept(path).status() == 204
+    for id in [crew.client_id, 999] {
+      expect is_refused(give(crew.sue, path, id), "already_accepted")
+    }
+
+    expect best.get(path).int_at("client_id") == best_id
   })
 }
