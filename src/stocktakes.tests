@@ -1,4 +1,6 @@
 import keys
+import random
+import tasks
 import server/scenarios
 import ./scene {
   asking_for_margin, count, count_all, department, give, hire, hire_crew, is_refused, layout,
@@ -100,5 +102,43 @@ test "a store that was set out for the wrong client can be given to the right on
     }
 
     expect best.get(path).int_at("client_id") == best_id
+  })
+}
+
+// Three stores pass among three clients, sometimes by two requests at once.
+test "only a store's present client sees it, and nothing else about it changes" (seed: u32) {
+  with_server(() => {
+    var rng = random.new(seed)
+    crew = hire_crew()
+    ids = [crew.client_id, open_account("best", "client"), open_account("coop", "client")]
+    clients = [crew.client, signed_in("best", ids[1]), signed_in("coop", ids[2])]
+    paths = List.filled_by(3, _ => crew.begin([department("A", 2, 1)]))
+    for i, path in paths { count_all(crew.ann, path, "A", i, 100) }
+    summaries = paths.map(path => crew.sue.get("{path}/summary").body)
+
+    var owners = [ids[0]; 3]
+    for _ in 0..4 {
+      moved = rng.below(3)
+      sent = List.filled_by(1 + rng.below(2), _ => ids[rng.below(3)])
+      expect tasks
+        .map(sent, id => give(crew.sue, paths[moved], id).status())
+        .all(status => status == 204)
+      owners[moved] = crew.sue.get(paths[moved]).int_at("client_id")
+      expect sent.has(owners[moved])
+
+      for at, client in clients {
+        expect client.get("/stocktakes").int_at("items.size") == owners.count(id => id == ids[at])
+        for i, path in paths {
+          (plan, summary) = (client.get(path), client.get("{path}/summary"))
+          if owners[i] == ids[at] {
+            expect plan.status() == 200
+            expect summary.body
+              == summaries[i].replace("\"client_id\":{ids[0]}", "\"client_id\":{ids[at]}")
+          } else {
+            expect plan.status() == 404 and summary.status() == 404
+          }
+        }
+      }
+    }
   })
 }
