@@ -10,7 +10,7 @@
 4. A store isn't accepted while a shelf is uncounted, a department has fewer sampled shelves than required, or the estimated error is over the tolerance.
 5. Nobody chooses which shelves are sampled, and an auditor never sees the figure that they're checking.
 6. Once a store is accepted, its figures never change.
-7. A client sees only their own stores, and no reply tells a counter whose the other standings are.
+7. A client sees only the stores that are theirs now, and no reply tells a counter whose the other standings are.
 8. Nothing that auditors send can leave a store too large to summarize or accept.
 9. A counter's list of shelves is the same whichever were drawn, and no other reply tells them which are still to be recounted.
 10. Errors that were found never cancel each other out, and those found on suspicion never change an estimate, and decide no obstacle but `found_too_much`.
@@ -27,6 +27,7 @@
 - A request that began before its token was revoked may still finish, unless its body took more than a few seconds to arrive.
 - An account may have 100 requests open on a server. Any more get 429.
 - A store's layout, tolerance and `with_margin` can't be changed, and its required samples only by a widening or a restart. If they're wrong, set out a new stocktake.
+- A store's client can be changed until it's accepted, and no record is kept of who it was before. Naming the present one again answers 204.
 - A store has 1 to 200 departments and up to 20,000 shelves, whose labels are unique in it. A shelf has up to 1,000,000 units, and takes 1 to 86,400 seconds.
 - Totals are whole units and not money, and every unit weighs the same.
 - Labels are compared exactly, so "A1", "a1" and "A1 " are three shelves. A layout's JSON may take 12 MiB.

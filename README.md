@@ -129,6 +129,7 @@ The admin can do all that a supervisor can. The crew is everyone but clients.
 | `POST`, `DELETE /accounts/:id/token` | admin | Replaces or revokes its token |
 | `GET /accounts` | supervisor | Lists the accounts |
 | `POST /stocktakes` | supervisor | Sets out a store, `with_margin` or not |
+| `POST /stocktakes/:id/client` | supervisor | Gives an open store to another `client_id`, so the old client no longer sees it. An id that isn't a client's gets 400 |
 | `GET /stocktakes`, `/stocktakes/:id` | crew, its client | Lists the stores, or shows one's departments |
 | `GET /stocktakes/:id/shelves` | crew | Lists shelves, by `department_id` or by `status`: `to_count`, `to_recount` or `done`. To a counter, every counted shelf is `done` |
 | `POST /stocktakes/:id/counts` | counter | Submits a shelf's total |
@@ -146,6 +147,12 @@ The admin can do all that a supervisor can. The crew is everyone but clients.
 A long list has a `next`, to pass as `after`. A write can be retried safely under an
 `Idempotency-Key` header, except on a token. Asking for one always makes a new one, and revoking
 always ends the account's current one, even if that was issued after the first try.
+
+**A late resend without an `Idempotency-Key` counts as new.** So a stuck scanner's old recount or
+amendment can undo a later one, and its old count can take a shelf that has been restarted.
+
+**An accepted store's client can't be changed,** so check it before you accept. A wrong client would
+keep seeing that store for good.
 
 ## What's proved, and what's only tested
 
@@ -236,7 +243,8 @@ deleted, and anyone but its counter from amending it.
 - That a store's figures and the standings take a few rows for each shelf, however many recounts are
   stored.
 - That requests for standings take turns, and leave room for other requests.
-- Who may see and do what, retries and simultaneous requests.
+- Who may see and do what, even after a change of client.
+- Retries and simultaneous requests.
 
 test/night.py compares two copies of the built server with a model in exact fractions, and
 test/crowd.py floods one with requests for standings. test/runaway.py accepts a store that has 2

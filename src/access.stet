@@ -120,7 +120,7 @@ pub type Stocktakes {}
 
 Stocktakes is tables.Shared {
   name = "stocktake"
-  fixed = ["client_id", "tolerance_percent", "with_margin"]
+  fixed = ["tolerance_percent", "with_margin"]
 }
 
 pub type Departments {}
@@ -268,6 +268,13 @@ pub fn Locked.stocktake(self) -> sql.Writable<Stocktakes, sql.Everyone> {
 pub fn Locked.count_widening(self, edit tx: Tx) {
   tx.must_change(
     "update {Stocktakes.rows()} set widenings = widenings + 1 where id = {@seen.stocktake.id}"
+  )
+}
+
+// Nor does this.
+pub fn Locked.give_to(self, edit tx: Tx, client_id: Int) {
+  tx.must_change(
+    "update {Stocktakes.rows()} set client_id = {client_id} where id = {@seen.stocktake.id}"
   )
 }
 

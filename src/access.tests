@@ -29,6 +29,7 @@ fn set_up_client(name: Str) -> Customer {
   crew.audit(path, 20)
   _ = count(crew.ann, path, "{name}B1", 10)
   _ = amend(crew.ann, path, "{name}B1", 11)
+  _ = scene.give(crew.sue, path, client_id)
   _ = crew.sue.post("/stocktakes", layout(client_id, departments, name))
   _ = crew.client.get("/stocktakes?after={crew.client.get("/stocktakes?limit=1").text_at("next")}")
   _ = crew.ann.get("/standings/grocery")

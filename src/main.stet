@@ -59,6 +59,9 @@ claim never uses access.Locked.departments except [
   widening.widen_samples,
 ]
 
+// Only a supervisor's own route changes who a store's client is.
+claim never uses access.Locked.give_to except [stocktakes.change_client]
+
 // A store's recounts have no bound that fits in a request, so only paged lists may ask for them
 // all.
 claim never uses access.Seen.recounts except [recounts.list_counts, counting.list_shelves]

@@ -18,6 +18,7 @@ import ./verdict { Tolerance }
 pub fn add_routes(edit router: http.Router<Text>) {
   router.read("GET /stocktakes", list_stocktakes)
   router.query("GET /stocktakes/:id", show_stocktake)
+  router.change("POST /stocktakes/:id/client", change_client)
 
   // The largest store's labels have 800,000 characters, and a JSON escape takes up to 12 bytes.
   router.with(http.Options { max_body: 12 << 20, cpu: 2s }, large => {
@@ -78,12 +79,14 @@ fn check_layout(departments: [NewDepartment], with_margin: Bool) {
   }
 }
 
+fn find_client(edit tx: Tx, caller: Caller<Supervisors>, id: Int) -> Int {
+  tx.one<Int>("select id from {access.accounts(caller)} where id = {id} and role = 'client'")
+    else fail error.bad_request("client_id isn't a client's account.")
+}
+
 fn add_stocktake(caller: Caller<Supervisors>, edit tx: Tx, new: NewStocktake) -> Created<Added> {
   check_layout(new.departments, new.with_margin)
-  client_id = tx.one<Int>(
-    "select id from {access.accounts(caller)} where id = {new.client_id} and role = 'client'"
-  ) else fail error.bad_request("client_id isn't a client's account.")
-
+  client_id = find_client(edit tx, caller, new.client_id)
   added = row.required(tx.execute_one<Added>("""
     insert into {access.new_stocktakes(caller)} (store, day, client_id, tolerance_percent, with_margin)
     values ({new.store}, {new.day}, {client_id}, {new.tolerance_percent}, {new.with_margin})
@@ -105,6 +108,14 @@ fn add_department(edit tx: Tx, locked: Locked, new: NewDepartment) {
     """))
   shelves = new.shelves.map(label => NewShelf { stocktake_id, department_id, label })
   _ = tx.insert_all(locked.shelves(), shelves)
+}
+
+data NewClient is Json { client_id: Int }
+
+fn change_client(caller: Caller<Supervisors>, edit tx: Tx, id: Int, new: NewClient) {
+  locked = access.lock(edit tx, caller, id)
+  client_id = find_client(edit tx, caller, new.client_id)
+  locked.give_to(edit tx, client_id)
 }
 
 fn list_stocktakes(caller: Caller<Everyone>, paging: owned.Wanted<100>) -> Page<Stocktake> {
