@@ -8,8 +8,8 @@ import server/two_worlds
 import ./database
 import ./main
 import ./scene {
-  Crew, admin, count, count_all, department, hire, hire_crew, is_refused, old_stores, server_keys,
-  with_server,
+  Crew, admin, amend_recount, count, count_all, department, hire, hire_crew, is_refused, old_stores,
+  server_keys, with_server,
 }
 
 with scenarios
@@ -251,6 +251,77 @@ test "repeats and the limit agree with a plain list of each shelf's recounts" (s
     for i, recounts in stored {
       expect listed.json_at("items.{i}.recounts")
         == json.encode(recounts.map(each => Recount { kind: each.kind, units: each.units }))
+    }
+  })
+}
+
+// All three shelves were counted as 100 and drawn, and Al has typed 1000 for A1.
+fn slip(crew: Crew) -> Text {
+  path = crew.begin([department("A", 3, 3)])
+  count_all(crew.ann, path, "A", 3, 100)
+  expect crew.recount(path, "A1", "random", 1000).status() == 201
+  path
+}
+
+test "an auditor amends a slip in a random recount, and the counter isn't charged for it" {
+  with_server(() => {
+    crew = hire_crew()
+    path = slip(crew)
+    for units in [10, 100] {
+      expect amend_recount(crew.al, path, "A1", units).status() == 204
+    }
+
+    crew.audit(path, 100)
+
+    summary = crew.client.get("{path}/summary")
+    expect summary.int_at("estimate.error_units") == 0 and summary.int_at("corrected_units") == 300
+    expect crew.ann.get("/standings/grocery").json_at("items.0.error_percent") == "0.00"
+    listed = crew.sue.get("{path}/counts")
+    expect listed.json_at("items.0.recounts")
+      == `[{"kind":"random","units":100,"first_units":1000}]`
+    expect listed.json_at("items.1.recounts") == `[{"kind":"random","units":100,"first_units":100}]`
+
+    expect crew.accept(path).status() == 204
+    expect is_refused(amend_recount(crew.al, path, "A3", 100), "already_accepted")
+  })
+}
+
+test "only its own auditor amends a recount, until they or its shelf have a later one" {
+  with_server(() => {
+    (crew, bo) = (hire_crew(), hire("bo", "auditor"))
+    path = slip(crew)
+    expect is_refused(amend_recount(bo, path, "A1", 100), "not_your_recount")
+    expect is_refused(amend_recount(crew.al, path, "A2", 100), "not_your_recount")
+    unknown = amend_recount(crew.al, path, "Z9", 100)
+    expect unknown.status() == 404 and unknown.text_at("code") == "unknown_shelf"
+    for units in [-1, 1_000_001] {
+      expect amend_recount(crew.al, path, "A1", units).status() == 400
+    }
+
+    for other in [crew.ann, crew.sue, crew.client, admin()] {
+      expect amend_recount(other, path, "A1", 100).status() == 403
+    }
+
+    _ = scene.recount(bo, path, "A2", "random", 100)
+    expect amend_recount(crew.al, path, "A1", 110).status() == 204
+    _ = crew.recount(path, "A3", "random", 100)
+    expect is_refused(amend_recount(crew.al, path, "A1", 100), "too_late")
+    _ = scene.recount(bo, path, "A3", "suspicion", 100)
+    expect is_refused(amend_recount(crew.al, path, "A3", 100), "too_late")
+    expect crew.client.get("{path}/summary").json_at("estimate")
+      == `{"error_units":10,"error_percent":3.23}`
+  })
+}
+
+test "a recount from before they could be amended is its own first figure, accepted or not" {
+  before_amendments = database.Migrations.steps[..43]
+  test_db.run(main.main, before_amendments, inserts: [old_stores], () => {
+    for id in 1..=2 {
+      listed = admin().get("/stocktakes/{id}/counts")
+      expect List
+          .filled_by(8, i => listed.json_at("items.{i}.recounts"))
+          .filter(each => each != "[]")
+        == List.filled(2, copy `[{"kind":"random","units":100,"first_units":100}]`)
     }
   })
 }

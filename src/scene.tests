@@ -134,6 +134,11 @@ pub fn Crew.recount(self, path: Str, shelf: Str, kind: Str, units: Int) -> Reply
   recount(@al, path, shelf, kind, units)
 }
 
+pub fn amend_recount(auditor: TestClient, path: Str, shelf: Str, units: Int) -> Reply {
+  body = json.object().put("shelf", shelf).put("units", units).finish()
+  auditor.post("{path}/recount-amendments", body)
+}
+
 // Al finds this many units on each shelf that has been drawn.
 pub fn Crew.audit(self, path: Str, units: Int) {
   for label in @labels(path, "to_recount") {
