@@ -7,8 +7,8 @@ import random { Rng }
 import server/scenarios { TestClient }
 import ./estimate { Percent }
 import ./scene {
-  Crew, amend, breaks_rule, count, department, hire, hire_crew, is_refused, server_keys,
-  with_server,
+  Crew, amend, amend_recount, breaks_rule, count, department, hire, hire_crew, is_refused,
+  server_keys, with_server,
 }
 import ./tally { Count, Kind, Recount, Shelves, Units }
 import ./verdict { Department }
@@ -35,14 +35,19 @@ data Work {
   stands: Bool,
 }
 
-// `restarted` has an aisle for each restart in tonight's store.
+// One recount of the count at `work`, as it was first sent.
+data Audit { work: Size, auditor: Size, kind: Kind, first_units: Units }
+
+// `restarted` has an aisle for each restart in tonight's store, and `audits` has its recounts.
 type Tour {
   crew: Crew,
   clients: List<TestClient>,
+  auditors: List<TestClient>,
   rng: Rng,
   path: Text,
   work: List<Work>,
   restarted: List<Aisle> = [],
+  audits: List<Audit> = [],
 }
 
 fn Tour.next_store(edit self) {
@@ -53,6 +58,7 @@ fn Tour.next_store(edit self) {
   )
   for edit work in @work { work.stands = false }
   @restarted.clear()
+  @audits.clear()
 }
 
 fn Tour.restarts(self, aisle: Aisle) -> Int { @restarted.count(each => each == aisle) }
@@ -106,10 +112,43 @@ fn Tour.amend_a_count(edit self) {
 }
 
 fn Tour.recount_shelf(edit self, shelf: Text, kind: Kind) {
-  units = @some_units()
-  expect @crew.recount(@path, shelf, kind.name, units).status() == 201
-  for edit work in @work {
-    if work.stands and work.shelf == shelf { work.count.recounts.push(Recount { kind, units }) }
+  (auditor, units) = (@rng.below(@auditors.size), @some_units())
+  expect scene.recount(@auditors[auditor], @path, shelf, kind.name, units).status() == 201
+  work = @work.find_where(each => each.stands and each.shelf == shelf) else panic("it's counted")
+  audit = Audit { work, auditor, kind, first_units: units }
+  if @audits.last_where(each => each.work == work) == some(audit) { return }  // It's a repeat.
+  @audits.push(audit)
+  @work[work].count.recounts.push(Recount { kind, units })
+}
+
+// As with counts, it's usually one of the latest, sent by its own auditor.
+fn Tour.amend_a_recount(edit self) {
+  if @audits.is_empty() { return }
+  earlier = @audits[@audits.size - 1 - @rng.below(min(@audits.size, 3))]
+  (shelf, units) = (copy @work[earlier.work].shelf, @some_units())
+  auditor = if @rng.chance(0.8) { earlier.auditor } else { @rng.below(@auditors.size) }
+  reply = amend_recount(@auditors[auditor], @path, shelf, units)
+
+  found = @audits.find_where(each => {
+    each.kind == :random
+      and each.auditor == auditor
+      and @work[each.work].stands
+      and @work[each.work].shelf == shelf
+  })
+
+  at = found else {
+    expect is_refused(reply, "not_your_recount")
+    return
+  }
+
+  work = @audits[at].work
+  if @audits[at + 1..].any(later => later.work == work or later.auditor == auditor) {
+    expect is_refused(reply, "too_late")
+  } else {
+    expect reply.status() == 204
+    for edit recount in @work[work].count.recounts {
+      if recount.kind == :random { recount.units = units }
+    }
   }
 }
 
@@ -179,16 +218,35 @@ fn Tour.compare_standings(self, goods: Str) {
   expect shown.sorted_by(figures => figures.name) == expected
 }
 
-data Listed is json.Json { shelf: Text, seconds: Int, counted_units: Units, first_units: Units }
+data ListedRecount is json.Json { kind: Kind, units: Units, first_units: Units }
+
+data Listed is json.Json {
+  shelf: Text,
+  seconds: Int,
+  counted_units: Units,
+  first_units: Units,
+  recounts: List<ListedRecount>,
+}
 
 fn Tour.compare_counts(self) {
-  expect json.decode<List<Listed>>(@crew.sue.get("{@path}/counts").json_at("items"))
-    == @work.filter(work => work.stands).map(work => Listed {
+  var expected = List<Listed>()
+  for at, work in @work {
+    if not work.stands { continue }
+    audits = @audits.filter(audit => audit.work == at)
+    expected.push(Listed {
       shelf: work.shelf,
       seconds: work.seconds,
       counted_units: work.count.units,
       first_units: work.first_units,
+      recounts: List.filled_by(audits.size, i => ListedRecount {
+        kind: audits[i].kind,
+        units: work.count.recounts[i].units,
+        first_units: audits[i].first_units,
+      }),
     })
+  }
+
+  expect json.decode<List<Listed>>(@crew.sue.get("{@path}/counts").json_at("items")) == expected
 }
 
 fn Tour.compare(self) {
@@ -206,6 +264,7 @@ fn Tour.finish_store(edit self) {
       if status == "to_count" { @count_shelf(shelf) } else { @recount_shelf(shelf, :random) }
       if @rng.chance(0.6) { @suspect_a_shelf() }
       if @rng.chance(0.6) { @amend_a_count() }
+      if @rng.chance(0.8) { @amend_a_recount() }
       if i == shelves.size / 2 { @compare() }
     }
   }
@@ -248,7 +307,8 @@ test "summaries and standings agree with the proved tally" (seed: u32) {
   with_server(() => {
     crew = hire_crew()
     clients = [crew.ann] + counters[1..].map(name => hire(name, "counter"))
-    var tour = Tour { crew, clients, rng: random.new(seed), path: "", work: [] }
+    auditors = [crew.al, hire("bea", "auditor")]
+    var tour = Tour { crew, clients, auditors, rng: random.new(seed), path: "", work: [] }
     tour.next_store()
     for _ in 0..4 {
       tour.finish_store()
