@@ -17,10 +17,11 @@
 11. A store with a margin is never accepted while its estimate plus that margin is over the tolerance, and recounts on suspicion never change the margin.
 12. Nobody chooses a widening's extra shelves, and it never drops or repeats a random recount.
 13. A crew is never stuck: a fully counted and sampled store can be accepted, can be widened to draw at least one more shelf, or has a department to recount.
-14. An amendment never changes a figure that an auditor has been sent to check, or has checked.
+14. A counter's amendment never changes a figure that an auditor has been sent to check, or has checked.
 15. Only the counter who submitted a count can amend it, and the supervisor can always see what they first submitted.
 16. No store is accepted while its found errors are over its tolerance, and such a store has a department to recount once it's fully counted and sampled.
 17. A store's summary counts every restart, and each restart doubles its department's required sample, up to all of its shelves.
+18. Only the auditor who made a random recount can amend it, and no amendment hides what they first sent.
 
 ## Other rules
 - One server has one crew, and all of its members see every store's layout. An account has one role for good.
@@ -45,7 +46,10 @@
 - An amended figure is the counter's own in every total, estimate and standing, and the slip is no error. The count keeps its `seconds`, its time and its place in the list of counts.
 - After the refusals for a role, bad input, an accepted store and an unknown shelf, an amendment gets 409 `not_counted`, `not_your_count` or `too_late`, in that order. So does one that sends the figure that the count already has.
 - `too_late` doesn't give its reason, though before the draw a counter can tell from it that their shelf was recounted on suspicion.
-- `first_units` is the first figure of a shelf's current count, so a restart begins it afresh. Figures between the first and the latest aren't kept.
+- A count's `first_units` is the first figure of a shelf's current count, so a restart begins it afresh. Figures between the first and the latest aren't kept, for a count or a recount.
+- After those first four refusals, an amendment of a recount gets 409 `not_your_recount`, even if the shelf isn't counted, and then `too_late`.
+- A later recount of either kind makes it too late, even if its own department has since been restarted. A repeat, a refused recount, an amendment and a recount in another store don't.
+- An amended recount keeps its time and its place among its count's recounts. A recount on suspicion can't be amended, since another one corrects it.
 - A recount on suspicion is a repeat if the count's latest recount is also on suspicion, by the same auditor, with the same units. A repeat adds nothing, and answers 201 with that recount's `id`.
 - A count may have 20 recounts on suspicion. Another that isn't a repeat gets 409 `too_many_recounts`. Every other refusal comes before both rules.
 - That limit never stops a random recount, and after a restart each new count has its own 20. Recounts that were stored before there was a limit all stay, and count toward it.
@@ -58,7 +62,7 @@
 - A restart doubles `required_sample` as it stands, widened or not. It neither adds to `widenings` nor resets it.
 - Restarts from before they were shown are counted in `restarts`, and have doubled nothing.
 - A shelf that was recounted on suspicion can still be drawn. It then needs a random recount too, which is compared with the counter's own figure.
-- A recount on suspicion doesn't replace a random one in the estimate, even if the random one was a slip. Restarting the department does.
+- A recount on suspicion doesn't replace a random one in the estimate, even if the random one was a slip. Once it's too late to amend that slip, only a restart takes it out of the estimate, and it stays in the counter's standing.
 - A store has no estimate until every department has a random recount. It's provisional until every sample is complete.
 - If the random recounts find no units at all, an error is taken as a share of one unit, so any error is over the tolerance.
 - A department's `found_error_units` is the sum, over its current counts, of the distance between the counter's figure and the shelf's corrected total. It has no weights, and a store's is the sum of its departments'.

@@ -10,6 +10,7 @@ NOTES.md has the open questions and the finer rules.
 2. **Counters** submit each shelf's total, and may amend a slip. A department's last count draws its
    random sample, which they aren't shown.
 3. **Auditors** recount the drawn shelves, and any that they suspect, without seeing the first count.
+   They may amend a slip in a random recount.
 4. The supervisor restarts departments that are over the tolerance, which doubles their samples,
    widens the samples of a store that's unproven, or accepts the store. The **client** reads the
    summary, which counts every restart and widening.
@@ -35,6 +36,13 @@ difference would give the sample away. After a restart, the new counts can be am
 
 The new figure is the counter's own in every total, estimate and standing, and the slip is no error.
 The supervisor's list of counts keeps the figure that was first submitted, as `first_units`.
+
+## Amending a recount
+
+An auditor can amend their own random recount, as often as they like, **until that shelf has a later
+recount, or they add a later one in that store.** So a slip has to be put right before they move on.
+The new figure replaces the old one in every total, estimate, margin and standing. Each recount in
+the supervisor's list of counts has its `first_units` too.
 
 ## The margin
 
@@ -135,7 +143,8 @@ The admin can do all that a supervisor can. The crew is everyone but clients.
 | `POST /stocktakes/:id/counts` | counter | Submits a shelf's total |
 | `POST /stocktakes/:id/amendments` | counter | Gives their own count of a `shelf` new `units`, or answers 409 `not_counted`, `not_your_count` or `too_late` |
 | `POST /stocktakes/:id/recounts` | auditor | Submits a recount, whose `kind` is `random` or `suspicion`. A count may have 20 on suspicion, and a repeat of its latest adds nothing |
-| `GET /stocktakes/:id/counts` | supervisor | Lists each shelf's count, its `first_units`, its recounts and its corrected total |
+| `POST /stocktakes/:id/recount-amendments` | auditor | Gives their own random recount of a `shelf` new `units`, or answers 409 `not_your_recount` or `too_late` |
+| `GET /stocktakes/:id/counts` | supervisor | Lists each shelf's count and recounts, each with its `first_units`, and its corrected total |
 | `GET /stocktakes/:id/departments-to-recount` | supervisor | Lists those whose estimated or found error is over the tolerance, with the most miscounted units first |
 | `POST /stocktakes/:id/departments/:department_id/restart` | supervisor | Has one of those counted and sampled afresh. It adds one to its `restarts`, and doubles its `required_sample`, up to all of its shelves |
 | `POST /stocktakes/:id/widening` | supervisor | Doubles an `unproven` store's samples. An accepted store gets 409 `already_accepted`, and any other 409 `no_widening_needed` |
@@ -161,7 +170,8 @@ right rows, storing a decision, and passing figures on to a reply are only teste
 rule out a panic, which fails that request.
 
 **Proved about the figures:**
-- Each department gets its own counts, and each count its own recounts, with none lost or repeated.
+- In a store's figures, each department gets its own counts, and each count its own recounts, with
+  none lost or repeated.
 - A shelf's total is its latest recount of either kind. Only that one and its random one affect a
   store's figures.
 - Recounts on suspicion never change a department's sample, or a store's estimate or margin. All
@@ -197,8 +207,10 @@ rule out a panic, which fails that request.
   shelf, or has a department to recount. This relies on refusing a layout that has a margin and
   samples just one of a department's several shelves, which is only tested.
 - If such a store's found errors are over the tolerance, it always has a department to recount.
-- An amendment is allowed exactly when the count is the caller's own, and no recount of it and no
-  drawn shelf in its department was found. Finding those, and keeping `first_units`, are only tested.
+- A count can be amended exactly when it's the caller's own, and no recount of it and no drawn shelf
+  in its department was found. Finding those, and keeping `first_units`, are only tested.
+- A random recount can be amended exactly when it's the caller's own, and no later recount was found.
+  Finding the later ones of that shelf or by that auditor, and keeping `first_units`, are only tested.
 - Accepting, widening and restarting lock the store before they read its figures. Amending locks it
   before looking for a draw or a recount.
 

@@ -148,7 +148,7 @@ pub type Recounts {}
 
 Recounts is tables.Shared {
   name = "recount"
-  fixed = ["count_id", "kind", "units"]
+  fixed = ["count_id", "kind"]
 }
 
 // A client sees their own stores, and the crew sees them all.
@@ -236,6 +236,28 @@ pub fn Seen.latest_recounts(self, count_id: Int, most: Int) -> sql.Rows<RecentRe
     """
 }
 
+pub data RandomRecount is Row { id: Int, count_id: Int, auditor_id: Int }
+
+// The random recount of a shelf's current count, if it has one.
+pub fn Seen.random_recount(self, shelf_id: Int) -> sql.Rows<RandomRecount> {
+  """
+    select recount.id, recount.count_id, recount.auditor_id from {Recounts.rows()}
+    where recount.kind = 'random' and recount.count_id = (
+      select shelf_count.id from {@counts()} where shelf_count.shelf_id = {shelf_id})
+    """
+}
+
+// The next recount in this store that's of the same count or by the same auditor, if there is one.
+// It may be of a count that has since been superseded.
+pub fn Seen.next_recount(self, earlier: RandomRecount) -> sql.Rows<RecentRecount> {
+  """
+    select id, auditor_id, kind, units from {Recounts.rows()}
+    where stocktake_id = {@stocktake.id} and id > {earlier.id}
+      and (count_id = {earlier.count_id} or auditor_id = {earlier.auditor_id})
+    order by id limit 1
+    """
+}
+
 // A stocktake that this transaction has locked, and that hasn't been accepted. Its rows can only be
 // written through this, so its writers take turns, and what one of them has checked is still true
 // when it commits.
@@ -292,6 +314,14 @@ pub fn Locked.counts(self) -> sql.Writable<Counts, sql.Everyone> {
 
 pub fn Locked.recounts(self) -> sql.Writable<Recounts, sql.Everyone> {
   Recounts.rows().restrict_to("stocktake_id = {@seen.stocktake.id}")
+}
+
+// This doesn't hand out the recounts, with which an amendment could also add one.
+pub fn Locked.amend_recount(self, edit tx: Tx, recount: RandomRecount, units: Units) {
+  tx.must_change("""
+    update {Recounts.rows()} set first_units = coalesce(first_units, units), units = {units}
+    where stocktake_id = {@seen.stocktake.id} and id = {recount.id}
+    """)
 }
 
 // ## Standings

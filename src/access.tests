@@ -27,6 +27,7 @@ fn set_up_client(name: Str) -> Customer {
     "/stocktakes/{crew.sue.post("/stocktakes", layout(client_id, departments, name)).int_at("id")}"
   count_all(crew.ann, path, "{name}A", 1, 10)
   crew.audit(path, 20)
+  _ = scene.amend_recount(crew.al, path, "{name}A1", 21)
   _ = count(crew.ann, path, "{name}B1", 10)
   _ = amend(crew.ann, path, "{name}B1", 11)
   _ = scene.give(crew.sue, path, client_id)
@@ -44,7 +45,10 @@ fn set_up_client(name: Str) -> Customer {
     refused: [
       (crew.sue, "POST DELETE /accounts/*"),
       (crew.ann, "POST DELETE /* except /stocktakes/:id/counts /stocktakes/:id/amendments"),
-      (crew.al, "POST DELETE /* except /stocktakes/:id/recounts"),
+      (
+        crew.al,
+        "POST DELETE /* except /stocktakes/:id/recounts /stocktakes/:id/recount-amendments",
+      ),
       (
         crew.ann,
         "GET /* except /healthz /stocktakes /stocktakes/:id /stocktakes/:id/shelves /standings/*",

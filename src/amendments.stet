@@ -1,17 +1,19 @@
-// A counter amends a typing slip, until the auditors come into it.
+// A counter amends a typing slip, until the auditors come into it. An auditor amends one in a
+// random recount, until they or its shelf have another.
 import error
 import json { Json }
 import sql { Row }
 import server/db { Tx }
 import server/http
 import server/verbs { Verbs }
-import ./access { Caller, Counters, Locked, RecentRecount }
+import ./access { Auditors, Caller, Counters, Locked, RandomRecount, RecentRecount }
 import ./counting
 import ./stocktakes { Label }
 import ./tally { Units }
 
 pub fn add_routes(edit router: http.Router<Text>) {
   router.change("POST /stocktakes/:id/amendments", submit_amendment)
+  router.change("POST /stocktakes/:id/recount-amendments", submit_recount_amendment)
 }
 
 data Amendment is Json { shelf: Label, units: Units }
@@ -78,4 +80,50 @@ fn replace_figure(edit tx: Tx, locked: Locked, count: Submitted, units: Units) {
     update {locked.counts()} set first_units = coalesce(first_units, units), units = {units}
     where id = {count.id}
     """)
+}
+
+fn submit_recount_amendment(auditor: Caller<Auditors>, edit tx: Tx, id: Int, new: Amendment) {
+  // It's all under the store's lock, so no recount comes between the checks and the write.
+  claim before counting.find_shelf(_, seen, _) {
+    any access.lock(_, _, _) returned locked { locked.seen == seen }
+  }
+
+  // Only the caller's own recount is changed, only in time, and to the figure that they sent.
+  claim before Locked.amend_recount(locked, _, recount, units) {
+    access.lock(_, _, _) returned locked
+      and any Tx.one<RandomRecount>(_, _) returned found { found == some(recount) }
+      and recount.auditor_id == auditor.id
+      and is_followed(_, locked, recount) returned false
+      and units == new.units
+  }
+
+  // Their own recount is never refused while there's time.
+  claim after Tx.one<RandomRecount>(_, _) returned found {
+    if found is some(recount) and recount.auditor_id == auditor.id { is_followed called }
+  }
+
+  claim after is_followed(_, _, _) returned is_late {
+    if not is_late { Locked.amend_recount called }
+  }
+
+  locked = access.lock(edit tx, auditor, id)
+  shelf = counting.find_shelf(edit tx, locked.seen, new.shelf)
+  recount = tx.one<RandomRecount>("select * from {locked.seen.random_recount(shelf.id)} found")
+    else fail not_your_recount()
+  if recount.auditor_id != auditor.id { fail not_your_recount() }
+  if is_followed(edit tx, locked, recount) {
+    fail error.conflict("That recount can no longer be amended.", code: "too_late")
+  }
+
+  locked.amend_recount(edit tx, recount, new.units)
+}
+
+fn not_your_recount() -> error.Error {
+  error.conflict("That shelf has no random recount of yours.", code: "not_your_recount")
+}
+
+fn is_followed(edit tx: Tx, locked: Locked, recount: RandomRecount) -> Bool {
+  claim if succeeds { result != (Tx.one<RecentRecount>(_, _) returned none) }
+
+  tx.one<RecentRecount>("select * from {locked.seen.next_recount(recount)} later") is not none
 }

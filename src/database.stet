@@ -328,5 +328,8 @@ pub Migrations is db.Schema {
           where shelf_count.stocktake_id = new.id and not shelf_count.is_superseded)
         """,
     ).ignorable(),
+
+    // As a count's is, it's null until the recount is amended.
+    db.step("add_recount_first_units", "alter table recount add first_units integer"),
   ]
 }

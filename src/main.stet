@@ -69,6 +69,9 @@ claim never uses access.Seen.recounts except [recounts.list_counts, counting.lis
 // No other route can add a recount, and so get around their limit.
 claim never uses access.Locked.recounts except [recounts.submit_recount]
 
+// Nor can any other route change one, and so get around the rules for amending it.
+claim never uses access.Locked.amend_recount except [amendments.submit_recount_amendment]
+
 // A read that grows with the crew's history waits for a slot, which leaves connections for the
 // rest.
 claim before access.recent_work(_, _) inside slots.run_when_free { true }

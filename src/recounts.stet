@@ -99,13 +99,16 @@ data StoredCount is Row {
 
 data Labeled is Row { id: Int, label: Text }
 
+data ListedRecount is Json, Row { kind: Kind, units: Units, first_units: Units }
+data OfCount is Row { count_id: Int, recount: ListedRecount }
+
 data Figures is Json {
   shelf: Text,
   counter_id: Int,
   seconds: Int,
   counted_units: Units,
   first_units: Units,
-  recounts: List<Recount>,
+  recounts: List<ListedRecount>,
   corrected_units: Units,
 }
 
@@ -121,19 +124,25 @@ fn list_counts(
   shelves = tx.all<Labeled>("select id, label from {seen.shelves()} where id = any({shelf_ids})")
   labels = Map.of(shelves, shelf => (shelf.id, shelf.label))
   ids = page.items.map(stored => stored.id)
-  recounts = by_count(
-    edit tx,
-    "select id, count_id, kind, units from {seen.recounts()} where count_id = any({ids})",
-  )
+  rows = tx.all<OfCount>("""
+    select count_id, kind, units, coalesce(first_units, units) as first_units
+    from {seen.recounts()} where count_id = any({ids}) order by id
+    """)
+  recounted = rows.group_by(row => row.count_id)
   items = page.items.map(stored => {
-    count = Count { units: stored.units, recounts: recounts.get(stored.id) else [] }
+    recounts = (recounted.get(stored.id) else []).map(row => row.recount)
+    count = Count {
+      units: stored.units,
+      recounts: recounts.map(each => Recount { kind: each.kind, units: each.units }),
+    }
+
     Figures {
       shelf: labels.get(stored.shelf_id) else panic("a count is of one of its store's shelves"),
       counter_id: stored.counter_id,
       seconds: stored.seconds,
       counted_units: count.units,
       first_units: stored.first_units else stored.units,
-      recounts: count.recounts,
+      recounts,
       corrected_units: count.total(),
     }
   })

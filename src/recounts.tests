@@ -54,7 +54,8 @@ test "only supervisors see a shelf's figures, and only auditors recount it" {
 
     expect crew.sue.get("{path}/counts").json_at("items.0")
       == `{"shelf":"A1","counter_id":4,"seconds":60,"counted_units":98765,"first_units":98765,`
-        + `"recounts":[{"kind":"suspicion","units":90},{"kind":"random","units":91}],"corrected_units":91}`
+        + `"recounts":[{"kind":"suspicion","units":90,"first_units":90},`
+        + `{"kind":"random","units":91,"first_units":91}],"corrected_units":91}`
     for other in [crew.al, crew.ann, crew.client] {
       expect other.get("{path}/counts").status() == 403
     }
@@ -100,6 +101,10 @@ test "no reply to an auditor depends on a counter's figures" {
     }
 
     expect is_refused(crew.recount(path, "A1", "random", 100), "already_sampled")
+    amended = ["A1", "B1", "B2", "B3", "B4", "B5", "B6", "C1"].map(
+      shelf => amend_recount(crew.al, path, shelf, 99).status()
+    )
+    expect amended.count(status => status == 204) == 1
     expect is_refused(crew.recount(path, "C1", "random", 100), "not_drawn")
     expect scene.amend(crew.al, path, "C1", 100).status() == 403
     for action in ["acceptance", "widening", "departments/1/restart"] {
@@ -250,7 +255,11 @@ test "repeats and the limit agree with a plain list of each shelf's recounts" (s
     listed = crew.sue.get("{path}/counts")
     for i, recounts in stored {
       expect listed.json_at("items.{i}.recounts")
-        == json.encode(recounts.map(each => Recount { kind: each.kind, units: each.units }))
+        == json.encode(recounts.map(each => ListedRecount {
+          kind: each.kind,
+          units: each.units,
+          first_units: each.units,
+        }))
     }
   })
 }
@@ -323,5 +332,63 @@ test "a recount from before they could be amended is its own first figure, accep
           .filter(each => each != "[]")
         == List.filled(2, copy `[{"kind":"random","units":100,"first_units":100}]`)
     }
+  })
+}
+
+test "a repeat or another store's recount leaves time to amend, and a restarted count's doesn't" {
+  with_server(() => {
+    crew = hire_crew()
+    path = crew.begin([department("A", 2, 2), department("B", 1, 1)])
+    count_all(crew.ann, path, "A", 2, 100)
+    count_all(crew.ann, path, "B", 1, 100)
+    suspected = added_id(crew.recount(path, "A2", "suspicion", 100))
+    expect is_refused(amend_recount(crew.al, path, "A2", 100), "not_your_recount")
+    _ = crew.recount(path, "A1", "random", 1000)
+    expect added_id(crew.recount(path, "A2", "suspicion", 100)) == suspected
+    _ = slip(crew)
+    expect amend_recount(crew.al, path, "A1", 100).status() == 204
+
+    _ = crew.recount(path, "B1", "random", 50)
+    expect crew.sue.post("{path}/departments/2/restart", "").status() == 204
+    expect is_refused(amend_recount(crew.al, path, "A1", 101), "too_late")
+    expect is_refused(amend_recount(crew.al, path, "B1", 100), "not_your_recount")
+  })
+}
+
+test "a store's margin goes by an amended recount" {
+  with_server(() => {
+    crew = hire_crew()
+    path = crew.begin_with_margin([department("A", 8, 2)], tolerance: 37.5)
+    count_all(crew.ann, path, "A", 8, 100)
+    drawn = crew.labels(path, "to_recount")
+    for i, units in [100, 1000] { _ = crew.recount(path, drawn[i], "random", units) }
+    expect amend_recount(crew.al, path, drawn[1], 100).status() == 204
+    expect crew.client.get("{path}/summary").json_at("margin")
+      == `{"units":300,"upper_percent":37.50}`
+    expect crew.accept(path).status() == 204
+  })
+}
+
+// The supervisor looks as soon as Bo has recounted the shelf, and that figure has to stand.
+test "an amendment that races a later recount is either before it, or refused" {
+  with_server(() => {
+    (crew, bo) = (hire_crew(), hire("bo", "auditor"))
+    path = slip(crew)
+    figures = tasks.map_index(4, i => {
+      if i == 1 {
+        expect suspect(bo, path, 7).status() == 201
+        return crew.sue.get("{path}/counts").int_at("items.0.recounts.0.units")
+      }
+
+      reply = amend_recount(crew.al, path, "A1", 100 + i)
+      expect reply.status() == 204 or is_refused(reply, "too_late")
+      if reply.status() == 204 { 100 + i } else { 1000 }
+    })
+
+    listed = crew.sue.get("{path}/counts")
+    expect listed.int_at("items.0.recounts.0.units") == figures[1]
+    expect listed.int_at("items.0.recounts.0.first_units") == 1000
+    taken = [figures[0], figures[2], figures[3]].filter(units => units != 1000)
+    expect if taken.is_empty() { figures[1] == 1000 } else { taken.has(figures[1]) }
   })
 }

@@ -14,7 +14,7 @@ pub type Kind = random | suspicion
 pub Kind is Json
 pub Kind is Row
 
-pub data Recount is Json { kind: Kind, units: Units }
+pub data Recount { kind: Kind, units: Units }
 
 // What a counter submitted for one shelf, with its recounts, oldest first.
 pub data Count { units: Units, recounts: List<Recount> = [] }
