@@ -224,14 +224,16 @@ rule out a panic, which fails that request.
 **Checked at run time,** by Postgres, whichever route or program writes. It refuses:
 - a random recount of a shelf that wasn't drawn
 - a change to a count's figure once it's drawn or recounted, or one that loses its first figure
+- a change to a recount's figure unless it's random and its shelf's latest, or one that loses its
+  first figure
 - an acceptance while a shelf is uncounted, a sample is short, the found errors are over the
   tolerance, or the estimate is, with its margin if the store has one
 - any change to an accepted store, or to its departments, shelves, counts or recounts
 - a shelf, count or recount that's filed under another store than its parent's
 
 It goes by the rows as they stand. Until a store is accepted, only this server keeps its tolerance,
-`with_margin`, required samples, draw, `seconds` and recounts from being edited, a count from being
-deleted, and anyone but its counter from amending it.
+`with_margin`, required samples, draw and `seconds` from being edited, a count or a recount from
+being deleted or amended by anyone else, and an auditor from amending a recount after their next.
 
 **Only tested:**
 - The SQL. That includes each counter's sums of errors and corrected totals, which the standings work

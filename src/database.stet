@@ -331,5 +331,18 @@ pub Migrations is db.Schema {
 
     // As a count's is, it's null until the recount is amended.
     db.step("add_recount_first_units", "alter table recount add first_units integer"),
+    db_rules.on_update(
+      "recount_keeps_its_first_figure",
+      "recount",
+      "coalesce(new.first_units, new.units) = coalesce(old.first_units, old.units)",
+    ).ignorable(),
+    db_rules.on_update(
+      "recount_is_amended_while_latest",
+      "recount",
+      """
+        new.units = old.units or (old.kind = 'random' and not exists (
+          select 1 from recount later where later.count_id = old.count_id and later.id > old.id))
+        """,
+    ).ignorable(),
   ]
 }

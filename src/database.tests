@@ -116,6 +116,33 @@ test "a count's first figure isn't lost or changed, whether it has been amended 
   })
 }
 
+// Recount 1 is random and recount 2 is on suspicion, of one shelf. Recount 3 is another's random
+// one.
+test "a recount is only changed while it's random and its shelf's latest, and keeps its first figure" {
+  is_amended = each(false, true)
+  with_server(() => {
+    crew = hire_crew()
+    path = crew.begin([department("A", 2, 2)])
+    count_all(crew.ann, path, "A", 2, 100)
+    for kind in ["random", "suspicion"] { _ = crew.recount(path, "A1", kind, 100) }
+    _ = crew.recount(path, "A2", "random", 1000)
+    for id in 1..=2 {
+      expect breaks_rule(
+        "recount_is_amended_while_latest",
+        "update recount set first_units = units, units = 7 where id = {id}",
+      )
+    }
+
+    if is_amended {
+      expect scene.amend_recount(crew.al, path, "A2", 100).status() == 204
+    }
+
+    rule = "recount_keeps_its_first_figure"
+    expect breaks_rule(rule, "update recount set first_units = 7 where id = 3")
+    expect breaks_rule(rule, "update recount set first_units = null, units = 7 where id = 3")
+  })
+}
+
 const columns: List<(Literal, List<Literal>)> = [
   ("stocktake", ["store", "accepted_at"]),
   ("department", ["stocktake_id", "name"]),

@@ -61,8 +61,9 @@ def add_store(id, departments, shelves, suspicions, sampled=1, with_margin=False
         end $$""")
 
 
-def check_stuck_scanner(auditor):
+def check_stuck_scanner(auditor, colleague_id, colleague):
     add_store(1, 20, 100, "select 1, 95 from generate_series(1, 2000000)")
+    run_sql(f"update recount set auditor_id = {colleague_id} where count_id = 1901")
     for _ in ["before Postgres has statistics", "and after"]:
         summary = call(ADMIN, "/stocktakes/1/summary")
         assert summary["corrected_units"] == 199_995 and summary["estimate"]["error_units"] == 0
@@ -73,6 +74,10 @@ def check_stuck_scanner(auditor):
         assert call(auditor, "/stocktakes/1/recounts", recount, 201)["id"] == 2_000_020
         assert call(auditor, "/stocktakes/1/recounts", recount | {"units": 96}, 409)["code"] == "too_many_recounts"
         call(auditor, "/stocktakes/1/recounts", recount | {"shelf": "D1-2", "units": 100}, 201)
+
+        # All of the scanner's recounts came after this one, though none is of its shelf or by its auditor.
+        for units in [0, 100]:
+            call(colleague, "/stocktakes/1/recount-amendments", {"shelf": "D20-1", "units": units}, 204)
         run_sql("analyze shelf_count, recount")
     call(ADMIN, "/stocktakes/1/acceptance", {}, 204)
 
@@ -150,12 +155,14 @@ server = subprocess.Popen([os.environ["PROGRAM"]], env=os.environ | {"ADMIN_TOKE
 try:
     wait_until_up()
     call(ADMIN, "/accounts", {"name": "al", "role": "auditor"}, 201)
-    check_stuck_scanner(call(ADMIN, "/accounts/2/token", {}, 201)["token"])
+    call(ADMIN, "/accounts", {"name": "bo", "role": "auditor"}, 201)
+    al, bo = (call(ADMIN, f"/accounts/{id}/token", {}, 201)["token"] for id in [2, 3])
+    check_stuck_scanner(al, 3, bo)
     check_largest_store()
     check_largest_widening(3, 200, 100)
     check_largest_widening(4, 1, 20_000)
     call(ADMIN, "/accounts", {"name": "ann", "role": "counter"}, 201)
-    check_largest_amendment(5, 3, call(ADMIN, "/accounts/3/token", {}, 201)["token"])
+    check_largest_amendment(5, 4, call(ADMIN, "/accounts/4/token", {}, 201)["token"])
 finally:
     server.terminate()
     server.wait()
