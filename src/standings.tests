@@ -114,3 +114,27 @@ fn share_work(path: Str, level: TestClient, faster: TestClient) -> Reply {
   for shelf in ["A2", "T2", "B1"] { _ = count(level, path, shelf, 100) }
   count(faster, path, "A3", 100, seconds: 30)
 }
+
+// Each counter's name, speed, error and overall rank, best first.
+fn placings(crew: scene.Crew) -> List<Text> {
+  reply = crew.sue.get("/standings/grocery")
+  fields = ["name", "units_per_hour", "error_percent", "rank.overall"]
+  List.filled_by(
+    reply.int_at("items.size"),
+    i => fields.map(field => reply.json_at("items.{i}.{field}")).join(" "),
+  )
+}
+
+test "units that a counter missed don't add to their speed, and those they made up come off it" {
+  with_server(() => {
+    (crew, bob) = (hire_crew(), hire("bob", "counter"))
+    path = crew.begin([department("A", 4, 4)])
+    for i, counter in [crew.ann, crew.ann, bob, bob] { _ = count(counter, path, "A{i + 1}", 100) }
+    crew.audit(path, 100)
+
+    _ = crew.recount(path, "A1", "suspicion", 200)
+    expect placings(crew) == [`"ann" 6000 0.00 1`, `"bob" 6000 0.00 1`]
+    _ = crew.recount(path, "A2", "suspicion", 40)
+    expect placings(crew) == [`"bob" 6000 0.00 1`, `"ann" 4200 0.00 2`]
+  })
+}
