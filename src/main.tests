@@ -215,6 +215,14 @@ fn Tour.compare_standings(self, goods: Str) {
   }
 
   shown = json.decode<List<Figures>>(@crew.sue.get("/standings/{goods}").json_at("items"))
+
+  // Whatever the recounts have found, nobody is shown as faster than their own figures make them.
+  for figures in shown {
+    own = @work.filter(work => counters[work.counter] == figures.name and work.aisle.goods == goods)
+    expect figures.units_per_hour * own.sum(work => work.seconds)
+      <= 3600 * own.sum(work => Int(work.count.units))
+  }
+
   expect shown.sorted_by(figures => figures.name) == expected
 }
 
