@@ -22,6 +22,7 @@
 16. No store is accepted while its found errors are over its tolerance, and such a store has a department to recount once it's fully counted and sampled.
 17. A store's summary counts every restart, and each restart doubles its department's required sample, up to all of its shelves.
 18. Only the auditor who made a random recount can amend it, and no amendment hides what they first sent.
+19. No recount lifts a counter's speed above what their own figures give.
 
 ## Other rules
 - One server has one crew, and all of its members see every store's layout. An account has one role for good.
@@ -71,7 +72,7 @@
 - A department can be restarted only while it's listed to recount. Its earlier counts and recounts then leave the store's figures, and stay in the standings.
 - The crew may know that a department was restarted, or a store widened.
 - An accepted store is never erased.
-- A counter's speed is their shelves' corrected units per hour, rounded down. It goes by the `seconds` that they report, which nothing checks. Their error comes from their shelves' random recounts, with no weights.
+- A counter's speed is their units per hour, rounded down, with each shelf as the smaller of their figure and its corrected total, in past work too. It goes by the `seconds` that they report, which nothing checks. Their error comes from their shelves' random recounts, with no weights.
 - The overall rank goes by the sum of the ranks for speed and accuracy, and the more accurate counter wins a tie. Counters whose two figures are the same share a rank.
 - In their own view of the standings, a counter comes before anyone whose work is exactly level with theirs.
 - A counter has no rank until one of their shelves has had a random recount.

@@ -2,8 +2,9 @@
 
 An HTTP service for a traveling stocktaking crew, with its data in Postgres. It estimates a store's
 counting error from random recounts, decides whether the count can be accepted, and ranks counters
-on speed and accuracy. Speed goes by the seconds that counters report, which nothing checks.
-NOTES.md has the open questions and the finer rules.
+on speed and accuracy. Speed goes by the seconds that counters report, which nothing checks, and
+each shelf adds the smaller of the counter's figure and its corrected total. NOTES.md has the finer
+rules.
 
 1. A **supervisor** sets out the store's departments and shelves, how many shelves each department
    must have sampled, the error that the client tolerates, and whether it needs a margin.
@@ -236,8 +237,9 @@ It goes by the rows as they stand. Until a store is accepted, only this server k
 being deleted or amended by anyone else, and an auditor from amending a recount after their next.
 
 **Only tested:**
-- The SQL. That includes each counter's sums of errors and corrected totals, which the standings work
-  out apart from the proved code. src/main.tests compares the two over generated nights.
+- The SQL. That includes each counter's sums of errors and units, which the standings work
+  out apart from the proved code. src/main.tests compares the two over generated nights, and checks
+  that no recount lifts a counter's speed above what their own figures give.
 - That the draw is fair. Every two of five counts come up about as often over 100,000 seeds. So do
   two of five shelves over 600 draws on the server, whenever they were counted and whether or not
   they were suspected, and a large department's sample is spread evenly. A slight bias in the SQL

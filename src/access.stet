@@ -326,8 +326,9 @@ pub fn Locked.amend_recount(self, edit tx: Tx, recount: RandomRecount, units: Un
 
 // ## Standings
 
-// One shelf that someone counted, in any store. `units` is its corrected total, and the last two
-// are none unless it had a random recount.
+// One shelf that someone counted, in any store. `units` is the smaller of their figure and its
+// corrected total, so it has neither what they missed nor what they made up. The last two are none
+// unless it had a random recount.
 pub data Work is Row {
   goods: Text,
   counter_id: Int,
@@ -337,10 +338,11 @@ pub data Work is Row {
   error: Int?,
 }
 
+// `least` passes over the null of a count that has no recount.
 pub fn recent_work(_: Caller<Ranked>, period: Duration) -> sql.Rows<Work> {
   """
     select department.goods, shelf_count.counter_id, shelf_count.seconds,
-      coalesce(
+      least(
         (select recount.units from {Recounts.rows()} {newest_first} limit 1),
         shelf_count.units) as units,
       recount.units as sampled_units, abs(shelf_count.units - recount.units) as error

@@ -201,7 +201,7 @@ fn figures_of(name: Text, work: [Work]) -> Figures {
     name,
     shelves: work.size,
     sampled_shelves: sample.size,
-    units_per_hour: 3600 * work.sum(each => Int(each.count.total()))
+    units_per_hour: 3600 * work.sum(each => Int(min(each.count.units, each.count.total())))
       / work.sum(each => each.seconds),
     error_percent: if sample.size == 0 { none } else { Percent.units(hundredths) },
   }

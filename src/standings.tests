@@ -22,7 +22,7 @@ test "counters are compared within a kind of goods, across stores" {
     expect crew.ann.get("/standings/grocery").json_at("items")
       == `[{"counter_id":null,"name":null,"shelves":1,"sampled_shelves":1,"units_per_hour":3000,`
         + `"error_percent":0.00,"rank":{"overall":1,"speed":2,"accuracy":1}},`
-        + `{"counter_id":4,"name":"ann","shelves":2,"sampled_shelves":2,"units_per_hour":12000,`
+        + `{"counter_id":4,"name":"ann","shelves":2,"sampled_shelves":2,"units_per_hour":11400,`
         + `"error_percent":10.00,"rank":{"overall":2,"speed":1,"accuracy":2}},`
         + `{"counter_id":null,"name":null,"shelves":1,"sampled_shelves":0,"units_per_hour":360000,`
         + `"error_percent":null,"rank":null}]`

@@ -185,7 +185,8 @@ def check_a_night(supervisor, client_id, client, with_margin, department_count, 
     for standing in standings:
         shelves = [shelf for shelf in actual if counter[shelf][0] == standing["counter_id"]]
         sample = drawn.intersection(shelves)
-        assert standing["units_per_hour"] == sum(corrected[shelf] for shelf in shelves) * 3600 // (90 * len(shelves))
+        credited = sum(min(counted[shelf], corrected[shelf]) for shelf in shelves)
+        assert standing["units_per_hour"] == credited * 3600 // (90 * len(shelves))
         assert standing["error_percent"] == percent(
             sum(abs(counted[shelf] - actual[shelf]) for shelf in sample), sum(actual[shelf] for shelf in sample))
 
