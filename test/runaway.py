@@ -1,7 +1,7 @@
 #!/usr/bin/env python3
 """A store is summarized and accepted, however many recounts it has: the most that the limit allows,
 or the millions that a looping scanner could store before there was one. The largest stores
-are widened and amended too, beside all of those recounts.
+are widened, restarted and amended too, beside all of those recounts.
 """
 import http.client, json, os, shutil, subprocess, sys, time
 
@@ -137,6 +137,18 @@ def check_largest_amendment(id, counter_id, counter):
     assert call(counter, f"{path}/amendments", {"shelf": "D1", "units": 100}, 409)["code"] == "too_late"
 
 
+def check_largest_restart(id):
+    """A department of 20,000 shelves is found to be far out, in a store that has the wrong client."""
+    path = f"/stocktakes/{id}"
+    add_store(id, 1, 20_000, f"select id, 130 from shelf_count where stocktake_id = {id}", sampled=3)
+    client_id = call(ADMIN, "/accounts", {"name": "acme", "role": "client"}, 201)["id"]
+    call(ADMIN, f"{path}/client", {"client_id": client_id}, 204)
+    [listed] = call(ADMIN, f"{path}/departments-to-recount")["items"]
+    call(ADMIN, f"{path}/departments/{listed['id']}/restart", {}, 204)
+    summary = call(ADMIN, f"{path}/summary")
+    assert (summary["client_id"], summary["restarts"], summary["departments"][0]["required_sample"]) == (client_id, 1, 6)
+
+
 def wait_until_up():
     for _ in range(600):
         try:
@@ -163,6 +175,7 @@ try:
     check_largest_widening(4, 1, 20_000)
     call(ADMIN, "/accounts", {"name": "ann", "role": "counter"}, 201)
     check_largest_amendment(5, 4, call(ADMIN, "/accounts/4/token", {}, 201)["token"])
+    check_largest_restart(6)
 finally:
     server.terminate()
     server.wait()
