@@ -1,7 +1,7 @@
 # Notes
 
 ## Open questions
-- Is it right that a department's draw ends amendments for all of its shelves? The ticket names only those that are waiting for a random recount, or have had a recount. But if the rest could still be amended, a counter could find the sample by sending each shelf's figure again, which rule 9 forbids. So they all get `too_late`, and a department's last count, which draws the sample, can never be amended.
+- Should found errors outlast a restart? They leave the store's figures with the counts that they corrected. So a store that has `found_too_much` can be restarted, sent the same wrong figures and accepted, if its doubled sample misses the bad shelves and nobody suspects them again. The client sees only that there was a restart.
 
 ## Rules that must always hold
 1. Overcounts and undercounts never cancel out in an error figure.

@@ -3,8 +3,8 @@
 An HTTP service for a traveling stocktaking crew, with its data in Postgres. It estimates a store's
 counting error from random recounts, decides whether the count can be accepted, and ranks counters
 on speed and accuracy. Speed goes by the seconds that counters report, which nothing checks, and
-each shelf adds the smaller of the counter's figure and its corrected total. NOTES.md has the finer
-rules.
+each shelf adds the smaller of the counter's figure and its corrected total. NOTES.md has the open
+questions and the finer rules.
 
 1. A **supervisor** sets out the store's departments and shelves, how many shelves each department
    must have sampled, the error that the client tolerates, and whether it needs a margin.
@@ -264,5 +264,5 @@ being deleted or amended by anyone else, and an auditor from amending a recount 
 
 test/night.py compares two copies of the built server with a model in exact fractions, and
 test/crowd.py floods one with requests for standings. test/runaway.py accepts a store that has 2
-million recounts stored and the largest store with 20 on every shelf, and widens and amends stores of
-that size. slow/ has more scripts for the largest store.
+million recounts stored and the largest store with 20 on every shelf, and widens, restarts and amends
+stores of that size. slow/ has more scripts for the largest store.
