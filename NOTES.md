@@ -13,7 +13,7 @@
 7. A client sees only the stores that are theirs now, and no reply tells a counter whose the other standings are.
 8. Nothing that auditors send can leave a store too large to summarize or accept.
 9. A counter's list of shelves is the same whichever were drawn, and no other reply tells them which are still to be recounted.
-10. Errors that were found never cancel each other out, and those found on suspicion never change an estimate, and decide no obstacle but `found_too_much`.
+10. Errors that were found never cancel each other out. Those found on suspicion never change an estimate, and decide no obstacle but `found_too_much`.
 11. A store with a margin is never accepted while its estimate plus that margin is over the tolerance, and recounts on suspicion never change the margin.
 12. Nobody chooses a widening's extra shelves, and it never drops or repeats a random recount.
 13. A crew is never stuck: a fully counted and sampled store can be accepted, can be widened to draw at least one more shelf, or has a department to recount.
@@ -44,12 +44,12 @@
 - One bad department doesn't stop a store that passes as a whole. It's listed to recount, and the client sees its error.
 - A kind of goods is named in lower-case letters, digits and hyphens. Goods are similar if that name is the same.
 - A count can be amended any number of times, until it has a recount or its department's sample is drawn. After that only an auditor's recount corrects it. A shelf has one random recount at most.
-- An amended figure is the counter's own in every total, estimate and standing, and the slip is no error. The count keeps its `seconds`, its time and its place in the list of counts.
-- After the refusals for a role, bad input, an accepted store and an unknown shelf, an amendment gets 409 `not_counted`, `not_your_count` or `too_late`, in that order. So does one that sends the figure that the count already has.
+- A count's amended figure is the counter's own in every total, estimate and standing, and the slip is no error. The count keeps its `seconds`, its time and its place in the list of counts.
+- After the refusals for a role, bad input, an accepted store and an unknown shelf, an amendment of a count gets 409 `not_counted`, `not_your_count` or `too_late`, in that order. So does one that sends the figure that the count already has.
 - `too_late` doesn't give its reason, though before the draw a counter can tell from it that their shelf was recounted on suspicion.
 - A count's `first_units` is the first figure of a shelf's current count, so a restart begins it afresh. Figures between the first and the latest aren't kept, for a count or a recount.
-- After those first four refusals, an amendment of a recount gets 409 `not_your_recount`, even if the shelf isn't counted, and then `too_late`.
-- A later recount of either kind makes it too late, even if its own department has since been restarted. A repeat, a refused recount, an amendment and a recount in another store don't.
+- After the refusals for a role, bad input, an accepted store and an unknown shelf, an amendment of a recount gets 409 `not_your_recount`, even if the shelf isn't counted, and then `too_late`.
+- It's too late to amend a recount once its shelf has a later one, or its auditor has in that store. That may be of either kind, and in a department that has since been restarted. A repeat, a refused recount, an amendment and a recount in another store don't count.
 - An amended recount keeps its time and its place among its count's recounts. A recount on suspicion can't be amended, since another one corrects it.
 - A recount on suspicion is a repeat if the count's latest recount is also on suspicion, by the same auditor, with the same units. A repeat adds nothing, and answers 201 with that recount's `id`.
 - A count may have 20 recounts on suspicion. Another that isn't a repeat gets 409 `too_many_recounts`. Every other refusal comes before both rules.

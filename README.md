@@ -25,8 +25,9 @@ it, with no weights:
 
     found_error_units = Σ |counted − corrected|
 
-If that's more than the tolerance's share of `corrected_units`, a department is sent back, and a
-store has `found_too_much`. It can't be accepted or widened, however well its sample agrees.
+If a department's is more than the tolerance's share of its `corrected_units`, it's sent back. If
+the whole store's is, it can't be accepted or widened, however well its sample agrees. Its obstacle
+is then `found_too_much`, unless it's unfinished or `over_tolerance`.
 
 ## Amending a count
 
@@ -234,7 +235,8 @@ rule out a panic, which fails that request.
 
 It goes by the rows as they stand. Until a store is accepted, only this server keeps its tolerance,
 `with_margin`, required samples, draw and `seconds` from being edited, a count or a recount from
-being deleted or amended by anyone else, and an auditor from amending a recount after their next.
+being deleted, anyone but its sender from amending one, and an auditor from amending a recount once
+they've added another.
 
 **Only tested:**
 - The SQL. That includes each counter's sums of errors and units, which the standings work
