@@ -1,8 +1,5 @@
 # Notes
 
-## Open questions
-- Should found errors outlast a restart? They leave the store's figures with the counts that they corrected. So a store that has `found_too_much` can be restarted, sent the same wrong figures and accepted, if its doubled sample misses the bad shelves and nobody suspects them again. The client sees only that there was a restart.
-
 ## Rules that must always hold
 1. Overcounts and undercounts never cancel out in an error figure.
 2. A recount made on suspicion corrects the totals, and never enters the random estimate.

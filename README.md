@@ -162,6 +162,9 @@ always ends the account's current one, even if that was issued after the first t
 **A late resend without an `Idempotency-Key` counts as new.** So a stuck scanner's old recount or
 amendment can undo a later one, and its old count can take a shelf that has been restarted.
 
+**A restart takes a department's found errors out of the store's figures.** The same wrong figures
+can then be sent again and pass, unless those shelves are drawn or suspected again.
+
 **An accepted store's client can't be changed,** so check it before you accept. A wrong client would
 keep seeing that store for good.
 
