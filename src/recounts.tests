@@ -67,6 +67,34 @@ test "only supervisors see a shelf's figures, and only auditors recount it" {
   })
 }
 
+test "each count is listed with just its own recounts, oldest first, on whichever page it is" {
+  with_server(() => {
+    crew = hire_crew()
+    path = crew.begin([department("A", 3, 3)])
+    count_all(crew.ann, path, "A", 3, 100)
+    _ = crew.recount(path, "A1", "suspicion", 90)
+    _ = crew.recount(path, "A3", "random", 1000)
+    _ = amend_recount(crew.al, path, "A3", 103)
+    _ = crew.recount(path, "A1", "random", 101)
+    _ = crew.recount(path, "A3", "suspicion", 104)
+
+    first = crew.sue.get("{path}/counts?limit=2")
+    expect first.json_at("items")
+      == `[{"shelf":"A1","counter_id":4,"seconds":60,"counted_units":100,"first_units":100,`
+        + `"recounts":[{"kind":"suspicion","units":90,"first_units":90},`
+        + `{"kind":"random","units":101,"first_units":101}],"corrected_units":101},`
+        + `{"shelf":"A2","counter_id":4,"seconds":60,"counted_units":100,"first_units":100,`
+        + `"recounts":[],"corrected_units":100}]`
+
+    second = crew.sue.get("{path}/counts?limit=2&after={first.text_at("next")}")
+    expect second.json_at("items")
+      == `[{"shelf":"A3","counter_id":4,"seconds":60,"counted_units":100,"first_units":100,`
+        + `"recounts":[{"kind":"random","units":103,"first_units":1000},`
+        + `{"kind":"suspicion","units":104,"first_units":104}],"corrected_units":104}]`
+    expect json.parse(second.body).at("next").opt_text() is none
+  })
+}
+
 test "a count from before there were amendments is its own first figure, accepted or not" {
   before_amendments = database.Migrations.steps[..40]
   test_db.run(main.main, before_amendments, inserts: [old_stores], () => {
@@ -369,6 +397,26 @@ test "a store's margin goes by an amended recount" {
   })
 }
 
+test "a widening leaves time to amend a recount, and the amendment leaves its draw alone" {
+  with_server(() => {
+    crew = hire_crew()
+    path = crew.begin_with_margin([department("A", 8, 2)], tolerance: 12.5)
+    count_all(crew.ann, path, "A", 8, 100)
+    drawn = crew.labels(path, "to_recount")
+    crew.audit(path, 100)
+    expect crew.widen(path).status() == 204
+    extra = crew.labels(path, "to_recount")
+
+    expect is_refused(amend_recount(crew.al, path, drawn[0], 60), "too_late")
+    expect amend_recount(crew.al, path, drawn[1], 60).status() == 204
+    expect extra.size == 2 and crew.labels(path, "to_recount") == extra
+    summary = crew.client.get("{path}/summary")
+    expect summary.json_at("estimate") == `{"error_units":160,"error_percent":25.00}`
+    expect summary.json_at("margin") == "null"
+    expect summary.json_at("obstacles") == `["short_sample","over_tolerance"]`
+  })
+}
+
 // The supervisor looks as soon as Bo has recounted the shelf, and that figure has to stand.
 test "an amendment that races a later recount is either before it, or refused" {
   with_server(() => {
@@ -390,5 +438,24 @@ test "an amendment that races a later recount is either before it, or refused" {
     expect listed.int_at("items.0.recounts.0.first_units") == 1000
     taken = [figures[0], figures[2], figures[3]].filter(units => units != 1000)
     expect if taken.is_empty() { figures[1] == 1000 } else { taken.has(figures[1]) }
+  })
+}
+
+test "a recount's amendment that's sent again undoes a later one, unless it's under its key" {
+  with_server(() => {
+    crew = hire_crew()
+    path = crew.begin([department("A", 1, 1)])
+    count_all(crew.ann, path, "A", 1, 100)
+    crew.audit(path, 1000)
+
+    keyed = crew.al.with_header("idempotency-key", "k")
+    expect amend_recount(keyed, path, "A1", 10).status() == 204
+    expect amend_recount(crew.al, path, "A1", 100).status() == 204
+    expect amend_recount(keyed, path, "A1", 10).status() == 204
+    expect crew.client.get("{path}/summary").int_at("corrected_units") == 100
+
+    expect amend_recount(crew.al, path, "A1", 10).status() == 204
+    expect crew.sue.get("{path}/counts").json_at("items.0.recounts")
+      == `[{"kind":"random","units":10,"first_units":1000}]`
   })
 }

@@ -161,6 +161,31 @@ test "each restart doubles its department's sample, and the client sees how many
   })
 }
 
+test "a restart clears found errors, so the same figures can then pass" {
+  with_server(() => {
+    crew = hire_crew()
+    path = crew.begin([department("A", 10, 2)])
+    count_all(crew.ann, path, "A", 10, 100)
+    crew.suspect_others(path, [50, 150])
+    crew.audit(path, 100)
+    expect is_refused(crew.accept(path), "found_too_much")
+
+    expect crew.sue.post("{path}/departments/1/restart", "").status() == 204
+    count_all(crew.ann, path, "A", 10, 100)
+    crew.audit(path, 100)
+    expect crew.accept(path).status() == 204
+    summary = crew.client.get("{path}/summary")
+    expect summary.int_at("found_error_units") == 0 and summary.int_at("corrected_units") == 1000
+    expect summary.int_at("restarts") == 1
+
+    standings = crew.ann.get("/standings/grocery")
+    expect standings.int_at("items.0.shelves") == 20
+    expect standings.int_at("items.0.sampled_shelves") == 6
+    expect standings.int_at("items.0.units_per_hour") == 5850
+    expect standings.json_at("items.0.error_percent") == "0.00"
+  })
+}
+
 // Each store's five shelves were counted three times. Store 1 is accepted, and store 2 is far out.
 test "restarts from before they were shown are counted, and double nothing" {
   before_restarts_showed = database.Migrations.steps[..43]

@@ -65,6 +65,30 @@ test "a mistake outlasts its department's restart, until the period has passed" 
   })
 }
 
+test "labels are compared exactly, a count may take a day, and standings cover 1 to 366 days" {
+  with_server(() => {
+    crew = hire_crew()
+    path = crew.begin([department("A", 3, 1).replace("A2", "a1").replace("A3", "A1 ")])
+    expect count(crew.ann, path, "A1", 100, seconds: 86_401).status() == 400
+    expect count(crew.ann, path, "A1", 100, seconds: 86_400).status() == 201
+    expect count(crew.ann, path, "a1", 100).status() == 201
+    unknown = count(crew.ann, path, " A1", 100)
+    expect unknown.status() == 404 and unknown.text_at("code") == "unknown_shelf"
+    expect crew.labels(path, "to_count") == ["A1 "]
+
+    for days in [0, 367] {
+      expect crew.ann.get("/standings/grocery?days={days}").status() == 400
+    }
+
+    for days in [1, 366] {
+      standings = crew.ann.get("/standings/grocery?days={days}")
+      expect standings.int_at("items.0.shelves") == 2
+      expect standings.int_at("items.0.units_per_hour") == 8
+      expect standings.json_at("items.0.rank") == "null"
+    }
+  })
+}
+
 test "a counter comes before those who are exactly level, whichever account is older" {
   with_server(() => {
     crew = hire_crew()

@@ -105,6 +105,19 @@ test "a store that was set out for the wrong client can be given to the right on
   })
 }
 
+test "a change of client that's sent again under its key doesn't undo a later one" {
+  with_server(() => {
+    (crew, best_id) = (hire_crew(), open_account("best", "client"))
+    path = crew.begin([department("A", 1, 1)])
+    keyed = crew.sue.with_header("idempotency-key", "k")
+    expect give(keyed, path, best_id).status() == 204
+    expect give(crew.sue, path, crew.client_id).status() == 204
+    expect give(keyed, path, best_id).status() == 204
+    expect crew.client.get("{path}/summary").status() == 200
+    expect signed_in("best", best_id).get("{path}/summary").status() == 404
+  })
+}
+
 // Three stores pass among three clients, sometimes by two requests at once.
 test "only a store's present client sees it, and nothing else about it changes" (seed: u32) {
   with_server(() => {
