@@ -21,7 +21,8 @@ pub fn add_routes(edit router: http.Router<Text>) {
   })
 }
 
-data StoredCount is Row { id: Int, department_id: Int, units: Units }
+// A store has up to 20,000 counts, so its figures read only these columns of each.
+data CountedUnits is Row { id: Int, department_id: Int, units: Units }
 
 // Reads all that a verdict or a summary depends on.
 pub fn load(edit tx: Tx, seen: Seen) -> List<(Plan, Department)> {
@@ -30,21 +31,21 @@ pub fn load(edit tx: Tx, seen: Seen) -> List<(Plan, Department)> {
     any assemble(plans, rows, recounts_of, restarts) returned assembled {
       result == assembled
         and stocktakes.plans(_, seen) returned plans
-        and Tx.all<StoredCount>(_, _) returned rows
+        and Tx.all<CountedUnits>(_, _) returned rows
         and Tx.all<Restarted>(_, _) returned restarts
         and any recounts.by_count(_, _) returned found { identical(found, recounts_of) }
     }
   }
 
   recounted = recounts.by_count(edit tx, seen.deciding_recounts())
-  counts = tx.all<StoredCount>("select id, department_id, units from {seen.counts()}")
+  counts = tx.all<CountedUnits>("select id, department_id, units from {seen.counts()}")
   restarted = tx.all<Restarted>("select * from {seen.restarts()} restarted")
   assemble(stocktakes.plans(edit tx, seen), counts, recounted, restarted)
 }
 
 fn assemble(
   plans: [Plan],
-  rows: [StoredCount],
+  rows: [CountedUnits],
   recounted: Map<Int, List<Recount>>,
   restarted: [Restarted],
 ) -> List<(Plan, Department)> {
@@ -81,7 +82,7 @@ fn assemble(
 
 spec fn counts_of(
   department_id: Int,
-  rows: [StoredCount],
+  rows: [CountedUnits],
   recounted: Map<Int, List<Recount>>,
 ) -> [Count] {
   rows

@@ -7,7 +7,7 @@ import server/db { Tx }
 import server/http
 import server/verbs { Verbs }
 import ./access { Auditors, Caller, Counters, Locked, RandomRecount, RecentRecount }
-import ./counting
+import ./counting { StoredCount }
 import ./stocktakes { Label }
 import ./tally { Units }
 
@@ -17,7 +17,6 @@ pub fn add_routes(edit router: http.Router<Text>) {
 }
 
 data Amendment is Json { shelf: Label, units: Units }
-data Submitted is Row { id: Int, department_id: Int, counter_id: Int }
 
 fn submit_amendment(counter: Caller<Counters>, edit tx: Tx, id: Int, new: Amendment) {
   // It's all under the store's lock, so no draw or recount comes between the checks and the write.
@@ -28,14 +27,14 @@ fn submit_amendment(counter: Caller<Counters>, edit tx: Tx, id: Int, new: Amendm
   // Only the caller's own count is changed, only in time, and to the figure that they sent.
   claim before replace_figure(_, locked, count, units) {
     access.lock(_, _, _) returned locked
-      and any Tx.one<Submitted>(_, _) returned found { found == some(count) }
+      and any Tx.one<StoredCount>(_, _) returned found { found == some(count) }
       and count.counter_id == counter.id
       and is_too_late(_, locked, count) returned false
       and units == new.units
   }
 
   // Their own count is never refused while there's time.
-  claim after Tx.one<Submitted>(_, _) returned found {
+  claim after Tx.one<StoredCount>(_, _) returned found {
     if found is some(count) and count.counter_id == counter.id { is_too_late called }
   }
 
@@ -44,9 +43,7 @@ fn submit_amendment(counter: Caller<Counters>, edit tx: Tx, id: Int, new: Amendm
   }
 
   locked = access.lock(edit tx, counter, id)
-  shelf = counting.find_shelf(edit tx, locked.seen, new.shelf)
-  count = tx.one<Submitted>("select * from {locked.counts()} where shelf_id = {shelf.id}")
-    else fail error.conflict("That shelf hasn't been counted.", code: "not_counted")
+  count = counting.current_count(edit tx, locked.seen, new.shelf)
   if count.counter_id != counter.id {
     fail error.conflict("Another counter submitted that count.", code: "not_your_count")
   }
@@ -60,7 +57,7 @@ fn submit_amendment(counter: Caller<Counters>, edit tx: Tx, id: Int, new: Amendm
 
 // A draw closes the whole department. If it only closed the shelves that were drawn, a counter
 // could find those by sending each figure again. A widening may yet draw the others, too.
-fn is_too_late(edit tx: Tx, locked: Locked, count: Submitted) -> Bool {
+fn is_too_late(edit tx: Tx, locked: Locked, count: StoredCount) -> Bool {
   // It's in time exactly when neither a drawn shelf nor a recount was found.
   claim if succeeds {
     result != (Tx.one<Int>(_, _) returned none and Tx.one<RecentRecount>(_, _) returned none)
@@ -75,7 +72,7 @@ fn is_too_late(edit tx: Tx, locked: Locked, count: Submitted) -> Bool {
     is not none
 }
 
-fn replace_figure(edit tx: Tx, locked: Locked, count: Submitted, units: Units) {
+fn replace_figure(edit tx: Tx, locked: Locked, count: StoredCount, units: Units) {
   tx.must_change("""
     update {locked.counts()} set first_units = coalesce(first_units, units), units = {units}
     where id = {count.id}

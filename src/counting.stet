@@ -25,6 +25,24 @@ pub fn find_shelf(edit tx: Tx, seen: Seen, label: Str) -> Shelf {
     else fail error.new(404, "This store has no such shelf.", code: "unknown_shelf")
 }
 
+// `first_units` is none until the count is amended.
+pub data StoredCount is Row {
+  id: Int,
+  department_id: Int,
+  shelf_id: Int,
+  counter_id: Int,
+  units: Units,
+  first_units: Units?,
+  seconds: Int,
+  is_drawn: Bool,
+}
+
+pub fn current_count(edit tx: Tx, seen: Seen, label: Str) -> StoredCount {
+  shelf = find_shelf(edit tx, seen, label)
+  tx.one<StoredCount>("select * from {seen.counts()} where shelf_id = {shelf.id}")
+    else fail error.conflict("That shelf hasn't been counted.", code: "not_counted")
+}
+
 type Seconds = Int where 1 <= it <= 86_400
 data NewCount is Json { shelf: Label, units: Units, seconds: Seconds }
 

@@ -8,7 +8,7 @@ import server/owned
 import server/verbs { Verbs }
 import ./access { Auditors, Caller, RecentRecount, Seen, StoredRecount, Supervisors }
 import ./accounts { Added }
-import ./counting
+import ./counting { StoredCount }
 import ./stocktakes { Label }
 import ./tally { Count, Kind, Recount, Units }
 
@@ -20,7 +20,6 @@ pub fn add_routes(edit router: http.Router<Text>) {
 const max_on_suspicion = 20  // for one count
 
 data NewRecount is Json { shelf: Label, kind: Kind, units: Units }
-data Target is Row { id: Int, is_drawn: Bool }
 
 fn submit_recount(
   auditor: Caller<Auditors>,
@@ -29,9 +28,7 @@ fn submit_recount(
   new: NewRecount,
 ) -> Created<Added> {
   locked = access.lock(edit tx, auditor, id)
-  shelf = counting.find_shelf(edit tx, locked.seen, new.shelf)
-  count = tx.one<Target>("select * from {locked.counts()} where shelf_id = {shelf.id}")
-    else fail error.conflict("That shelf hasn't been counted.", code: "not_counted")
+  count = counting.current_count(edit tx, locked.seen, new.shelf)
   if new.kind == :random and not count.is_drawn {
     fail error.conflict("That shelf isn't in the random sample.", code: "not_drawn")
   }
@@ -86,15 +83,6 @@ fn group_by_count(rows: [StoredRecount]) -> Map<Int, List<Recount>> {
   }
 
   found
-}
-
-data StoredCount is Row {
-  id: Int,
-  shelf_id: Int,
-  counter_id: Int,
-  units: Units,
-  first_units: Units?,
-  seconds: Int,
 }
 
 data Labeled is Row { id: Int, label: Text }
