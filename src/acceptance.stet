@@ -9,7 +9,7 @@ import server/verbs { Verbs }
 import ./access { Caller, Locked, Restarted, Reviewers, Seen, Stocktake, Supervisors }
 import ./estimate { Estimate }
 import ./margin { Margin }
-import ./recounts
+import ./recounts { ByCount }
 import ./stocktakes { Plan }
 import ./tally { Count, Recount, Units }
 import ./verdict { Department, Obstacle }
@@ -46,7 +46,7 @@ pub fn load(edit tx: Tx, seen: Seen) -> List<(Plan, Department)> {
 fn assemble(
   plans: [Plan],
   rows: [CountedUnits],
-  recounted: Map<Int, List<Recount>>,
+  recounted: ByCount,
   restarted: [Restarted],
 ) -> List<(Plan, Department)> {
   claim result.map(each => each.0) == plans
@@ -64,7 +64,7 @@ fn assemble(
       (counts.get(id) else []) == counts_of(id, rows[..at], recounted)
     }
 
-    count = Count { units: stored.units, recounts: recounted.get(stored.id) else [] }
+    count = recounts.tallied(stored.units, recounted.get(stored.id) else [])
     counts.get_or_insert(stored.department_id, []).push(count)
   }
 
@@ -80,14 +80,14 @@ fn assemble(
   })
 }
 
-spec fn counts_of(
-  department_id: Int,
-  rows: [CountedUnits],
-  recounted: Map<Int, List<Recount>>,
-) -> [Count] {
-  rows
-    .filter(row => row.department_id == department_id)
-    .map(row => Count { units: row.units, recounts: recounted.get(row.id) else [] })
+spec fn counts_of(department_id: Int, rows: [CountedUnits], recounted: ByCount) -> [Count] {
+  rows.filter(row => row.department_id == department_id).map(row => Count {
+    units: row.units,
+    recounts: (recounted.get(row.id) else []).map(stored => Recount {
+      kind: stored.kind,
+      units: stored.units,
+    }),
+  })
 }
 
 pub data DepartmentSummary {

@@ -206,7 +206,21 @@ pub fn Seen.counts_to_recount(self, caller: Caller<Crew>) -> sql.Rows<Counts> {
     """)
 }
 
-pub data StoredRecount is Row { id: Int, count_id: Int, kind: Kind, units: Units }
+// `first_units` is none until the recount is amended.
+pub data StoredRecount is Row {
+  id: Int,
+  count_id: Int,
+  auditor_id: Int,
+  kind: Kind,
+  units: Units,
+  first_units: Units?,
+}
+
+const recount_columns: Sql = "id, count_id, auditor_id, kind, units, first_units"
+
+pub fn Seen.recounts_of(self, count_ids: [Int]) -> sql.Rows<StoredRecount> {
+  "select {recount_columns} from {@recounts()} where count_id = any({count_ids})"
+}
 
 // Picks out one count's recounts. Only the index on (count_id, id) gives this order. With `=`,
 // Postgres may go through all recounts by id, if it has seen that most are of one count.
@@ -219,29 +233,25 @@ const newest_first: Sql = """
 // (`tally.two_recounts_decide`).
 pub fn Seen.deciding_recounts(self) -> sql.Rows<StoredRecount> {
   """
-    select found.id, found.count_id, found.kind, found.units from {@counts()}, lateral (
-      (select * from {Recounts.rows()} {newest_first} limit 1)
-      union select * from {Recounts.rows()}
+    select found.* from {@counts()}, lateral (
+      (select {recount_columns} from {Recounts.rows()} {newest_first} limit 1)
+      union select {recount_columns} from {Recounts.rows()}
         where recount.count_id = shelf_count.id and recount.kind = 'random') found
     """
 }
 
-pub data RecentRecount is Row { id: Int, auditor_id: Int, kind: Kind, units: Units }
-
-pub fn Seen.latest_recounts(self, count_id: Int, most: Int) -> sql.Rows<RecentRecount> {
+pub fn Seen.latest_recounts(self, count_id: Int, most: Int) -> sql.Rows<StoredRecount> {
   """
-    select found.id, found.auditor_id, found.kind, found.units
-    from {@counts()}, lateral (select * from {Recounts.rows()} {newest_first} limit {most}) found
+    select found.* from {@counts()}, lateral (
+      select {recount_columns} from {Recounts.rows()} {newest_first} limit {most}) found
     where shelf_count.id = {count_id}
     """
 }
 
-pub data RandomRecount is Row { id: Int, count_id: Int, auditor_id: Int }
-
 // The random recount of a shelf's current count, if it has one.
-pub fn Seen.random_recount(self, shelf_id: Int) -> sql.Rows<RandomRecount> {
+pub fn Seen.random_recount(self, shelf_id: Int) -> sql.Rows<StoredRecount> {
   """
-    select recount.id, recount.count_id, recount.auditor_id from {Recounts.rows()}
+    select {recount_columns} from {Recounts.rows()}
     where recount.kind = 'random' and recount.count_id = (
       select shelf_count.id from {@counts()} where shelf_count.shelf_id = {shelf_id})
     """
@@ -249,9 +259,9 @@ pub fn Seen.random_recount(self, shelf_id: Int) -> sql.Rows<RandomRecount> {
 
 // The next recount in this store that's of the same count or by the same auditor, if there is one.
 // It may be of a count that has since been superseded.
-pub fn Seen.next_recount(self, earlier: RandomRecount) -> sql.Rows<RecentRecount> {
+pub fn Seen.next_recount(self, earlier: StoredRecount) -> sql.Rows<StoredRecount> {
   """
-    select id, auditor_id, kind, units from {Recounts.rows()}
+    select {recount_columns} from {Recounts.rows()}
     where stocktake_id = {@stocktake.id} and id > {earlier.id}
       and (count_id = {earlier.count_id} or auditor_id = {earlier.auditor_id})
     order by id limit 1
@@ -317,7 +327,7 @@ pub fn Locked.recounts(self) -> sql.Writable<Recounts, sql.Everyone> {
 }
 
 // This doesn't hand out the recounts, with which an amendment could also add one.
-pub fn Locked.amend_recount(self, edit tx: Tx, recount: RandomRecount, units: Units) {
+pub fn Locked.amend_recount(self, edit tx: Tx, recount: StoredRecount, units: Units) {
   tx.must_change("""
     update {Recounts.rows()} set first_units = coalesce(first_units, units), units = {units}
     where stocktake_id = {@seen.stocktake.id} and id = {recount.id}

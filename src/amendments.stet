@@ -6,7 +6,7 @@ import sql { Row }
 import server/db { Tx }
 import server/http
 import server/verbs { Verbs }
-import ./access { Auditors, Caller, Counters, Locked, RandomRecount, RecentRecount }
+import ./access { Auditors, Caller, Counters, Locked, StoredRecount }
 import ./counting { StoredCount }
 import ./stocktakes { Label }
 import ./tally { Units }
@@ -60,7 +60,7 @@ fn submit_amendment(counter: Caller<Counters>, edit tx: Tx, id: Int, new: Amendm
 fn is_too_late(edit tx: Tx, locked: Locked, count: StoredCount) -> Bool {
   // It's in time exactly when neither a drawn shelf nor a recount was found.
   claim if succeeds {
-    result != (Tx.one<Int>(_, _) returned none and Tx.one<RecentRecount>(_, _) returned none)
+    result != (Tx.one<Int>(_, _) returned none and Tx.one<StoredRecount>(_, _) returned none)
   }
 
   drawn = tx.one<Int>("""
@@ -68,7 +68,7 @@ fn is_too_late(edit tx: Tx, locked: Locked, count: StoredCount) -> Bool {
     """)
   if drawn is not none { return true }
 
-  tx.one<RecentRecount>("select * from {locked.seen.latest_recounts(count.id, 1)} latest")
+  tx.one<StoredRecount>("select * from {locked.seen.latest_recounts(count.id, 1)} latest")
     is not none
 }
 
@@ -88,14 +88,14 @@ fn submit_recount_amendment(auditor: Caller<Auditors>, edit tx: Tx, id: Int, new
   // Only the caller's own recount is changed, only in time, and to the figure that they sent.
   claim before Locked.amend_recount(locked, _, recount, units) {
     access.lock(_, _, _) returned locked
-      and any Tx.one<RandomRecount>(_, _) returned found { found == some(recount) }
+      and any Tx.one<StoredRecount>(_, _) returned found { found == some(recount) }
       and recount.auditor_id == auditor.id
       and is_followed(_, locked, recount) returned false
       and units == new.units
   }
 
   // Their own recount is never refused while there's time.
-  claim after Tx.one<RandomRecount>(_, _) returned found {
+  claim after Tx.one<StoredRecount>(_, _) returned found {
     if found is some(recount) and recount.auditor_id == auditor.id { is_followed called }
   }
 
@@ -105,7 +105,7 @@ fn submit_recount_amendment(auditor: Caller<Auditors>, edit tx: Tx, id: Int, new
 
   locked = access.lock(edit tx, auditor, id)
   shelf = counting.find_shelf(edit tx, locked.seen, new.shelf)
-  recount = tx.one<RandomRecount>("select * from {locked.seen.random_recount(shelf.id)} found")
+  recount = tx.one<StoredRecount>("select * from {locked.seen.random_recount(shelf.id)} found")
     else fail not_your_recount()
   if recount.auditor_id != auditor.id { fail not_your_recount() }
   if is_followed(edit tx, locked, recount) {
@@ -119,8 +119,8 @@ fn not_your_recount() -> error.Error {
   error.conflict("That shelf has no random recount of yours.", code: "not_your_recount")
 }
 
-fn is_followed(edit tx: Tx, locked: Locked, recount: RandomRecount) -> Bool {
-  claim if succeeds { result != (Tx.one<RecentRecount>(_, _) returned none) }
+fn is_followed(edit tx: Tx, locked: Locked, recount: StoredRecount) -> Bool {
+  claim if succeeds { result != (Tx.one<Int>(_, _) returned none) }
 
-  tx.one<RecentRecount>("select * from {locked.seen.next_recount(recount)} later") is not none
+  tx.one<Int>("select id from {locked.seen.next_recount(recount)} later") is not none
 }

@@ -6,7 +6,7 @@ import server/db { Page, Tx }
 import server/http { Created }
 import server/owned
 import server/verbs { Verbs }
-import ./access { Auditors, Caller, RecentRecount, Seen, StoredRecount, Supervisors }
+import ./access { Auditors, Caller, Seen, StoredRecount, Supervisors }
 import ./accounts { Added }
 import ./counting { StoredCount }
 import ./stocktakes { Label }
@@ -36,7 +36,7 @@ fn submit_recount(
   if new.kind == :suspicion {
     // One of these may be the random recount.
     rows = locked.seen.latest_recounts(count.id, max_on_suspicion + 1)
-    recent = tx.all<RecentRecount>("select * from {rows} recent order by id")
+    recent = tx.all<StoredRecount>("select * from {rows} recent order by id")
     if recent.last() is some(latest)
         and latest.kind == :suspicion
         and latest.auditor_id == auditor.id
@@ -58,9 +58,11 @@ fn submit_recount(
   Created(added)
 }
 
-// The recounts of each count, oldest first. They're added under the stocktake's lock, so their ids
-// are in that order.
-pub fn by_count(edit tx: Tx, rows: sql.Rows<StoredRecount>) -> Map<Int, List<Recount>> {
+// Each count's recounts, oldest first, under the count's id.
+pub type ByCount = Map<Int, List<StoredRecount>>
+
+// Recounts are added under the stocktake's lock, so their ids are in the order that they were made.
+pub fn by_count(edit tx: Tx, rows: sql.Rows<StoredRecount>) -> ByCount {
   claim if succeeds {
     any Tx.all<StoredRecount>(_, _) returned rows_read { result == group_by_count(rows_read) }
   }
@@ -68,27 +70,23 @@ pub fn by_count(edit tx: Tx, rows: sql.Rows<StoredRecount>) -> Map<Int, List<Rec
   group_by_count(tx.all<StoredRecount>("select * from {rows} stored order by id"))
 }
 
-fn group_by_count(rows: [StoredRecount]) -> Map<Int, List<Recount>> {
+fn group_by_count(rows: [StoredRecount]) -> ByCount {
   // Each count gets all of its own recounts, in order, and no others.
   claim every id: Int {
-    (result.get(id) else []) == rows
-      .filter(row => row.count_id == id)
-      .map(row => Recount { kind: row.kind, units: row.units })
+    (result.get(id) else []) == rows.filter(row => row.count_id == id)
   }
 
-  var found = Map<Int, List<Recount>>()
-  for stored in rows {
-    found.get_or_insert(stored.count_id, [])
-      .push(Recount { kind: stored.kind, units: stored.units })
-  }
+  rows.group_by(row => row.count_id)
+}
 
-  found
+// A count, as the tally takes it.
+pub fn tallied(units: Units, recounts: [StoredRecount]) -> Count {
+  Count { units, recounts: recounts.map(row => Recount { kind: row.kind, units: row.units }) }
 }
 
 data Labeled is Row { id: Int, label: Text }
 
-data ListedRecount is Json, Row { kind: Kind, units: Units, first_units: Units }
-data OfCount is Row { count_id: Int, recount: ListedRecount }
+data ListedRecount is Json { kind: Kind, units: Units, first_units: Units }
 
 data Figures is Json {
   shelf: Text,
@@ -111,18 +109,15 @@ fn list_counts(
   shelf_ids = page.items.map(stored => stored.shelf_id)
   shelves = tx.all<Labeled>("select id, label from {seen.shelves()} where id = any({shelf_ids})")
   labels = Map.of(shelves, shelf => (shelf.id, shelf.label))
-  ids = page.items.map(stored => stored.id)
-  rows = tx.all<OfCount>("""
-    select count_id, kind, units, coalesce(first_units, units) as first_units
-    from {seen.recounts()} where count_id = any({ids}) order by id
-    """)
-  recounted = rows.group_by(row => row.count_id)
+  recounted = by_count(edit tx, seen.recounts_of(page.items.map(stored => stored.id)))
   items = page.items.map(stored => {
-    recounts = (recounted.get(stored.id) else []).map(row => row.recount)
-    count = Count {
-      units: stored.units,
-      recounts: recounts.map(each => Recount { kind: each.kind, units: each.units }),
-    }
+    rows = recounted.get(stored.id) else []
+    count = tallied(stored.units, rows)
+    recounts = rows.map(row => ListedRecount {
+      kind: row.kind,
+      units: row.units,
+      first_units: row.first_units else row.units,
+    })
 
     Figures {
       shelf: labels.get(stored.shelf_id) else panic("a count is of one of its store's shelves"),

@@ -255,6 +255,8 @@ test "recounts that are sent at once are neither stored twice nor over the limit
   })
 }
 
+data Sent { id: Int, auditor_id: Int, kind: Kind, units: Units }
+
 // Two auditors find one of two figures on one of two shelves, so many recounts are repeats, and
 // many miss being one in a single way.
 test "repeats and the limit agree with a plain list of each shelf's recounts" (seed: u32) {
@@ -263,20 +265,19 @@ test "repeats and the limit agree with a plain list of each shelf's recounts" (s
     crew = hire_crew()
     (path, auditors) = (crew.begin([department("A", 2, 2)]), [crew.al, hire("bea", "auditor")])
     count_all(crew.ann, path, "A", 2, 100)
-    var rng = random.new(seed), stored = List.filled(2, List<RecentRecount>())
+    var rng = random.new(seed), stored = List.filled(2, List<Sent>())
     for _ in 0..80 {
       (shelf, auditor_id, units) = (rng.below(2), rng.below(2), 99 + rng.below(2))
       edit earlier = stored[shelf]
       is_sampled = earlier.any(each => each.kind == :random)
       kind: Kind = if not is_sampled and rng.chance(0.05) { :random } else { :suspicion }
       reply = scene.recount(auditors[auditor_id], path, "A{shelf + 1}", kind.name, units)
-      if earlier.last() is some(last)
-          and last == RecentRecount { id: last.id, auditor_id, kind, units } {
+      if earlier.last() is some(last) and last == Sent { id: last.id, auditor_id, kind, units } {
         expect added_id(reply) == last.id
       } else if kind == :suspicion and earlier.count(each => each.kind == kind) == 20 {
         expect is_refused(reply, "too_many_recounts")
       } else {
-        earlier.push(RecentRecount { id: added_id(reply), auditor_id, kind, units })
+        earlier.push(Sent { id: added_id(reply), auditor_id, kind, units })
       }
     }
 
