@@ -13,6 +13,7 @@ import ./acceptance
 import ./access { Role }
 import ./accounts
 import ./amendments
+import ./count_list
 import ./counting
 import ./database
 import ./recounts
@@ -64,7 +65,7 @@ claim never uses access.Locked.give_to except [stocktakes.change_client]
 
 // A store's recounts have no bound that fits in a request, so only paged lists may ask for them
 // all.
-claim never uses access.Seen.recounts except [recounts.list_counts, counting.list_shelves]
+claim never uses access.Seen.recounts except [count_list.list_counts, counting.list_shelves]
 
 // No other route can add a recount, and so get around their limit.
 claim never uses access.Locked.recounts except [recounts.submit_recount]
@@ -82,6 +83,7 @@ fn add_routes(edit router: http.Router<Text>) {
   counting.add_routes(edit router)
   amendments.add_routes(edit router)
   recounts.add_routes(edit router)
+  count_list.add_routes(edit router)
   acceptance.add_routes(edit router)
   restarts.add_routes(edit router)
   widening.add_routes(edit router)

@@ -2,19 +2,17 @@
 import error
 import json { Json }
 import sql { Row }
-import server/db { Page, Tx }
+import server/db { Tx }
 import server/http { Created }
-import server/owned
 import server/verbs { Verbs }
-import ./access { Auditors, Caller, Seen, StoredRecount, Supervisors }
+import ./access { Auditors, Caller, Seen, StoredRecount }
 import ./accounts { Added }
-import ./counting { StoredCount }
+import ./counting
 import ./stocktakes { Label }
 import ./tally { Count, Kind, Recount, Units }
 
 pub fn add_routes(edit router: http.Router<Text>) {
   router.change("POST /stocktakes/:id/recounts", submit_recount)
-  router.query("GET /stocktakes/:id/counts", list_counts)
 }
 
 const max_on_suspicion = 20  // for one count
@@ -82,53 +80,4 @@ fn group_by_count(rows: [StoredRecount]) -> ByCount {
 // A count, as the tally takes it.
 pub fn tallied(units: Units, recounts: [StoredRecount]) -> Count {
   Count { units, recounts: recounts.map(row => Recount { kind: row.kind, units: row.units }) }
-}
-
-data Labeled is Row { id: Int, label: Text }
-
-data ListedRecount is Json { kind: Kind, units: Units, first_units: Units }
-
-data Figures is Json {
-  shelf: Text,
-  counter_id: Int,
-  seconds: Int,
-  counted_units: Units,
-  first_units: Units,
-  recounts: List<ListedRecount>,
-  corrected_units: Units,
-}
-
-fn list_counts(
-  caller: Caller<Supervisors>,
-  edit tx: Tx,
-  id: Int,
-  paging: owned.Wanted<1000>,
-) -> Page<Figures> {
-  seen = access.see(edit tx, caller, id)
-  page = tx.page<StoredCount>(seen.counts(), "id", paging.page())
-  shelf_ids = page.items.map(stored => stored.shelf_id)
-  shelves = tx.all<Labeled>("select id, label from {seen.shelves()} where id = any({shelf_ids})")
-  labels = Map.of(shelves, shelf => (shelf.id, shelf.label))
-  recounted = by_count(edit tx, seen.recounts_of(page.items.map(stored => stored.id)))
-  items = page.items.map(stored => {
-    rows = recounted.get(stored.id) else []
-    count = tallied(stored.units, rows)
-    recounts = rows.map(row => ListedRecount {
-      kind: row.kind,
-      units: row.units,
-      first_units: row.first_units else row.units,
-    })
-
-    Figures {
-      shelf: labels.get(stored.shelf_id) else panic("a count is of one of its store's shelves"),
-      counter_id: stored.counter_id,
-      seconds: stored.seconds,
-      counted_units: count.units,
-      first_units: stored.first_units else stored.units,
-      recounts,
-      corrected_units: count.total(),
-    }
-  })
-
-  Page { items, next: page.next }
 }

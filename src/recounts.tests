@@ -1,14 +1,11 @@
 import keys
 import random
 import tasks
-import server/db { Schema }
 import server/scenarios { Reply, TestClient }
 import server/test_db
 import server/two_worlds
-import ./database
-import ./main
 import ./scene {
-  Crew, admin, amend_recount, count, count_all, department, hire, hire_crew, is_refused, old_stores,
+  Crew, admin, amend_recount, count, count_all, department, hire, hire_crew, is_refused,
   server_keys, with_server,
 }
 
@@ -63,44 +60,6 @@ test "only supervisors see a shelf's figures, and only auditors recount it" {
     for other in [crew.sue, crew.ann, crew.client] {
       expect other.post("{path}/recounts", `{"shelf":"A1","kind":"suspicion","units":1}`).status()
         == 403
-    }
-  })
-}
-
-test "each count is listed with just its own recounts, oldest first, on whichever page it is" {
-  with_server(() => {
-    crew = hire_crew()
-    path = crew.begin([department("A", 3, 3)])
-    count_all(crew.ann, path, "A", 3, 100)
-    _ = crew.recount(path, "A1", "suspicion", 90)
-    _ = crew.recount(path, "A3", "random", 1000)
-    _ = amend_recount(crew.al, path, "A3", 103)
-    _ = crew.recount(path, "A1", "random", 101)
-    _ = crew.recount(path, "A3", "suspicion", 104)
-
-    first = crew.sue.get("{path}/counts?limit=2")
-    expect first.json_at("items")
-      == `[{"shelf":"A1","counter_id":4,"seconds":60,"counted_units":100,"first_units":100,`
-        + `"recounts":[{"kind":"suspicion","units":90,"first_units":90},`
-        + `{"kind":"random","units":101,"first_units":101}],"corrected_units":101},`
-        + `{"shelf":"A2","counter_id":4,"seconds":60,"counted_units":100,"first_units":100,`
-        + `"recounts":[],"corrected_units":100}]`
-
-    second = crew.sue.get("{path}/counts?limit=2&after={first.text_at("next")}")
-    expect second.json_at("items")
-      == `[{"shelf":"A3","counter_id":4,"seconds":60,"counted_units":100,"first_units":100,`
-        + `"recounts":[{"kind":"random","units":103,"first_units":1000},`
-        + `{"kind":"suspicion","units":104,"first_units":104}],"corrected_units":104}]`
-    expect json.parse(second.body).at("next").opt_text() is none
-  })
-}
-
-test "a count from before there were amendments is its own first figure, accepted or not" {
-  before_amendments = database.Migrations.steps[..40]
-  test_db.run(main.main, before_amendments, inserts: [old_stores], () => {
-    for id in 1..=2 {
-      listed = admin().get("/stocktakes/{id}/counts")
-      expect List.filled_by(8, i => listed.int_at("items.{i}.first_units")) == List.filled(8, 100)
     }
   })
 }
@@ -256,6 +215,7 @@ test "recounts that are sent at once are neither stored twice nor over the limit
 }
 
 data Sent { id: Int, auditor_id: Int, kind: Kind, units: Units }
+data Listed is Json { kind: Kind, units: Units, first_units: Units }
 
 // Two auditors find one of two figures on one of two shelves, so many recounts are repeats, and
 // many miss being one in a single way.
@@ -283,12 +243,11 @@ test "repeats and the limit agree with a plain list of each shelf's recounts" (s
 
     listed = crew.sue.get("{path}/counts")
     for i, recounts in stored {
-      expect listed.json_at("items.{i}.recounts")
-        == json.encode(recounts.map(each => ListedRecount {
-          kind: each.kind,
-          units: each.units,
-          first_units: each.units,
-        }))
+      expect listed.json_at("items.{i}.recounts") == json.encode(recounts.map(each => Listed {
+        kind: each.kind,
+        units: each.units,
+        first_units: each.units,
+      }))
     }
   })
 }
@@ -348,19 +307,6 @@ test "only its own auditor amends a recount, until they or its shelf have a late
     expect is_refused(amend_recount(crew.al, path, "A3", 100), "too_late")
     expect crew.client.get("{path}/summary").json_at("estimate")
       == `{"error_units":10,"error_percent":3.23}`
-  })
-}
-
-test "a recount from before they could be amended is its own first figure, accepted or not" {
-  before_amendments = database.Migrations.steps[..43]
-  test_db.run(main.main, before_amendments, inserts: [old_stores], () => {
-    for id in 1..=2 {
-      listed = admin().get("/stocktakes/{id}/counts")
-      expect List
-          .filled_by(8, i => listed.json_at("items.{i}.recounts"))
-          .filter(each => each != "[]")
-        == List.filled(2, copy `[{"kind":"random","units":100,"first_units":100}]`)
-    }
   })
 }
 
