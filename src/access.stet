@@ -257,14 +257,12 @@ pub fn Seen.random_recount(self, shelf_id: Int) -> sql.Rows<StoredRecount> {
     """
 }
 
-// The next recount in this store that's of the same count or by the same auditor, if there is one.
-// It may be of a count that has since been superseded.
-pub fn Seen.next_recount(self, earlier: StoredRecount) -> sql.Rows<StoredRecount> {
+// The store's oldest recount that meets the condition, if any does. It may be of a count that has
+// since been superseded.
+pub fn Seen.first_recount(self, condition: sql.Where<Recounts>) -> sql.Rows<StoredRecount> {
   """
-    select {recount_columns} from {Recounts.rows()}
-    where stocktake_id = {@stocktake.id} and id > {earlier.id}
-      and (count_id = {earlier.count_id} or auditor_id = {earlier.auditor_id})
-    order by id limit 1
+    select {recount_columns} from {Recounts.rows().where(condition)}
+    where stocktake_id = {@stocktake.id} order by id limit 1
     """
 }
 
@@ -326,12 +324,9 @@ pub fn Locked.recounts(self) -> sql.Writable<Recounts, sql.Everyone> {
   Recounts.rows().restrict_to("stocktake_id = {@seen.stocktake.id}")
 }
 
-// This doesn't hand out the recounts, with which an amendment could also add one.
-pub fn Locked.amend_recount(self, edit tx: Tx, recount: StoredRecount, units: Units) {
-  tx.must_change("""
-    update {Recounts.rows()} set first_units = coalesce(first_units, units), units = {units}
-    where stocktake_id = {@seen.stocktake.id} and id = {recount.id}
-    """)
+// One recount that's already stored. Its id is taken, so no other can be added through this.
+pub fn Locked.recount(self, stored: StoredRecount) -> sql.Writable<Recounts, sql.Everyone> {
+  Recounts.rows().restrict_to("stocktake_id = {@seen.stocktake.id} and id = {stored.id}")
 }
 
 // ## Standings
