@@ -6,10 +6,11 @@ import sql { Row }
 import server/db { Tx }
 import server/http
 import server/verbs { Verbs }
-import ./access { Caller, Locked, Restarted, Reviewers, Seen, Stocktake, Supervisors }
+import ./access { Caller, Locked, Reviewers, Seen, Stocktake, Supervisors }
 import ./estimate { Estimate }
 import ./margin { Margin }
 import ./recounts { ByCount }
+import ./restarts { Restarted }
 import ./stocktakes { Plan }
 import ./tally { Count, Recount, Units }
 import ./verdict { Department, Obstacle }
@@ -28,18 +29,18 @@ data CountedUnits is Row { id: Int, department_id: Int, units: Units }
 pub fn load(edit tx: Tx, seen: Seen) -> List<(Plan, Department)> {
   // All that was read goes into the result.
   claim if succeeds {
-    any assemble(plans, rows, recounts_of, restarts) returned assembled {
+    any assemble(plans, rows, recounts_of, restarts_of) returned assembled {
       result == assembled
         and stocktakes.plans(_, seen) returned plans
         and Tx.all<CountedUnits>(_, _) returned rows
-        and Tx.all<Restarted>(_, _) returned restarts
+        and Tx.all<Restarted>(_, _) returned restarts_of
         and any recounts.by_count(_, _) returned found { identical(found, recounts_of) }
     }
   }
 
   recounted = recounts.by_count(edit tx, seen.deciding_recounts())
   counts = tx.all<CountedUnits>("select id, department_id, units from {seen.counts()}")
-  restarted = tx.all<Restarted>("select * from {seen.restarts()} restarted")
+  restarted = restarts.by_department(edit tx, seen)
   assemble(stocktakes.plans(edit tx, seen), counts, recounted, restarted)
 }
 

@@ -181,15 +181,8 @@ pub fn Seen.counts(self) -> sql.Rows<Counts> {
   Counts.rows().where("stocktake_id = {@stocktake.id} and not is_superseded").read_only()
 }
 
-pub data Restarted is Row { department_id: Int, restarts: Int }
-
-// Only a department that's fully counted is restarted, so each restart has superseded one count of
-// each of its shelves. Going by those also covers stores from before restarts were shown.
-pub fn Seen.restarts(self) -> sql.Rows<Restarted> {
-  """
-    select department_id, count(*) / count(distinct shelf_id) as restarts from {Counts.rows()}
-    where stocktake_id = {@stocktake.id} and is_superseded group by department_id
-    """
+pub fn Seen.superseded_counts(self) -> sql.Rows<Counts> {
+  Counts.rows().where("stocktake_id = {@stocktake.id} and is_superseded").read_only()
 }
 
 pub fn Seen.recounts(self) -> sql.Rows<Recounts> {
@@ -331,26 +324,23 @@ pub fn Locked.recount(self, stored: StoredRecount) -> sql.Writable<Recounts, sql
 
 // ## Standings
 
-// One shelf that someone counted, in any store. `units` is the smaller of their figure and its
-// corrected total, so it has neither what they missed nor what they made up. The last two are none
-// unless it had a random recount.
+// One shelf that someone counted, in any store, with what its latest recount and its random one
+// found, if it had them.
 pub data Work is Row {
   goods: Text,
   counter_id: Int,
-  units: Int,
   seconds: Int,
+  counted_units: Int,
+  latest_units: Int?,
   sampled_units: Int?,
-  error: Int?,
 }
 
-// `least` passes over the null of a count that has no recount.
 pub fn recent_work(_: Caller<Ranked>, period: Duration) -> sql.Rows<Work> {
   """
     select department.goods, shelf_count.counter_id, shelf_count.seconds,
-      least(
-        (select recount.units from {Recounts.rows()} {newest_first} limit 1),
-        shelf_count.units) as units,
-      recount.units as sampled_units, abs(shelf_count.units - recount.units) as error
+      shelf_count.units as counted_units,
+      (select recount.units from {Recounts.rows()} {newest_first} limit 1) as latest_units,
+      recount.units as sampled_units
     from {Counts.rows()}
     join {Departments.rows()} on department.id = shelf_count.department_id
     left join {Recounts.rows()} on recount.count_id = shelf_count.id and recount.kind = 'random'

@@ -89,7 +89,8 @@ test "a store's figures and the standings take a few rows a shelf, however many 
       expect after_load - at_first < 10 * 200
 
       work = tx.all<Work>("select * from {recent_work(caller, 24h)} work")
-      expect work.sum(shelf => shelf.units) == 100 * 200 - 5 * suspected
+      expect work.sum(shelf => shelf.latest_units else shelf.counted_units)
+        == 100 * 200 - 5 * suspected
       expect rows_read(edit tx) - after_load < 10 * 200
     })
   })

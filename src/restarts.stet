@@ -1,11 +1,12 @@
 // The departments whose estimated or found error is over the tolerance, and counting one again.
 import error
 import json { Json }
+import sql { Row }
 import server/db { Tx }
 import server/http
 import server/verbs { Verbs }
 import ./acceptance { DepartmentSummary }
-import ./access { Caller, Locked, Supervisors }
+import ./access { Caller, Locked, Seen, Supervisors }
 import ./stocktakes { Plan }
 import ./tally { Shelves }
 import ./verdict { Department, Tolerance }
@@ -91,4 +92,15 @@ fn start_again(edit tx: Tx, locked: Locked, department_id: Int, required_sample:
   tx.must_change(
     "update {locked.counts()} set is_superseded = true where department_id = {department_id}"
   )
+}
+
+pub data Restarted is Row { department_id: Int, restarts: Int }
+
+// Only a department that's fully counted is restarted, so each restart has superseded one count of
+// each of its shelves. Going by those also covers stores from before restarts were shown.
+pub fn by_department(edit tx: Tx, seen: Seen) -> List<Restarted> {
+  tx.all<Restarted>("""
+    select department_id, count(*) / count(distinct shelf_id) as restarts
+    from {seen.superseded_counts()} group by department_id
+    """)
 }

@@ -37,6 +37,14 @@ fn list_goods(caller: Caller<Ranked>, period: Period) -> Kinds {
   }
 }
 
+// A shelf adds the smaller of the counter's figure and its corrected total to their speed, so that
+// has neither what they missed nor what they made up. `least` passes over the null of a count that
+// has no recount.
+const speed_units: Sql = "least(counted_units, latest_units)"
+
+// Only a random recount adds to their error.
+const sampled_error: Sql = "abs(counted_units - sampled_units)"
+
 data Totals is Row {
   counter_id: Int?,
   name: Text?,
@@ -141,9 +149,9 @@ fn show_standings(caller: Caller<Ranked>, goods: Goods, period: Period) -> Stand
     select account.id as counter_id, account.name,
       shelves, units, seconds, sampled_shelves, sampled_units, error
     from (
-      select counter_id, count(*) as shelves, sum(units) as units, sum(seconds) as seconds,
-        count(error) as sampled_shelves, coalesce(sum(sampled_units), 0) as sampled_units,
-        coalesce(sum(error), 0) as error
+      select counter_id, count(*) as shelves, sum({speed_units}) as units, sum(seconds) as seconds,
+        count(sampled_units) as sampled_shelves, coalesce(sum(sampled_units), 0) as sampled_units,
+        coalesce(sum({sampled_error}), 0) as error
       from {access.recent_work(caller, 24h * period.days)} work
       where goods = {goods} group by counter_id) totals
     left join {access.named_counters(caller)} on account.id = totals.counter_id
