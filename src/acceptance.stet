@@ -119,7 +119,7 @@ pub fn summarize(plan: Plan, department: Department) -> DepartmentSummary {
     counted_shelves: department.counts.size,
     sampled_shelves: tally.sample_of(department.counts).size,
     counted_units: department.counts.sum(count => Int(count.units)),
-    corrected_units: department.counts.sum(count => Int(count.total())),
+    corrected_units: department.corrected_units(),
     found_error_units: tally.found_error(department.counts),
     estimate: department.estimate(),
   }

@@ -19,7 +19,7 @@ pub fn Department.is_counted(self) -> Bool { @counts.size == @shelves }
 
 pub fn Department.is_sampled(self) -> Bool { sample_of(@counts).size >= @required_sample }
 
-fn Department.corrected_units(self) -> Int { @counts.sum(count => Int(count.total())) }
+pub fn Department.corrected_units(self) -> Int { @counts.sum(count => Int(count.total())) }
 
 // What a widening or a restart makes its required sample.
 pub fn Department.doubled_sample(self) -> Shelves { min(2 * @required_sample, @shelves) }
@@ -68,7 +68,8 @@ pub fn Department.estimate(self) -> Estimate? {
 pub fn Department.needs_recount(self, tolerance: Tolerance) -> Bool {
   claim result
     == (sampled_shelves(self) >= @required_sample
-      and (is_over(@counts, tolerance) or has_found_too_much(@counts, tolerance)))
+      and (department_estimate_is_over(@counts, tolerance)
+        or department_found_error_is_over(@counts, tolerance)))
 
   if not @is_sampled() { return false }
   found = @estimate() else panic("a department requires at least one sampled shelf")
@@ -80,11 +81,11 @@ pub fn Department.needs_recount(self, tolerance: Tolerance) -> Bool {
 }
 
 // Within one department, every recount has the same weight.
-spec fn is_over(counts: [Count], tolerance: Tolerance) -> Bool {
+spec fn department_estimate_is_over(counts: [Count], tolerance: Tolerance) -> Bool {
   10_000 * sample_of(counts).error > tolerance.units * sample_of(counts).units
 }
 
-spec fn has_found_too_much(counts: [Count], tolerance: Tolerance) -> Bool {
+spec fn department_found_error_is_over(counts: [Count], tolerance: Tolerance) -> Bool {
   10_000 * found_error(counts) > tolerance.units * counts.sum(count => count.total())
 }
 
@@ -105,7 +106,7 @@ pub fn judge(departments: [Department], tolerance: Tolerance, with_margin: Bool)
     == (departments.all(department => is_complete(department))
       and result.estimate is some(found)
       and found.error_percent <= tolerance
-      and not is_known_to_be_over(departments, tolerance)
+      and not store_found_error_is_over(departments, tolerance)
       and (not with_margin
         or (result.margin is some(allowed) and allowed.upper_percent <= tolerance)))
   claim (result.estimate is none) == departments.any(department => sampled_shelves(department) == 0)
@@ -125,11 +126,11 @@ pub fn judge(departments: [Department], tolerance: Tolerance, with_margin: Bool)
   claim result.obstacles.has(:found_too_much)
     == (departments.all(department => is_complete(department))
       and not result.obstacles.has(:over_tolerance)
-      and is_known_to_be_over(departments, tolerance))
+      and store_found_error_is_over(departments, tolerance))
   claim result.obstacles.has(:unproven)
     == (departments.all(department => is_complete(department))
       and not result.obstacles.has(:over_tolerance)
-      and not is_known_to_be_over(departments, tolerance)
+      and not store_found_error_is_over(departments, tolerance)
       and result.margin is some(allowed)
       and allowed.upper_percent > tolerance)
   claim every i in 1..result.obstacles.size {
@@ -148,7 +149,7 @@ pub fn judge(departments: [Department], tolerance: Tolerance, with_margin: Bool)
   }
 
   // However well its sample agrees, a store never passes while it's known to be too far out.
-  claim if is_known_to_be_over(departments, tolerance) { not result.can_accept() }
+  claim if store_found_error_is_over(departments, tolerance) { not result.can_accept() }
 
   strata = strata_of(departments)
   store = if strata.size == departments.size { some(estimate.estimate(strata)) } else { none }
@@ -163,7 +164,7 @@ pub fn judge(departments: [Department], tolerance: Tolerance, with_margin: Bool)
   if not departments.all(each => each.is_counted()) { obstacles.push(:uncounted_shelves) }
   if not is_sampled { obstacles.push(:short_sample) }
   if store is some(found) and found.error_percent > tolerance { obstacles.push(:over_tolerance) }
-  if obstacles.is_empty() and found_exceeds(departments, tolerance) {
+  if obstacles.is_empty() and store_has_found_too_much(departments, tolerance) {
     obstacles.push(:found_too_much)
   }
 
@@ -174,8 +175,8 @@ pub fn judge(departments: [Department], tolerance: Tolerance, with_margin: Bool)
   Verdict { estimate: store, margin: allowance, obstacles }
 }
 
-fn found_exceeds(departments: [Department], tolerance: Tolerance) -> Bool {
-  claim result == is_known_to_be_over(departments, tolerance)
+fn store_has_found_too_much(departments: [Department], tolerance: Tolerance) -> Bool {
+  claim result == store_found_error_is_over(departments, tolerance)
 
   found = departments.sum(department => found_error(department.counts))
   10_000 * found > tolerance.units * departments.sum(department => department.corrected_units())
@@ -200,35 +201,36 @@ spec fn is_complete(department: Department) -> Bool {
 
 // The units that recounts of either kind have corrected are over the tolerance's share of the
 // store.
-spec fn is_known_to_be_over(departments: [Department], tolerance: Tolerance) -> Bool {
+spec fn store_found_error_is_over(departments: [Department], tolerance: Tolerance) -> Bool {
   10_000 * departments.sum(department => found_error(department.counts))
     > tolerance.units * departments.sum(department => department.counts.sum(count => count.total()))
 }
 
-// A crew is never left with a store that's over the tolerance, and nothing to count again.
-pub proof fn a_refused_store_has_a_department_to_recount(
+// A store's estimate is no worse than its worst department's, so there's one to count again.
+pub proof fn an_estimated_error_leads_to_a_department(
   departments: [Department],
   tolerance: Tolerance,
+  with_margin: Bool,
 ) {
   require every department in departments { is_complete(department) }
 
-  claim if judge(departments, tolerance, with_margin: false) returns verdict {
-    verdict.can_accept()
-      or verdict.obstacles == [:found_too_much]
-      or any department in departments { is_over(department.counts, tolerance) }
+  claim if judge(departments, tolerance, with_margin) returns verdict {
+    if verdict.obstacles.has(:over_tolerance) {
+      any department in departments { department_estimate_is_over(department.counts, tolerance) }
+    }
   }
 
   stays_within(strata_of(departments), tolerance.units)
 }
 
-// The same goes for what's been found: a store is no worse than its worst department.
-pub proof fn found_errors_lead_to_a_department(departments: [Department], tolerance: Tolerance) {
-  claim if is_known_to_be_over(departments, tolerance) {
-    any department in departments { has_found_too_much(department.counts, tolerance) }
+// The same goes for the errors that have been found.
+pub proof fn a_found_error_leads_to_a_department(departments: [Department], tolerance: Tolerance) {
+  claim if store_found_error_is_over(departments, tolerance) {
+    any department in departments { department_found_error_is_over(department.counts, tolerance) }
   }
 
   if not departments.is_empty() {
-    found_errors_lead_to_a_department(departments[..departments.size - 1], tolerance)
+    a_found_error_leads_to_a_department(departments[..departments.size - 1], tolerance)
   }
 }
 
@@ -246,12 +248,13 @@ pub proof fn a_crew_is_never_stuck(
         department.required_sample < department.doubled_sample() <= department.shelves
       })
       or any department in departments {
-        is_over(department.counts, tolerance) or has_found_too_much(department.counts, tolerance)
+        department_estimate_is_over(department.counts, tolerance)
+          or department_found_error_is_over(department.counts, tolerance)
       }
   }
 
   stays_within(strata_of(departments), tolerance.units)
-  found_errors_lead_to_a_department(departments, tolerance)
+  a_found_error_leads_to_a_department(departments, tolerance)
 }
 
 // Whatever is found on suspicion, a store has the same estimate and margin. It has the same
