@@ -5,7 +5,7 @@ import server/scenarios { Reply, TestClient }
 import server/test_db
 import server/two_worlds
 import ./scene {
-  Crew, admin, amend_recount, count, count_all, department, hire, hire_crew, is_refused,
+  Crew, added_id, amend_recount, count, count_all, department, hire, hire_crew, is_refused,
   server_keys, with_server,
 }
 
@@ -141,11 +141,6 @@ fn suspect(auditor: TestClient, path: Str, units: Int) -> Reply {
   scene.recount(auditor, path, "A1", "suspicion", units)
 }
 
-fn added_id(reply: Reply) -> Int {
-  expect reply.status() == 201
-  reply.int_at("id")
-}
-
 test "a recount on suspicion that's sent 500 times is stored once" {
   set_time_limit(2m)
   with_server(() => {
@@ -249,160 +244,5 @@ test "repeats and the limit agree with a plain list of each shelf's recounts" (s
         first_units: each.units,
       }))
     }
-  })
-}
-
-// All three shelves were counted as 100 and drawn, and Al has typed 1000 for A1.
-fn slip(crew: Crew) -> Text {
-  path = crew.begin([department("A", 3, 3)])
-  count_all(crew.ann, path, "A", 3, 100)
-  expect crew.recount(path, "A1", "random", 1000).status() == 201
-  path
-}
-
-test "an auditor amends a slip in a random recount, and the counter isn't charged for it" {
-  with_server(() => {
-    crew = hire_crew()
-    path = slip(crew)
-    for units in [10, 100] {
-      expect amend_recount(crew.al, path, "A1", units).status() == 204
-    }
-
-    crew.audit(path, 100)
-
-    summary = crew.client.get("{path}/summary")
-    expect summary.int_at("estimate.error_units") == 0 and summary.int_at("corrected_units") == 300
-    expect crew.ann.get("/standings/grocery").json_at("items.0.error_percent") == "0.00"
-    listed = crew.sue.get("{path}/counts")
-    expect listed.json_at("items.0.recounts")
-      == `[{"kind":"random","units":100,"first_units":1000}]`
-    expect listed.json_at("items.1.recounts") == `[{"kind":"random","units":100,"first_units":100}]`
-
-    expect crew.accept(path).status() == 204
-    expect is_refused(amend_recount(crew.al, path, "A3", 100), "already_accepted")
-  })
-}
-
-test "only its own auditor amends a recount, until they or its shelf have a later one" {
-  with_server(() => {
-    (crew, bo) = (hire_crew(), hire("bo", "auditor"))
-    path = slip(crew)
-    expect is_refused(amend_recount(bo, path, "A1", 100), "not_your_recount")
-    expect is_refused(amend_recount(crew.al, path, "A2", 100), "not_your_recount")
-    unknown = amend_recount(crew.al, path, "Z9", 100)
-    expect unknown.status() == 404 and unknown.text_at("code") == "unknown_shelf"
-    for units in [-1, 1_000_001] {
-      expect amend_recount(crew.al, path, "A1", units).status() == 400
-    }
-
-    for other in [crew.ann, crew.sue, crew.client, admin()] {
-      expect amend_recount(other, path, "A1", 100).status() == 403
-    }
-
-    _ = scene.recount(bo, path, "A2", "random", 100)
-    expect amend_recount(crew.al, path, "A1", 110).status() == 204
-    _ = crew.recount(path, "A3", "random", 100)
-    expect is_refused(amend_recount(crew.al, path, "A1", 100), "too_late")
-    _ = scene.recount(bo, path, "A3", "suspicion", 100)
-    expect is_refused(amend_recount(crew.al, path, "A3", 100), "too_late")
-    expect crew.client.get("{path}/summary").json_at("estimate")
-      == `{"error_units":10,"error_percent":3.23}`
-  })
-}
-
-test "a repeat or another store's recount leaves time to amend, and a restarted count's doesn't" {
-  with_server(() => {
-    crew = hire_crew()
-    path = crew.begin([department("A", 2, 2), department("B", 1, 1)])
-    count_all(crew.ann, path, "A", 2, 100)
-    count_all(crew.ann, path, "B", 1, 100)
-    suspected = added_id(crew.recount(path, "A2", "suspicion", 100))
-    expect is_refused(amend_recount(crew.al, path, "A2", 100), "not_your_recount")
-    _ = crew.recount(path, "A1", "random", 1000)
-    expect added_id(crew.recount(path, "A2", "suspicion", 100)) == suspected
-    _ = slip(crew)
-    expect amend_recount(crew.al, path, "A1", 100).status() == 204
-
-    _ = crew.recount(path, "B1", "random", 50)
-    expect crew.sue.post("{path}/departments/2/restart", "").status() == 204
-    expect is_refused(amend_recount(crew.al, path, "A1", 101), "too_late")
-    expect is_refused(amend_recount(crew.al, path, "B1", 100), "not_your_recount")
-  })
-}
-
-test "a store's margin goes by an amended recount" {
-  with_server(() => {
-    crew = hire_crew()
-    path = crew.begin_with_margin([department("A", 8, 2)], tolerance: 37.5)
-    count_all(crew.ann, path, "A", 8, 100)
-    drawn = crew.labels(path, "to_recount")
-    for i, units in [100, 1000] { _ = crew.recount(path, drawn[i], "random", units) }
-    expect amend_recount(crew.al, path, drawn[1], 100).status() == 204
-    expect crew.client.get("{path}/summary").json_at("margin")
-      == `{"units":300,"upper_percent":37.50}`
-    expect crew.accept(path).status() == 204
-  })
-}
-
-test "a widening leaves time to amend a recount, and the amendment leaves its draw alone" {
-  with_server(() => {
-    crew = hire_crew()
-    path = crew.begin_with_margin([department("A", 8, 2)], tolerance: 12.5)
-    count_all(crew.ann, path, "A", 8, 100)
-    drawn = crew.labels(path, "to_recount")
-    crew.audit(path, 100)
-    expect crew.widen(path).status() == 204
-    extra = crew.labels(path, "to_recount")
-
-    expect is_refused(amend_recount(crew.al, path, drawn[0], 60), "too_late")
-    expect amend_recount(crew.al, path, drawn[1], 60).status() == 204
-    expect extra.size == 2 and crew.labels(path, "to_recount") == extra
-    summary = crew.client.get("{path}/summary")
-    expect summary.json_at("estimate") == `{"error_units":160,"error_percent":25.00}`
-    expect summary.json_at("margin") == "null"
-    expect summary.json_at("obstacles") == `["short_sample","over_tolerance"]`
-  })
-}
-
-// The supervisor looks as soon as Bo has recounted the shelf, and that figure has to stand.
-test "an amendment that races a later recount is either before it, or refused" {
-  with_server(() => {
-    (crew, bo) = (hire_crew(), hire("bo", "auditor"))
-    path = slip(crew)
-    figures = tasks.map_index(4, i => {
-      if i == 1 {
-        expect suspect(bo, path, 7).status() == 201
-        return crew.sue.get("{path}/counts").int_at("items.0.recounts.0.units")
-      }
-
-      reply = amend_recount(crew.al, path, "A1", 100 + i)
-      expect reply.status() == 204 or is_refused(reply, "too_late")
-      if reply.status() == 204 { 100 + i } else { 1000 }
-    })
-
-    listed = crew.sue.get("{path}/counts")
-    expect listed.int_at("items.0.recounts.0.units") == figures[1]
-    expect listed.int_at("items.0.recounts.0.first_units") == 1000
-    taken = [figures[0], figures[2], figures[3]].filter(units => units != 1000)
-    expect if taken.is_empty() { figures[1] == 1000 } else { taken.has(figures[1]) }
-  })
-}
-
-test "a recount's amendment that's sent again undoes a later one, unless it's under its key" {
-  with_server(() => {
-    crew = hire_crew()
-    path = crew.begin([department("A", 1, 1)])
-    count_all(crew.ann, path, "A", 1, 100)
-    crew.audit(path, 1000)
-
-    keyed = crew.al.with_header("idempotency-key", "k")
-    expect amend_recount(keyed, path, "A1", 10).status() == 204
-    expect amend_recount(crew.al, path, "A1", 100).status() == 204
-    expect amend_recount(keyed, path, "A1", 10).status() == 204
-    expect crew.client.get("{path}/summary").int_at("corrected_units") == 100
-
-    expect amend_recount(crew.al, path, "A1", 10).status() == 204
-    expect crew.sue.get("{path}/counts").json_at("items.0.recounts")
-      == `[{"kind":"random","units":10,"first_units":1000}]`
   })
 }

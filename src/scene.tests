@@ -93,6 +93,11 @@ pub fn is_refused(reply: Reply, code: Str) -> Bool {
   reply.status() == 409 and reply.text_at("code") == code
 }
 
+pub fn added_id(reply: Reply) -> Int {
+  expect reply.status() == 201
+  reply.int_at("id")
+}
+
 // Sends a statement straight to the database, as a faulty route or another program might.
 pub fn breaks_rule(rule: Str, statement: sql.Statement) -> Bool {
   with db.Pool = db.new_pool(), db.Db = test_db.of_scene() {
