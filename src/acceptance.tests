@@ -1,5 +1,4 @@
 import keys
-import sql
 import tasks
 import server/db { Schema }
 import server/scenarios { kill, start }
@@ -8,8 +7,7 @@ import ./database
 import ./estimate
 import ./main
 import ./scene {
-  Crew, admin, breaks_rule, count, count_all, department, hire, hire_crew, is_refused, server_keys,
-  with_server,
+  Crew, admin, count, count_all, department, hire, hire_crew, is_refused, server_keys, with_server,
 }
 
 with scenarios
@@ -110,147 +108,6 @@ test "nothing changes an accepted store, even a recount that races its acceptanc
     expect is_refused(crew.accept(path), "already_accepted")
     final = crew.client.get("{path}/summary").int_at("corrected_units")
     expect totals == [some(final), none, some(final)]
-  })
-}
-
-test "the database refuses an acceptance that's short of a sample, or is taken back" {
-  with_server(() => {
-    crew = hire_crew()
-    path = crew.begin([department("A", 2, 2)])
-    count_all(crew.ann, path, "A", 2, 100)
-    _ = crew.recount(path, "A1", "suspicion", 100)
-
-    // With no sample at all, there's no error to be within the tolerance.
-    expect breaks_rule("accepted_within_tolerance", "update stocktake set accepted_at = now()")
-    _ = crew.recount(path, "A2", "random", 100)
-    expect breaks_rule("accepted_with_whole_samples", "update stocktake set accepted_at = now()")
-
-    crew.audit(path, 100)
-    with db.Pool = db.new_pool(), db.Db = test_db.of_scene() {
-      expect db.execute("update stocktake set accepted_at = now()") == 1
-    }
-
-    expect breaks_rule("acceptance_is_final", "update stocktake set accepted_at = null")
-  })
-}
-
-// Three of the department's four shelves are drawn, and Al finds these figures on them.
-fn count_and_sample(crew: Crew, path: Str, name: Str, counted: Int, found: [Int; 3]) {
-  count_all(crew.ann, path, name, 4, counted)
-  for i, shelf in crew.labels(path, "to_recount") {
-    expect crew.recount(path, shelf, "random", found[i]).status() == 201
-  }
-}
-
-// Every weight is 4/3, so rounding each department's share would put the first store over.
-test "the database accepts an error of exactly the tolerance, and refuses one just above it" {
-  with_server(() => {
-    crew = hire_crew()
-    paths = [[33, 31, 32], [31, 31, 32]].map(found => {
-      path = crew.begin(["A", "B", "C"].map(name => department(name, 4, 3)))
-      for name in ["A", "B"] { count_and_sample(crew, path, name, 34, [35, 33, 34]) }
-      count_and_sample(crew, path, "C", 32, found)
-      path
-    })
-
-    expect paths.map(path => crew.sue.get("{path}/summary").json_at("estimate.error_percent"))
-      == ["2.00", "2.02"]
-    expect crew.accept(paths[0]).status() == 204
-    expect breaks_rule(
-      "accepted_within_tolerance",
-      "update stocktake set accepted_at = now() where id = 2",
-    )
-  })
-}
-
-test "the database refuses an acceptance while a shelf is uncounted" {
-  with_server(() => {
-    crew = hire_crew()
-    path = crew.begin([department("A", 2, 1)])
-    count_all(crew.ann, path, "A", 2, 100)
-    crew.audit(path, 100)
-    with db.Pool = db.new_pool(), db.Db = test_db.of_scene() {
-      expect db.execute("update shelf_count set is_superseded = true where not is_drawn") == 1
-    }
-
-    expect breaks_rule("accepted_with_every_count", "update stocktake set accepted_at = now()")
-  })
-}
-
-// The tests above show that the routes refuse. These writes go around `access.lock`.
-test "the database refuses every change to an accepted store's rows" {
-  with_server(() => {
-    crew = hire_crew()
-    (path, _open) = (crew.begin([department("A", 2, 1)]), crew.begin([department("A", 1, 1)]))
-    count_all(crew.ann, path, "A", 2, 100)
-    crew.audit(path, 100)
-    expect crew.accept(path).status() == 204
-    accepted = crew.client.get("{path}/summary").body
-
-    // A foreign key holds a department that has shelves in its store, so department 3 has none.
-    expect not breaks_rule(
-      "",
-      """
-        insert into department (stocktake_id, name, goods, shelves, required_sample)
-        values (2, 'C', 'toys', 1, 1)
-        """,
-    )
-
-    writes: List<(Str, sql.Statement)> = [
-      (
-        "department_added_while_open",
-        """
-          insert into department (stocktake_id, name, goods, shelves, required_sample)
-          values (1, 'B', 'toys', 1, 1)
-          """,
-      ),
-      ("department_changed_while_open", "update department set shelves = 9 where id = 1"),
-      ("department_changed_while_open", "update department set stocktake_id = 1 where id = 3"),
-      ("shelf_in_its_store", "update department set stocktake_id = 1, name = 'B' where id = 2"),
-      (
-        "shelf_added_while_open",
-        "insert into shelf (stocktake_id, department_id, label) values (1, 1, 'A3')",
-      ),
-      ("shelf_changed_while_open", "update shelf set label = 'A3' where id = 1"),
-      (
-        "count_added_while_open",
-        """
-          insert into shelf_count
-            (stocktake_id, department_id, shelf_id, counter_id, units, seconds, is_superseded)
-          values (1, 1, 1, 4, 7, 60, true)
-          """,
-      ),
-      (
-        "count_in_its_store",
-        """
-          insert into shelf_count (stocktake_id, department_id, shelf_id, counter_id, units, seconds)
-          values (1, 1, 3, 4, 7, 60)
-          """,
-      ),
-      ("count_changed_while_open", "update shelf_count set units = 7"),
-      ("count_changed_while_open", "update shelf_count set is_superseded = true"),
-      (
-        "count_changed_while_open",
-        "update shelf_count set stocktake_id = 2, department_id = 2, shelf_id = 3 where not is_drawn",
-      ),
-      ("count_in_its_store", "update shelf_count set stocktake_id = 2"),
-      ("count_deleted_while_open", "delete from shelf_count where not is_drawn"),
-      (
-        "recount_added_while_open",
-        """
-          insert into recount (stocktake_id, count_id, auditor_id, kind, units)
-          values (1, 1, 5, 'suspicion', 7)
-          """,
-      ),
-      ("recount_changed_while_open", "update recount set units = 7"),
-      ("recount_deleted_while_open", "delete from recount"),
-      ("shelf_count_shelf_id_fkey", "delete from shelf where id = 1"),
-      ("department_id_fkey", "delete from department where id = 1"),
-      ("stocktake_id_fkey", "delete from stocktake where id = 1"),
-    ]
-    for (rule, write) in writes { expect breaks_rule(rule, write) }
-
-    expect crew.client.get("{path}/summary").body == accepted
   })
 }
 

@@ -1,5 +1,6 @@
 // What Postgres refuses by itself. These writes go around the routes, as a faulty route's or
 // another program's would.
+import error
 import json
 import keys
 import random
@@ -9,7 +10,8 @@ import server/scenarios
 import server/test_db
 import ./estimate { Percent }
 import ./scene {
-  add_store, breaks_rule, count_all, department, hire_crew, rows_read, server_keys, with_server,
+  Crew, add_store, breaks_rule, count, count_all, department, hire_crew, rows_read, server_keys,
+  with_server,
 }
 
 with scenarios
@@ -29,6 +31,23 @@ fn count_three_stores() {
   expect crew.accept("/stocktakes/1").status() == 204
 }
 
+// ## Random recounts
+
+test "the database refuses a random recount of a shelf that wasn't drawn" {
+  with_server(() => {
+    crew = hire_crew()
+    path = crew.begin([department("A", 2, 1)])
+    _ = count(crew.ann, path, "A1", 10)
+    _ = crew.recount(path, "A1", "suspicion", 10)
+    with db.Pool = db.new_pool(), db.Db = test_db.of_scene() {
+      expect db.execute("""
+        insert into recount (stocktake_id, count_id, auditor_id, kind, units)
+        values (1, 1, 5, 'random', 10)
+        """) fails error.Error { status: 500, .. }
+    }
+  })
+}
+
 test "a recount of a shelf that wasn't drawn can't be turned into a random one" {
   with_server(() => {
     count_three_stores()
@@ -39,16 +58,40 @@ test "a recount of a shelf that wasn't drawn can't be turned into a random one" 
   })
 }
 
-test "an accepted store's shelf can't be recounted under an open store's id" {
+// ## Unfinished stores
+
+test "the database refuses an acceptance that's short of a sample, or is taken back" {
   with_server(() => {
-    count_three_stores()
-    expect breaks_rule(
-      "recount_in_its_store",
-      """
-        insert into recount (stocktake_id, count_id, auditor_id, kind, units)
-        values (2, 1, 5, 'suspicion', 7)
-        """,
-    )
+    crew = hire_crew()
+    path = crew.begin([department("A", 2, 2)])
+    count_all(crew.ann, path, "A", 2, 100)
+    _ = crew.recount(path, "A1", "suspicion", 100)
+
+    // With no sample at all, there's no error to be within the tolerance.
+    expect breaks_rule("accepted_within_tolerance", "update stocktake set accepted_at = now()")
+    _ = crew.recount(path, "A2", "random", 100)
+    expect breaks_rule("accepted_with_whole_samples", "update stocktake set accepted_at = now()")
+
+    crew.audit(path, 100)
+    with db.Pool = db.new_pool(), db.Db = test_db.of_scene() {
+      expect db.execute("update stocktake set accepted_at = now()") == 1
+    }
+
+    expect breaks_rule("acceptance_is_final", "update stocktake set accepted_at = null")
+  })
+}
+
+test "the database refuses an acceptance while a shelf is uncounted" {
+  with_server(() => {
+    crew = hire_crew()
+    path = crew.begin([department("A", 2, 1)])
+    count_all(crew.ann, path, "A", 2, 100)
+    crew.audit(path, 100)
+    with db.Pool = db.new_pool(), db.Db = test_db.of_scene() {
+      expect db.execute("update shelf_count set is_superseded = true where not is_drawn") == 1
+    }
+
+    expect breaks_rule("accepted_with_every_count", "update stocktake set accepted_at = now()")
   })
 }
 
@@ -62,6 +105,97 @@ test "a store isn't accepted with an uncounted shelf that its layout didn't have
     expect breaks_rule(
       "accepted_with_every_shelf",
       "update stocktake set accepted_at = now() where id = 2",
+    )
+  })
+}
+
+// ## Accepted stores
+
+test "the database refuses every change to an accepted store's rows" {
+  with_server(() => {
+    crew = hire_crew()
+    (path, _open) = (crew.begin([department("A", 2, 1)]), crew.begin([department("A", 1, 1)]))
+    count_all(crew.ann, path, "A", 2, 100)
+    crew.audit(path, 100)
+    expect crew.accept(path).status() == 204
+    accepted = crew.client.get("{path}/summary").body
+
+    // A foreign key holds a department that has shelves in its store, so department 3 has none.
+    expect not breaks_rule(
+      "",
+      """
+        insert into department (stocktake_id, name, goods, shelves, required_sample)
+        values (2, 'C', 'toys', 1, 1)
+        """,
+    )
+
+    writes: List<(Str, sql.Statement)> = [
+      (
+        "department_added_while_open",
+        """
+          insert into department (stocktake_id, name, goods, shelves, required_sample)
+          values (1, 'B', 'toys', 1, 1)
+          """,
+      ),
+      ("department_changed_while_open", "update department set shelves = 9 where id = 1"),
+      ("department_changed_while_open", "update department set stocktake_id = 1 where id = 3"),
+      ("shelf_in_its_store", "update department set stocktake_id = 1, name = 'B' where id = 2"),
+      (
+        "shelf_added_while_open",
+        "insert into shelf (stocktake_id, department_id, label) values (1, 1, 'A3')",
+      ),
+      ("shelf_changed_while_open", "update shelf set label = 'A3' where id = 1"),
+      (
+        "count_added_while_open",
+        """
+          insert into shelf_count
+            (stocktake_id, department_id, shelf_id, counter_id, units, seconds, is_superseded)
+          values (1, 1, 1, 4, 7, 60, true)
+          """,
+      ),
+      (
+        "count_in_its_store",
+        """
+          insert into shelf_count (stocktake_id, department_id, shelf_id, counter_id, units, seconds)
+          values (1, 1, 3, 4, 7, 60)
+          """,
+      ),
+      ("count_changed_while_open", "update shelf_count set units = 7"),
+      ("count_changed_while_open", "update shelf_count set is_superseded = true"),
+      (
+        "count_changed_while_open",
+        "update shelf_count set stocktake_id = 2, department_id = 2, shelf_id = 3 where not is_drawn",
+      ),
+      ("count_in_its_store", "update shelf_count set stocktake_id = 2"),
+      ("count_deleted_while_open", "delete from shelf_count where not is_drawn"),
+      (
+        "recount_added_while_open",
+        """
+          insert into recount (stocktake_id, count_id, auditor_id, kind, units)
+          values (1, 1, 5, 'suspicion', 7)
+          """,
+      ),
+      ("recount_changed_while_open", "update recount set units = 7"),
+      ("recount_deleted_while_open", "delete from recount"),
+      ("shelf_count_shelf_id_fkey", "delete from shelf where id = 1"),
+      ("department_id_fkey", "delete from department where id = 1"),
+      ("stocktake_id_fkey", "delete from stocktake where id = 1"),
+    ]
+    for (rule, write) in writes { expect breaks_rule(rule, write) }
+
+    expect crew.client.get("{path}/summary").body == accepted
+  })
+}
+
+test "an accepted store's shelf can't be recounted under an open store's id" {
+  with_server(() => {
+    count_three_stores()
+    expect breaks_rule(
+      "recount_in_its_store",
+      """
+        insert into recount (stocktake_id, count_id, auditor_id, kind, units)
+        values (2, 1, 5, 'suspicion', 7)
+        """,
     )
   })
 }
@@ -80,6 +214,8 @@ test "a store's row can't be replaced, to accept it or to open it again" {
     }
   })
 }
+
+// ## Amendments
 
 // Count 1 is drawn, count 2 was recounted on suspicion, and count 3 is neither.
 test "a figure isn't changed once it's drawn or recounted" {
@@ -142,6 +278,8 @@ test "a recount is only changed while it's random and its shelf's latest, and ke
     expect breaks_rule(rule, "update recount set first_units = null, units = 7 where id = 3")
   })
 }
+
+// ## Any write to one row
 
 const columns: List<(Literal, List<Literal>)> = [
   ("stocktake", ["store", "accepted_at"]),
@@ -263,6 +401,37 @@ test "no write to one row breaks a rule that Postgres keeps" {
   })
 }
 
+// ## The tolerance
+
+// Three of the department's four shelves are drawn, and Al finds these figures on them.
+fn count_and_sample(crew: Crew, path: Str, name: Str, counted: Int, found: [Int; 3]) {
+  count_all(crew.ann, path, name, 4, counted)
+  for i, shelf in crew.labels(path, "to_recount") {
+    expect crew.recount(path, shelf, "random", found[i]).status() == 201
+  }
+}
+
+// Every weight is 4/3, so rounding each department's share would put the first store over.
+test "the database accepts an error of exactly the tolerance, and refuses one just above it" {
+  with_server(() => {
+    crew = hire_crew()
+    paths = [[33, 31, 32], [31, 31, 32]].map(found => {
+      path = crew.begin(["A", "B", "C"].map(name => department(name, 4, 3)))
+      for name in ["A", "B"] { count_and_sample(crew, path, name, 34, [35, 33, 34]) }
+      count_and_sample(crew, path, "C", 32, found)
+      path
+    })
+
+    expect paths.map(path => crew.sue.get("{path}/summary").json_at("estimate.error_percent"))
+      == ["2.00", "2.02"]
+    expect crew.accept(paths[0]).status() == 204
+    expect breaks_rule(
+      "accepted_within_tolerance",
+      "update stocktake set accepted_at = now() where id = 2",
+    )
+  })
+}
+
 // Whether Postgres would let store 1 be accepted, if it had this tolerance.
 fn passes_at(tolerance: Percent) -> Bool {
   with db.Pool = db.new_pool(), db.Db = test_db.of_scene() {
@@ -350,6 +519,8 @@ test "the database accepts found errors of exactly the tolerance, and no more" {
     expect passes_at(2)
   })
 }
+
+// ## What the rules cost
 
 // How many rows the rules read to accept tonight's store, which came after the last statistics.
 fn cost_of_acceptance(

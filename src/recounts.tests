@@ -2,7 +2,6 @@ import keys
 import random
 import tasks
 import server/scenarios { Reply, TestClient }
-import server/test_db
 import server/two_worlds
 import ./scene {
   Crew, added_id, amend_recount, count, count_all, department, hire, hire_crew, is_refused,
@@ -109,21 +108,6 @@ fn count_odd_shelves(counter: TestClient, path: Str, units: [Int; 5], seconds: I
   for i, shelf in ["A1", "B1", "B3", "B5"] { _ = count(counter, path, shelf, units[i], seconds) }
   _ = count(counter, path, "C1", units[0], seconds)
   scene.amend(counter, path, "C1", units[4])
-}
-
-test "the database refuses a random recount of a shelf that wasn't drawn" {
-  with_server(() => {
-    crew = hire_crew()
-    path = crew.begin([department("A", 2, 1)])
-    _ = count(crew.ann, path, "A1", 10)
-    _ = crew.recount(path, "A1", "suspicion", 10)
-    with db.Pool = db.new_pool(), db.Db = test_db.of_scene() {
-      expect db.execute("""
-        insert into recount (stocktake_id, count_id, auditor_id, kind, units)
-        values (1, 1, 5, 'random', 10)
-        """) fails error.Error { status: 500, .. }
-    }
-  })
 }
 
 // Returns the path of a store whose one shelf, A1, has been counted as 100.
