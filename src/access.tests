@@ -4,8 +4,8 @@ import server/scenarios
 import server/test_db
 import ./acceptance
 import ./scene {
-  add_store, admin, amend, count, count_all, department, hire, layout, open_account, rows_read,
-  server_keys, signed_in, with_server,
+  add_store, admin, amend_count, count, count_all, department, hire, layout, open_account,
+  rows_read, server_keys, signed_in, with_server,
 }
 
 with scenarios
@@ -29,7 +29,7 @@ fn set_up_client(name: Str) -> Customer {
   crew.audit(path, 20)
   _ = scene.amend_recount(crew.al, path, "{name}A1", 21)
   _ = count(crew.ann, path, "{name}B1", 10)
-  _ = amend(crew.ann, path, "{name}B1", 11)
+  _ = amend_count(crew.ann, path, "{name}B1", 11)
   _ = scene.give(crew.sue, path, client_id)
   _ = crew.sue.post("/stocktakes", layout(client_id, departments, name))
   _ = crew.client.get("/stocktakes?after={crew.client.get("/stocktakes?limit=1").text_at("next")}")

@@ -12,8 +12,8 @@ import ./stocktakes { Label }
 import ./tally { Units }
 
 pub fn add_routes(edit router: http.Router<Text>) {
-  router.change("POST /stocktakes/:id/amendments", amend_count)
-  router.change("POST /stocktakes/:id/recount-amendments", amend_recount)
+  router.change("POST /stocktakes/:id/amendments", submit_count_amendment)
+  router.change("POST /stocktakes/:id/recount-amendments", submit_recount_amendment)
 }
 
 data Amendment is Json { shelf: Label, units: Units }
@@ -25,7 +25,7 @@ fn replace_figure<T: sql.Named>(edit tx: Tx, row: sql.Writable<T, sql.Everyone>,
 
 // ## A count
 
-fn amend_count(counter: Caller<Counters>, edit tx: Tx, id: Int, new: Amendment) {
+fn submit_count_amendment(counter: Caller<Counters>, edit tx: Tx, id: Int, new: Amendment) {
   // It's all under the store's lock, so no draw or recount comes between the checks and the write.
   claim before counting.find_shelf(_, seen, _) {
     any access.lock(_, _, _) returned locked { locked.seen == seen }
@@ -85,7 +85,7 @@ fn replace_count_figure(edit tx: Tx, locked: Locked, count: StoredCount, units: 
 
 // ## A random recount
 
-fn amend_recount(auditor: Caller<Auditors>, edit tx: Tx, id: Int, new: Amendment) {
+fn submit_recount_amendment(auditor: Caller<Auditors>, edit tx: Tx, id: Int, new: Amendment) {
   // It's all under the store's lock, so no recount comes between the checks and the write.
   claim before counting.find_shelf(_, seen, _) {
     any access.lock(_, _, _) returned locked { locked.seen == seen }

@@ -6,8 +6,8 @@ import server/test_db
 import ./database
 import ./main
 import ./scene {
-  Crew, added_id, admin, amend, count, count_all, department, hire, hire_crew, is_refused,
-  server_keys, with_server,
+  Crew, added_id, admin, amend_count, amend_recount, count, count_all, department, hire, hire_crew,
+  is_refused, server_keys, with_server,
 }
 
 with scenarios
@@ -43,7 +43,7 @@ test "an amended figure is the counter's own, and the slip is no error" {
   with_server(() => {
     crew = hire_crew()
     path = count_slip(crew)
-    expect amend(crew.ann, path, "A1", 100).status() == 204
+    expect amend_count(crew.ann, path, "A1", 100).status() == 204
     summary = crew.client.get("{path}/summary")
     expect summary.int_at("counted_units") == 100 and summary.int_at("corrected_units") == 100
     expect summary.int_at("found_error_units") == 0
@@ -60,7 +60,7 @@ test "an amended figure is the counter's own, and the slip is no error" {
     expect anns_error(crew) == "0.00"
     expect listed(crew, path) == [("A1", 100, 1000), ("A2", 100, 100), ("A3", 100, 100)]
     expect crew.accept(path).status() == 204
-    expect is_refused(amend(crew.ann, path, "A1", 100), "already_accepted")
+    expect is_refused(amend_count(crew.ann, path, "A1", 100), "already_accepted")
   })
 }
 
@@ -69,23 +69,26 @@ test "a count can be amended again until the draw, and a restart begins it afres
     (crew, bob) = (hire_crew(), hire("bob", "counter"))
     path = count_slip(crew)
     _ = count(crew.ann, path, "A2", 100)
-    for units in [10, 110, 110] { expect amend(crew.ann, path, "A1", units).status() == 204 }
+    for units in [10, 110, 110] {
+      expect amend_count(crew.ann, path, "A1", units).status() == 204
+    }
+
     expect listed(crew, path) == [("A1", 110, 1000), ("A2", 100, 100)]
 
     _ = count(crew.ann, path, "A3", 100)
-    expect is_refused(amend(crew.ann, path, "A1", 100), "too_late")
+    expect is_refused(amend_count(crew.ann, path, "A1", 100), "too_late")
     crew.audit(path, 100)
-    expect is_refused(amend(crew.ann, path, "A1", 100), "too_late")
+    expect is_refused(amend_count(crew.ann, path, "A1", 100), "too_late")
     summary = crew.client.get("{path}/summary")
     expect summary.json_at("estimate") == `{"error_units":10,"error_percent":3.34}`
     expect summary.int_at("found_error_units") == 10
     expect summary.json_at("obstacles") == `["over_tolerance"]` and anns_error(crew) == "3.34"
 
     expect crew.sue.post("{path}/departments/1/restart", "").status() == 204
-    expect is_refused(amend(crew.ann, path, "A1", 100), "not_counted")
+    expect is_refused(amend_count(crew.ann, path, "A1", 100), "not_counted")
     _ = count(bob, path, "A1", 90)
-    expect is_refused(amend(crew.ann, path, "A1", 100), "not_your_count")
-    expect amend(bob, path, "A1", 100).status() == 204
+    expect is_refused(amend_count(crew.ann, path, "A1", 100), "not_your_count")
+    expect amend_count(bob, path, "A1", 100).status() == 204
     expect listed(crew, path) == [("A1", 100, 90)] and anns_error(crew) == "3.34"
   })
 }
@@ -96,14 +99,14 @@ test "a recount on suspicion ends amendments, for that shelf alone" {
     path = count_slip(crew)
     expect crew.recount(path, "A1", "suspicion", 100).status() == 201
     for units in [100, 1000] {
-      expect is_refused(amend(crew.ann, path, "A1", units), "too_late")
-      expect is_refused(amend(bob, path, "A1", units), "not_your_count")
+      expect is_refused(amend_count(crew.ann, path, "A1", units), "too_late")
+      expect is_refused(amend_count(bob, path, "A1", units), "not_your_count")
     }
 
     expect crew.client.get("{path}/summary").int_at("found_error_units") == 900
 
     _ = count(crew.ann, path, "A2", 1000)
-    expect amend(crew.ann, path, "A2", 100).status() == 204
+    expect amend_count(crew.ann, path, "A2", 100).status() == 204
     expect listed(crew, path) == [("A1", 1000, 1000), ("A2", 100, 1000)]
   })
 }
@@ -112,18 +115,21 @@ test "an amendment needs a counter, a counted shelf and a count's limits" {
   with_server(() => {
     crew = hire_crew()
     path = count_slip(crew)
-    unknown = amend(crew.ann, path, "Z9", 100)
+    unknown = amend_count(crew.ann, path, "Z9", 100)
     expect unknown.status() == 404 and unknown.text_at("code") == "unknown_shelf"
-    expect amend(crew.ann, "/stocktakes/9", "A1", 100).status() == 404
-    expect is_refused(amend(crew.ann, path, "A2", 100), "not_counted")
-    for units in [-1, 1_000_001] { expect amend(crew.ann, path, "A1", units).status() == 400 }
+    expect amend_count(crew.ann, "/stocktakes/9", "A1", 100).status() == 404
+    expect is_refused(amend_count(crew.ann, path, "A2", 100), "not_counted")
+    for units in [-1, 1_000_001] {
+      expect amend_count(crew.ann, path, "A1", units).status() == 400
+    }
+
     for other in [crew.al, crew.sue, crew.client, admin()] {
-      expect amend(other, path, "A1", 100).status() == 403
+      expect amend_count(other, path, "A1", 100).status() == 403
     }
 
     expect listed(crew, path) == [("A1", 1000, 1000)]
     for units in [0, 1_000_000] {
-      expect amend(crew.ann, path, "A1", units).status() == 204
+      expect amend_count(crew.ann, path, "A1", units).status() == 204
       expect listed(crew, path) == [("A1", units, 1000)]
     }
   })
@@ -140,13 +146,13 @@ test "a draw ends amendments with the same reply for all of its department, and 
     count_all(crew.ann, next_door, "B", 1, 100)
 
     for _ in ["before the random recounts", "and after"] {
-      replies = List.filled_by(5, i => amend(crew.ann, path, "A{i + 1}", 100))
+      replies = List.filled_by(5, i => amend_count(crew.ann, path, "A{i + 1}", 100))
       expect replies.all(reply => is_refused(reply, "too_late") and reply.body == replies[0].body)
       crew.audit(path, 100)
     }
 
-    expect amend(crew.ann, path, "B1", 7).status() == 204
-    expect amend(crew.ann, next_door, "A1", 8).status() == 204
+    expect amend_count(crew.ann, path, "B1", 7).status() == 204
+    expect amend_count(crew.ann, next_door, "A1", 8).status() == 204
     expect listed(crew, path) == List.filled_by(5, i => ("A{i + 1}", 100, 100)) + [("B1", 7, 100)]
     expect listed(crew, next_door) == [("A1", 8, 100), ("B1", 100, 100)]
   })
@@ -157,7 +163,7 @@ test "an amended count keeps its time, and so its place in the standings' period
     crew = hire_crew()
     path = count_slip(crew)
     _ = db.execute("update shelf_count set counted_at = counted_at - interval '40 days'")
-    expect amend(crew.ann, path, "A1", 100).status() == 204
+    expect amend_count(crew.ann, path, "A1", 100).status() == 204
     expect crew.sue.get("/standings/grocery?days=39").int_at("items.size") == 0
     expect crew.sue.get("/standings/grocery?days=41").int_at("items.0.units_per_hour") == 6000
   })
@@ -176,7 +182,7 @@ test "a count from before there were amendments can be amended" {
       values (1, 1, 1, 2, 1000, 60)
     """
   test_db.run(main.main, before_amendments, inserts: [old_count], () => {
-    expect amend(scene.signed_in("ann", 2), "/stocktakes/1", "A1", 100).status() == 204
+    expect amend_count(scene.signed_in("ann", 2), "/stocktakes/1", "A1", 100).status() == 204
     expect listed(hire_crew(), "/stocktakes/1") == [("A1", 100, 1000)]
   })
 }
@@ -190,7 +196,7 @@ test "an amendment that races a draw or a recount is either before it, or refuse
     _ = count(bob, path, "A2", 100)
     figures = tasks.map_index(4, i => {
       if i != 1 {
-        reply = amend(crew.ann, path, "A1", 100 + i)
+        reply = amend_count(crew.ann, path, "A1", 100 + i)
         expect reply.status() == 204 or is_refused(reply, "too_late")
         return if reply.status() == 204 { 100 + i } else { 1000 }
       }
@@ -215,9 +221,9 @@ test "an amendment that's sent again under its key doesn't undo a later one" {
   with_server(() => {
     crew = hire_crew()
     (path, keyed) = (count_slip(crew), crew.ann.with_header("idempotency-key", "k"))
-    expect amend(keyed, path, "A1", 10).status() == 204
-    expect amend(crew.ann, path, "A1", 100).status() == 204
-    expect amend(keyed, path, "A1", 10).status() == 204
+    expect amend_count(keyed, path, "A1", 10).status() == 204
+    expect amend_count(crew.ann, path, "A1", 100).status() == 204
+    expect amend_count(keyed, path, "A1", 10).status() == 204
     expect listed(crew, path) == [("A1", 100, 1000)]
   })
 }
@@ -237,7 +243,7 @@ test "an auditor amends a slip in a random recount, and the counter isn't charge
     crew = hire_crew()
     path = recount_slip(crew)
     for units in [10, 100] {
-      expect scene.amend_recount(crew.al, path, "A1", units).status() == 204
+      expect amend_recount(crew.al, path, "A1", units).status() == 204
     }
 
     crew.audit(path, 100)
@@ -251,7 +257,7 @@ test "an auditor amends a slip in a random recount, and the counter isn't charge
     expect listed.json_at("items.1.recounts") == `[{"kind":"random","units":100,"first_units":100}]`
 
     expect crew.accept(path).status() == 204
-    expect is_refused(scene.amend_recount(crew.al, path, "A3", 100), "already_accepted")
+    expect is_refused(amend_recount(crew.al, path, "A3", 100), "already_accepted")
   })
 }
 
@@ -259,24 +265,24 @@ test "only its own auditor amends a recount, until they or its shelf have a late
   with_server(() => {
     (crew, bo) = (hire_crew(), hire("bo", "auditor"))
     path = recount_slip(crew)
-    expect is_refused(scene.amend_recount(bo, path, "A1", 100), "not_your_recount")
-    expect is_refused(scene.amend_recount(crew.al, path, "A2", 100), "not_your_recount")
-    unknown = scene.amend_recount(crew.al, path, "Z9", 100)
+    expect is_refused(amend_recount(bo, path, "A1", 100), "not_your_recount")
+    expect is_refused(amend_recount(crew.al, path, "A2", 100), "not_your_recount")
+    unknown = amend_recount(crew.al, path, "Z9", 100)
     expect unknown.status() == 404 and unknown.text_at("code") == "unknown_shelf"
     for units in [-1, 1_000_001] {
-      expect scene.amend_recount(crew.al, path, "A1", units).status() == 400
+      expect amend_recount(crew.al, path, "A1", units).status() == 400
     }
 
     for other in [crew.ann, crew.sue, crew.client, admin()] {
-      expect scene.amend_recount(other, path, "A1", 100).status() == 403
+      expect amend_recount(other, path, "A1", 100).status() == 403
     }
 
     _ = scene.recount(bo, path, "A2", "random", 100)
-    expect scene.amend_recount(crew.al, path, "A1", 110).status() == 204
+    expect amend_recount(crew.al, path, "A1", 110).status() == 204
     _ = crew.recount(path, "A3", "random", 100)
-    expect is_refused(scene.amend_recount(crew.al, path, "A1", 100), "too_late")
+    expect is_refused(amend_recount(crew.al, path, "A1", 100), "too_late")
     _ = scene.recount(bo, path, "A3", "suspicion", 100)
-    expect is_refused(scene.amend_recount(crew.al, path, "A3", 100), "too_late")
+    expect is_refused(amend_recount(crew.al, path, "A3", 100), "too_late")
     expect crew.client.get("{path}/summary").json_at("estimate")
       == `{"error_units":10,"error_percent":3.23}`
   })
@@ -289,16 +295,16 @@ test "a repeat or another store's recount leaves time to amend, and a restarted 
     count_all(crew.ann, path, "A", 2, 100)
     count_all(crew.ann, path, "B", 1, 100)
     suspected = added_id(crew.recount(path, "A2", "suspicion", 100))
-    expect is_refused(scene.amend_recount(crew.al, path, "A2", 100), "not_your_recount")
+    expect is_refused(amend_recount(crew.al, path, "A2", 100), "not_your_recount")
     _ = crew.recount(path, "A1", "random", 1000)
     expect added_id(crew.recount(path, "A2", "suspicion", 100)) == suspected
     _ = recount_slip(crew)
-    expect scene.amend_recount(crew.al, path, "A1", 100).status() == 204
+    expect amend_recount(crew.al, path, "A1", 100).status() == 204
 
     _ = crew.recount(path, "B1", "random", 50)
     expect crew.sue.post("{path}/departments/2/restart", "").status() == 204
-    expect is_refused(scene.amend_recount(crew.al, path, "A1", 101), "too_late")
-    expect is_refused(scene.amend_recount(crew.al, path, "B1", 100), "not_your_recount")
+    expect is_refused(amend_recount(crew.al, path, "A1", 101), "too_late")
+    expect is_refused(amend_recount(crew.al, path, "B1", 100), "not_your_recount")
   })
 }
 
@@ -309,7 +315,7 @@ test "a store's margin goes by an amended recount" {
     count_all(crew.ann, path, "A", 8, 100)
     drawn = crew.labels(path, "to_recount")
     for i, units in [100, 1000] { _ = crew.recount(path, drawn[i], "random", units) }
-    expect scene.amend_recount(crew.al, path, drawn[1], 100).status() == 204
+    expect amend_recount(crew.al, path, drawn[1], 100).status() == 204
     expect crew.client.get("{path}/summary").json_at("margin")
       == `{"units":300,"upper_percent":37.50}`
     expect crew.accept(path).status() == 204
@@ -326,8 +332,8 @@ test "a widening leaves time to amend a recount, and the amendment leaves its dr
     expect crew.widen(path).status() == 204
     extra = crew.labels(path, "to_recount")
 
-    expect is_refused(scene.amend_recount(crew.al, path, drawn[0], 60), "too_late")
-    expect scene.amend_recount(crew.al, path, drawn[1], 60).status() == 204
+    expect is_refused(amend_recount(crew.al, path, drawn[0], 60), "too_late")
+    expect amend_recount(crew.al, path, drawn[1], 60).status() == 204
     expect extra.size == 2 and crew.labels(path, "to_recount") == extra
     summary = crew.client.get("{path}/summary")
     expect summary.json_at("estimate") == `{"error_units":160,"error_percent":25.00}`
@@ -347,7 +353,7 @@ test "an amendment that races a later recount is either before it, or refused" {
         return crew.sue.get("{path}/counts").int_at("items.0.recounts.0.units")
       }
 
-      reply = scene.amend_recount(crew.al, path, "A1", 100 + i)
+      reply = amend_recount(crew.al, path, "A1", 100 + i)
       expect reply.status() == 204 or is_refused(reply, "too_late")
       if reply.status() == 204 { 100 + i } else { 1000 }
     })
@@ -368,12 +374,12 @@ test "a recount's amendment that's sent again undoes a later one, unless it's un
     crew.audit(path, 1000)
 
     keyed = crew.al.with_header("idempotency-key", "k")
-    expect scene.amend_recount(keyed, path, "A1", 10).status() == 204
-    expect scene.amend_recount(crew.al, path, "A1", 100).status() == 204
-    expect scene.amend_recount(keyed, path, "A1", 10).status() == 204
+    expect amend_recount(keyed, path, "A1", 10).status() == 204
+    expect amend_recount(crew.al, path, "A1", 100).status() == 204
+    expect amend_recount(keyed, path, "A1", 10).status() == 204
     expect crew.client.get("{path}/summary").int_at("corrected_units") == 100
 
-    expect scene.amend_recount(crew.al, path, "A1", 10).status() == 204
+    expect amend_recount(crew.al, path, "A1", 10).status() == 204
     expect crew.sue.get("{path}/counts").json_at("items.0.recounts")
       == `[{"kind":"random","units":10,"first_units":1000}]`
   })

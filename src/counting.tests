@@ -5,7 +5,8 @@ import server/scenarios { Reply, TestClient }
 import server/test_db
 import server/two_worlds
 import ./scene {
-  admin, amend, count, count_all, department, hire, hire_crew, is_refused, server_keys, with_server,
+  admin, amend_count, count, count_all, department, hire, hire_crew, is_refused, server_keys,
+  with_server,
 }
 
 with scenarios
@@ -97,7 +98,7 @@ test "no reply to a counter depends on which shelves are still to be recounted" 
     expect crew.recount(path, "A3", "random", 101).status() == 201
     expect crew.recount(path, "A2", "suspicion", 102).status() == 201
     expect is_refused(count(crew.ann, path, "A1", 100), "already_counted")
-    for shelf in ["A1", "A2", "A3", "A4", "B2"] { _ = amend(crew.ann, path, shelf, 100) }
+    for shelf in ["A1", "A2", "A3", "A4", "B2"] { _ = amend_count(crew.ann, path, shelf, 100) }
     expect scene.recount(crew.ann, path, "A1", "random", 100).status() == 403
     for action in ["acceptance", "widening", "departments/1/restart"] {
       expect crew.ann.post("{path}/{action}", "").status() == 403

@@ -243,7 +243,7 @@ test "a count's first figure isn't lost or changed, whether it has been amended 
     path = crew.begin([department("A", 2, 1)])
     count_all(crew.ann, path, "A", 1, 1000)
     if is_amended {
-      expect scene.amend(crew.ann, path, "A1", 100).status() == 204
+      expect scene.amend_count(crew.ann, path, "A1", 100).status() == 204
     }
 
     rule = "count_keeps_its_first_figure"

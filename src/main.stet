@@ -72,7 +72,7 @@ claim never uses access.Locked.recounts except [recounts.submit_recount]
 
 // Nor can any other route change one, and so get around the rules for amending it.
 claim never uses access.Locked.recount except [amendments.replace_recount_figure]
-claim never uses amendments.replace_recount_figure except [amendments.amend_recount]
+claim never uses amendments.replace_recount_figure except [amendments.submit_recount_amendment]
 
 // A read that grows with the crew's history waits for a slot, which leaves connections for the
 // rest.

@@ -7,7 +7,7 @@ import random { Rng }
 import server/scenarios { TestClient }
 import ./estimate { Percent }
 import ./scene {
-  Crew, amend, amend_recount, breaks_rule, count, department, hire, hire_crew, is_refused,
+  Crew, amend_count, amend_recount, breaks_rule, count, department, hire, hire_crew, is_refused,
   server_keys, with_server,
 }
 import ./tally { Count, Kind, Recount, Shelves, Units }
@@ -93,7 +93,7 @@ fn Tour.amend_a_count(edit self) {
   earlier = @work[@work.size - 1 - @rng.below(min(@work.size, 3))]
   (shelf, aisle, units) = (copy earlier.shelf, earlier.aisle, @some_units())
   counter = if @rng.chance(0.8) { earlier.counter } else { @rng.below(counters.size) }
-  reply = amend(@clients[counter], @path, shelf, units)
+  reply = amend_count(@clients[counter], @path, shelf, units)
 
   is_drawn = @work.count(work => work.stands and work.aisle == aisle) == aisle.shelves
   edit current = @work.first_where(work => work.stands and work.shelf == shelf) else {

@@ -92,7 +92,7 @@ test "no reply to an auditor depends on a counter's figures" {
     )
     expect amended.count(status => status == 204) == 1
     expect is_refused(crew.recount(path, "C1", "random", 100), "not_drawn")
-    expect scene.amend(crew.al, path, "C1", 100).status() == 403
+    expect scene.amend_count(crew.al, path, "C1", 100).status() == 403
     for action in ["acceptance", "widening", "departments/1/restart"] {
       expect crew.al.post("{path}/{action}", "").status() == 403
     }
@@ -107,7 +107,7 @@ test "no reply to an auditor depends on a counter's figures" {
 fn count_odd_shelves(counter: TestClient, path: Str, units: [Int; 5], seconds: Int) -> Reply {
   for i, shelf in ["A1", "B1", "B3", "B5"] { _ = count(counter, path, shelf, units[i], seconds) }
   _ = count(counter, path, "C1", units[0], seconds)
-  scene.amend(counter, path, "C1", units[4])
+  scene.amend_count(counter, path, "C1", units[4])
 }
 
 // Returns the path of a store whose one shelf, A1, has been counted as 100.

@@ -119,7 +119,7 @@ pub fn count_all(counter: TestClient, path: Str, name: Str, shelves: Int, units:
   }
 }
 
-pub fn amend(counter: TestClient, path: Str, shelf: Str, units: Int) -> Reply {
+pub fn amend_count(counter: TestClient, path: Str, shelf: Str, units: Int) -> Reply {
   counter.post("{path}/amendments", json.object().put("shelf", shelf).put("units", units).finish())
 }
 

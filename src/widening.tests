@@ -238,7 +238,7 @@ test "no reply to a counter depends on which shelves a widening drew" {
       () => redraw_extra(crew, path, skipped: 2),
     )
     expect is_refused(scene.count(crew.ann, path, "A1", 100), "already_counted")
-    for number in 1..=8 { _ = scene.amend(crew.ann, path, "A{number}", 100) }
+    for number in 1..=8 { _ = scene.amend_count(crew.ann, path, "A{number}", 100) }
     expect scene.recount(crew.ann, path, "A1", "random", 100).status() == 403
     for action in ["acceptance", "widening", "departments/1/restart"] {
       expect crew.ann.post("{path}/{action}", "").status() == 403
