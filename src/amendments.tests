@@ -84,7 +84,7 @@ test "a count can be amended again until the draw, and a restart begins it afres
     expect summary.int_at("found_error_units") == 10
     expect summary.json_at("obstacles") == `["over_tolerance"]` and anns_error(crew) == "3.34"
 
-    expect crew.sue.post("{path}/departments/1/restart", "").status() == 204
+    expect crew.restart(path, department_id: 1).status() == 204
     expect is_refused(amend_count(crew.ann, path, "A1", 100), "not_counted")
     _ = count(bob, path, "A1", 90)
     expect is_refused(amend_count(crew.ann, path, "A1", 100), "not_your_count")
@@ -302,7 +302,7 @@ test "a repeat or another store's recount leaves time to amend, and a restarted 
     expect amend_recount(crew.al, path, "A1", 100).status() == 204
 
     _ = crew.recount(path, "B1", "random", 50)
-    expect crew.sue.post("{path}/departments/2/restart", "").status() == 204
+    expect crew.restart(path, department_id: 2).status() == 204
     expect is_refused(amend_recount(crew.al, path, "A1", 101), "too_late")
     expect is_refused(amend_recount(crew.al, path, "B1", 100), "not_your_recount")
   })

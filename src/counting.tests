@@ -5,8 +5,8 @@ import server/scenarios { Reply, TestClient }
 import server/test_db
 import server/two_worlds
 import ./scene {
-  admin, amend_count, count, count_all, department, hire, hire_crew, is_refused, server_keys,
-  with_server,
+  admin, amend_count, count, count_all, department, hire, hire_crew, is_even, is_refused,
+  server_keys, with_server,
 }
 
 with scenarios
@@ -100,9 +100,7 @@ test "no reply to a counter depends on which shelves are still to be recounted" 
     expect is_refused(count(crew.ann, path, "A1", 100), "already_counted")
     for shelf in ["A1", "A2", "A3", "A4", "B2"] { _ = amend_count(crew.ann, path, shelf, 100) }
     expect scene.recount(crew.ann, path, "A1", "random", 100).status() == 403
-    for action in ["acceptance", "widening", "departments/1/restart"] {
-      expect crew.ann.post("{path}/{action}", "").status() == 403
-    }
+    scene.expect_decisions_forbidden(crew.ann, path)
 
     for status in ["to_count", "to_recount", "done"] {
       worlds.also_get(
@@ -123,17 +121,6 @@ test "any shelf can be drawn" {
     expect drawn.any(label => label.ends_with("-1")) and drawn.any(label => label.ends_with("-2"))
   })
 }
-
-// Pearson's chi-squared test of ten outcomes that should be equally likely. A fair draw fails it
-// about once in a million tries.
-fn is_even(tallies: [Int]) -> Bool {
-  require tallies.size == 10
-
-  expected = tallies.sum() / 10
-  tallies.sum(seen => (seen - expected).pow(2)) < 45 * expected
-}
-
-expect is_even([100; 10]) and not is_even([170, 30, 100, 100, 100, 100, 100, 100, 100, 100])
 
 // The scenes below can only afford enough draws to show a large bias. This shows a slight one.
 test "every two of five counts are as likely a draw, over 100,000 seeds" {

@@ -11,7 +11,7 @@ import server/test_db
 import ./estimate { Percent }
 import ./scene {
   Crew, add_store, breaks_rule, count, count_all, department, hire_crew, rows_read, server_keys,
-  with_server,
+  with_server, write_directly,
 }
 
 with scenarios
@@ -39,12 +39,10 @@ test "the database refuses a random recount of a shelf that wasn't drawn" {
     path = crew.begin([department("A", 2, 1)])
     _ = count(crew.ann, path, "A1", 10)
     _ = crew.recount(path, "A1", "suspicion", 10)
-    with db.Pool = db.new_pool(), db.Db = test_db.of_scene() {
-      expect db.execute("""
-        insert into recount (stocktake_id, count_id, auditor_id, kind, units)
-        values (1, 1, 5, 'random', 10)
-        """) fails error.Error { status: 500, .. }
-    }
+    expect write_directly("""
+      insert into recount (stocktake_id, count_id, auditor_id, kind, units)
+      values (1, 1, 5, 'random', 10)
+      """) fails error.Error { status: 500, .. }
   })
 }
 
@@ -73,9 +71,7 @@ test "the database refuses an acceptance that's short of a sample, or is taken b
     expect breaks_rule("accepted_with_whole_samples", "update stocktake set accepted_at = now()")
 
     crew.audit(path, 100)
-    with db.Pool = db.new_pool(), db.Db = test_db.of_scene() {
-      expect db.execute("update stocktake set accepted_at = now()") == 1
-    }
+    expect write_directly("update stocktake set accepted_at = now()") == 1
 
     expect breaks_rule("acceptance_is_final", "update stocktake set accepted_at = null")
   })
@@ -87,9 +83,7 @@ test "the database refuses an acceptance while a shelf is uncounted" {
     path = crew.begin([department("A", 2, 1)])
     count_all(crew.ann, path, "A", 2, 100)
     crew.audit(path, 100)
-    with db.Pool = db.new_pool(), db.Db = test_db.of_scene() {
-      expect db.execute("update shelf_count set is_superseded = true where not is_drawn") == 1
-    }
+    expect write_directly("update shelf_count set is_superseded = true where not is_drawn") == 1
 
     expect breaks_rule("accepted_with_every_count", "update stocktake set accepted_at = now()")
   })
@@ -98,10 +92,9 @@ test "the database refuses an acceptance while a shelf is uncounted" {
 test "a store isn't accepted with an uncounted shelf that its layout didn't have" {
   with_server(() => {
     count_three_stores()
-    expect not breaks_rule(
-      "",
-      "insert into shelf (stocktake_id, department_id, label) values (2, 2, 'B3')",
-    )
+    expect write_directly(
+      "insert into shelf (stocktake_id, department_id, label) values (2, 2, 'B3')"
+    ) == 1
     expect breaks_rule(
       "accepted_with_every_shelf",
       "update stocktake set accepted_at = now() where id = 2",
@@ -121,13 +114,11 @@ test "the database refuses every change to an accepted store's rows" {
     accepted = crew.client.get("{path}/summary").body
 
     // A foreign key holds a department that has shelves in its store, so department 3 has none.
-    expect not breaks_rule(
-      "",
-      """
-        insert into department (stocktake_id, name, goods, shelves, required_sample)
-        values (2, 'C', 'toys', 1, 1)
-        """,
-    )
+    expect write_directly("""
+      insert into department (stocktake_id, name, goods, shelves, required_sample)
+      values (2, 'C', 'toys', 1, 1)
+      """)
+      == 1
 
     writes: List<(Str, sql.Statement)> = [
       (
@@ -232,7 +223,7 @@ test "a figure isn't changed once it's drawn or recounted" {
       )
     }
 
-    expect not breaks_rule("", "update shelf_count set first_units = units, units = 7 where id = 3")
+    expect write_directly("update shelf_count set first_units = units, units = 7 where id = 3") == 1
   })
 }
 
@@ -542,12 +533,16 @@ fn cost_of_acceptance(
   }
 }
 
+// Each stored shelf has a count and a recount. Together, the rules read about six rows a shelf, or
+// just under eight with a margin, so a new rule has to be allowed its own few. One that scanned the
+// recounts for each department would add 200.
 test "accepting a store of 200 departments doesn't read every recount for each of them" {
   set_time_limit(2m)
   with_margin = each(false, true)
+  (stored_shelves, most_rows_per_shelf) = (2000 + 200 * 5, 8)
   with_server(() => {
     expect cost_of_acceptance(earlier_shelves: 2000, departments: 200, shelves: 5, with_margin)
-      < 24_000
+      < most_rows_per_shelf * stored_shelves
   })
 }
 

@@ -300,7 +300,7 @@ fn Tour.accept_or_restart(edit self) {
     "update stocktake set accepted_at = now() where id = {layout.int_at("id")}",
   )
   for i, each in @departments() {
-    reply = @crew.sue.post("{@path}/departments/{layout.int_at("departments.{i}.id")}/restart", "")
+    reply = @crew.restart(@path, layout.int_at("departments.{i}.id"))
     expect reply.status() == if each.needs_recount(2) { 204 } else { 409 }
     if not each.needs_recount(2) { continue }
     @restarted.push(Aisle.all[i])

@@ -93,9 +93,7 @@ test "no reply to an auditor depends on a counter's figures" {
     expect amended.count(status => status == 204) == 1
     expect is_refused(crew.recount(path, "C1", "random", 100), "not_drawn")
     expect scene.amend_count(crew.al, path, "C1", 100).status() == 403
-    for action in ["acceptance", "widening", "departments/1/restart"] {
-      expect crew.al.post("{path}/{action}", "").status() == 403
-    }
+    scene.expect_decisions_forbidden(crew.al, path)
 
     worlds.also_get(
       ["to_count", "to_recount", "done"].map(status => "{path}/shelves?status={status}")
@@ -165,7 +163,7 @@ test "a restart gives a shelf 20 more, and what's refused anyway is no repeat" {
     path = one_shelf(crew)
     crew.audit(path, 50)
     for units in 1..=20 { expect suspect(crew.al, path, units).status() == 201 }
-    expect crew.sue.post("{path}/departments/1/restart", "").status() == 204
+    expect crew.restart(path, department_id: 1).status() == 204
     expect is_refused(suspect(crew.al, path, 20), "not_counted")
 
     count_all(crew.ann, path, "A", 1, 100)

@@ -26,7 +26,7 @@ test "the departments to recount are those over the tolerance, by how many units
     listed = crew.sue.get("{path}/departments-to-recount")
     expect listed.int_at("items.size") == 2
     expect listed.text_at("items.0.name") == "C" and listed.text_at("items.1.name") == "A"
-    expect is_refused(crew.sue.post("{path}/departments/2/restart", ""), "no_recount_needed")
+    expect is_refused(crew.restart(path, department_id: 2), "no_recount_needed")
   })
 }
 
@@ -36,14 +36,14 @@ test "a restarted department needs every shelf counted again, and a new sample" 
     path = crew.begin([department("A", 3, 2), department("B", 1, 1)])
     count_all(crew.ann, path, "A", 3, 150)
     count_all(crew.ann, path, "B", 1, 100)
-    expect is_refused(crew.sue.post("{path}/departments/1/restart", ""), "no_recount_needed")
+    expect is_refused(crew.restart(path, department_id: 1), "no_recount_needed")
     crew.audit(path, 100)
     expect is_refused(crew.accept(path), "over_tolerance")
 
     other = crew.begin([department("A", 1, 1)])
-    expect crew.sue.post("{other}/departments/1/restart", "").status() == 404
-    expect crew.ann.post("{path}/departments/1/restart", "").status() == 403
-    statuses = tasks.map_index(2, _ => crew.sue.post("{path}/departments/1/restart", "").status())
+    expect crew.restart(other, department_id: 1).status() == 404
+    expect scene.restart(crew.ann, path, department_id: 1).status() == 403
+    statuses = tasks.map_index(2, _ => crew.restart(path, department_id: 1).status())
     expect statuses.sorted() == [204, 409]
     expect crew.client.get("{path}/summary").int_at("restarts") == 1
     expect crew.client.get("{other}/summary").int_at("restarts") == 0
@@ -92,11 +92,11 @@ test "errors that are found on suspicion list a department, once its sample is i
     path = counted_store(crew, ["A"], 5)
     crew.suspect_others(path, [160, 40, 150, 50])
     expect found_in_store(crew, path) == 220 and listed(crew, path).is_empty()
-    expect is_refused(crew.sue.post("{path}/departments/1/restart", ""), "no_recount_needed")
+    expect is_refused(crew.restart(path, department_id: 1), "no_recount_needed")
 
     crew.audit(path, 100)
     expect listed(crew, path) == [("A", 0, 220)]
-    expect crew.sue.post("{path}/departments/1/restart", "").status() == 204
+    expect crew.restart(path, department_id: 1).status() == 204
     expect found_in_store(crew, path) == 0 and listed(crew, path).is_empty()
   })
 }
@@ -151,7 +151,7 @@ test "each restart doubles its department's sample, and the client sees how many
       expect crew.client.get("{path}/summary").json_at("obstacles") == `["over_tolerance"]`
       expect effort(crew.sue.get("{path}/departments-to-recount"), "items.0") == (drawn, restarts)
 
-      expect crew.sue.post("{path}/departments/1/restart", "").status() == 204
+      expect crew.restart(path, department_id: 1).status() == 204
       expect effort(crew.client.get("{path}/summary"), "departments.0") == (required, restarts + 1)
     }
 
@@ -170,7 +170,7 @@ test "a restart clears found errors, so the same figures can then pass" {
     crew.audit(path, 100)
     expect is_refused(crew.accept(path), "found_too_much")
 
-    expect crew.sue.post("{path}/departments/1/restart", "").status() == 204
+    expect crew.restart(path, department_id: 1).status() == 204
     count_all(crew.ann, path, "A", 10, 100)
     crew.audit(path, 100)
     expect crew.accept(path).status() == 204
@@ -211,7 +211,7 @@ test "restarts from before they were shown are counted, and double nothing" {
       expect effort(summary, "departments.0") == (2, 2) and summary.int_at("restarts") == 2
     }
 
-    expect admin().post("/stocktakes/2/departments/2/restart", "").status() == 204
+    expect scene.restart(admin(), "/stocktakes/2", department_id: 2).status() == 204
     expect effort(admin().get("/stocktakes/2/summary"), "departments.0") == (4, 3)
   })
 }

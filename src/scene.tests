@@ -98,12 +98,15 @@ pub fn added_id(reply: Reply) -> Int {
   reply.int_at("id")
 }
 
-// Sends a statement straight to the database, as a faulty route or another program might.
-pub fn breaks_rule(rule: Str, statement: sql.Statement) -> Bool {
-  with db.Pool = db.new_pool(), db.Db = test_db.of_scene() {
-    _ = db.execute(statement) catch e { return "{e.detail()}".contains(rule) }
-  }
+// Sends a statement straight to the database, as a faulty route or another program might. Returns
+// how many rows it wrote.
+pub fn write_directly(statement: sql.Statement) -> Int {
+  with db.Pool = db.new_pool(), db.Db = test_db.of_scene() { db.execute(statement) }
+}
 
+// Whether Postgres refuses such a write, and names this rule as the reason.
+pub fn breaks_rule(rule: Str, statement: sql.Statement) -> Bool {
+  _ = write_directly(statement) catch e { return "{e.detail()}".contains(rule) }
   false
 }
 
@@ -163,6 +166,23 @@ pub fn Crew.accept(self, path: Str) -> Reply { @sue.post("{path}/acceptance", ""
 
 pub fn Crew.widen(self, path: Str) -> Reply { @sue.post("{path}/widening", "") }
 
+pub fn restart(supervisor: TestClient, path: Str, department_id: Int) -> Reply {
+  supervisor.post("{path}/departments/{department_id}/restart", "")
+}
+
+pub fn Crew.restart(self, path: Str, department_id: Int) -> Reply {
+  restart(@sue, path, department_id)
+}
+
+// The caller tries each of a supervisor's decisions, and is forbidden.
+pub fn expect_decisions_forbidden(caller: TestClient, path: Str) {
+  for action in ["acceptance", "widening"] {
+    expect caller.post("{path}/{action}", "").status() == 403
+  }
+
+  expect restart(caller, path, department_id: 1).status() == 403
+}
+
 pub fn give(supervisor: TestClient, path: Str, client_id: Int) -> Reply {
   supervisor.post("{path}/client", json.object().put("client_id", client_id).finish())
 }
@@ -214,3 +234,15 @@ pub const old_stores: Sql = """
     select stocktake_id, id, 1, 'random', 100 from shelf_count where is_drawn;
   update stocktake set accepted_at = now() where id = 2
   """
+
+// Pearson's chi-squared test of 10 or 20 outcomes that should be equally likely. With these limits,
+// a fair draw fails it about once in a million tries.
+pub fn is_even(tallies: [Int]) -> Bool {
+  require tallies.size is 10 | 20
+
+  limit = if tallies.size == 10 { 45 } else { 65 }
+  expected = tallies.sum() / tallies.size
+  tallies.sum(seen => (seen - expected).pow(2)) < limit * expected
+}
+
+expect is_even([100; 10]) and not is_even([170, 30, 100, 100, 100, 100, 100, 100, 100, 100])

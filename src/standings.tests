@@ -54,7 +54,7 @@ test "a mistake outlasts its department's restart, until the period has passed" 
     path = crew.begin([department("A", 1, 1)])
     _ = count(crew.ann, path, "A1", 4)
     crew.audit(path, 3)
-    expect crew.sue.post("{path}/departments/1/restart", "").status() == 204
+    expect crew.restart(path, department_id: 1).status() == 204
     expect crew.ann.get("/standings/grocery").json_at("items.0.error_percent") == "33.34"
 
     kill()
@@ -125,9 +125,7 @@ test "no reply to a counter depends on whose the other standings are" {
     )
     crew.audit(path, 100)
     expect is_refused(count(crew.ann, path, "A2", 100), "already_counted")
-    for action in ["acceptance", "widening", "departments/1/restart"] {
-      expect crew.ann.post("{path}/{action}", "").status() == 403
-    }
+    scene.expect_decisions_forbidden(crew.ann, path)
 
     expect crew.ann.get("/standings/grocery").int_at("items.size") == 3
     worlds.also_get(["/standings/toys", "/standings/books"])

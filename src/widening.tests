@@ -8,7 +8,7 @@ import ./database
 import ./estimate { Percent }
 import ./main
 import ./scene {
-  Crew, admin, count_all, department, hire, hire_crew, is_refused, old_stores, server_keys,
+  Crew, admin, count_all, department, hire, hire_crew, is_even, is_refused, old_stores, server_keys,
   with_server,
 }
 
@@ -114,7 +114,7 @@ test "every department is widened, and none is listed to recount until its wider
     expect crew.widen(path).status() == 204
     expect required_samples(summary_of(crew, path)) == [6, 4, 1]
     expect crew.sue.get("{path}/departments-to-recount").int_at("items.size") == 0
-    expect is_refused(crew.sue.post("{path}/departments/1/restart", ""), "no_recount_needed")
+    expect is_refused(crew.restart(path, department_id: 1), "no_recount_needed")
 
     find(crew, path, [100; 5])
     expect figures(crew, path) == "55 3.48 79 8.47"
@@ -132,7 +132,7 @@ test "an estimate that's over the tolerance can't be widened, and a restart doub
     expect summary_of(crew, path).json_at("obstacles") == `["over_tolerance"]`
     expect is_refused(crew.widen(path), "no_widening_needed")
 
-    expect crew.sue.post("{path}/departments/1/restart", "").status() == 204
+    expect crew.restart(path, department_id: 1).status() == 204
     expect is_refused(crew.widen(path), "no_widening_needed")
     count_all(crew.ann, path, "A", 8, 100)
     expect crew.labels(path, "to_recount").size == 8
@@ -193,15 +193,6 @@ test "a widening whose reply was lost can be sent again" {
   })
 }
 
-// Pearson's chi-squared test of 20 outcomes. A fair draw fails it less than once in a million
-// tries.
-fn is_even(tallies: [Int]) -> Bool {
-  require tallies.size == 20
-
-  expected = tallies.sum() / 20
-  tallies.sum(seen => (seen - expected).pow(2)) < 65 * expected
-}
-
 // Auditors suspect every other shelf that the first draw left, and the tallies go by those shelves'
 // places in their department. They find too little there to stop the widening.
 test "each shelf that's left is as likely to be drawn by a widening, suspected or not" {
@@ -240,9 +231,7 @@ test "no reply to a counter depends on which shelves a widening drew" {
     expect is_refused(scene.count(crew.ann, path, "A1", 100), "already_counted")
     for number in 1..=8 { _ = scene.amend_count(crew.ann, path, "A{number}", 100) }
     expect scene.recount(crew.ann, path, "A1", "random", 100).status() == 403
-    for action in ["acceptance", "widening", "departments/1/restart"] {
-      expect crew.ann.post("{path}/{action}", "").status() == 403
-    }
+    scene.expect_decisions_forbidden(crew.ann, path)
 
     worlds.also_get(["to_recount", "done"].map(status => "{path}/shelves?status={status}"))
     worlds.also_get(["/standings/grocery"])
