@@ -1,11 +1,8 @@
 import keys
 import tasks
-import server/db { Schema }
 import server/scenarios { kill, start }
-import server/test_db
-import ./database
 import ./estimate
-import ./main
+import ./old_database { old_stores, with_old_database }
 import ./scene {
   Crew, admin, count, count_all, department, hire, hire_crew, is_refused, server_keys, with_server,
 }
@@ -187,29 +184,18 @@ test "too much that's found comes after a short sample, and before a margin" {
   })
 }
 
-// Each store has ten shelves that were counted as 100, and two were found to have 50 and 150.
 test "a store that was accepted before found errors counted still has no obstacles" {
-  before_found_errors = database.Migrations.steps[..43]
-  stores: Sql = """
-    insert into stocktake (store, day, client_id, tolerance_percent)
-      select 'High Street', '2027-01-01', 1, 2 from generate_series(1, 2);
-    insert into department (stocktake_id, name, goods, shelves, required_sample)
-      select id, 'A', 'grocery', 10, 2 from stocktake order by id;
-    insert into shelf (stocktake_id, department_id, label)
-      select stocktake_id, id, 'A' || n from department, generate_series(1, 10) n;
-    insert into shelf_count (stocktake_id, department_id, shelf_id, counter_id, units, seconds, is_drawn)
-      select stocktake_id, department_id, id, 1, 100, 60, label in ('A1', 'A2') from shelf order by id;
+  found_errors: Sql = """
     insert into recount (stocktake_id, count_id, auditor_id, kind, units)
-      select shelf.stocktake_id, shelf_count.id, 1, found.kind, found.units
-      from (values ('A1', 'random', 100), ('A2', 'random', 100),
-        ('A3', 'suspicion', 50), ('A4', 'suspicion', 150)) found (label, kind, units)
-      join shelf using (label) join shelf_count on shelf_id = shelf.id;
-    update stocktake set accepted_at = now() where id = 1
+    select shelf.stocktake_id, shelf_count.id, 1, 'suspicion', found.units
+    from (values ('A1', 50), ('A2', 150)) found (label, units)
+    join shelf using (label) join shelf_count on shelf_id = shelf.id
     """
-  test_db.run(main.main, before_found_errors, inserts: [stores], () => {
-    accepted = admin().get("/stocktakes/1/summary")
+  stores = old_stores(shelves: 10, tolerance: 2, before_acceptance: [found_errors])
+  with_old_database(:before_found_too_much, stores, () => {
+    accepted = admin().get("/stocktakes/2/summary")
     expect accepted.int_at("found_error_units") == 100
     expect accepted.json_at("acceptable") == "true" and accepted.json_at("obstacles") == "[]"
-    expect is_refused(admin().post("/stocktakes/2/acceptance", ""), "found_too_much")
+    expect is_refused(admin().post("/stocktakes/1/acceptance", ""), "found_too_much")
   })
 }

@@ -1,10 +1,8 @@
 import keys
 import tasks
-import server/db { Schema }
 import server/scenarios
 import server/test_db
-import ./database
-import ./main
+import ./old_database { with_old_database }
 import ./scene {
   Crew, added_id, admin, amend_count, amend_recount, count, count_all, department, hire, hire_crew,
   is_refused, server_keys, with_server,
@@ -170,7 +168,6 @@ test "an amended count keeps its time, and so its place in the standings' period
 }
 
 test "a count from before there were amendments can be amended" {
-  before_amendments = database.Migrations.steps[..40]
   old_count: Sql = """
     insert into account (name, role) values ('ann', 'counter');
     insert into stocktake (store, day, client_id, tolerance_percent)
@@ -181,7 +178,7 @@ test "a count from before there were amendments can be amended" {
     insert into shelf_count (stocktake_id, department_id, shelf_id, counter_id, units, seconds)
       values (1, 1, 1, 2, 1000, 60)
     """
-  test_db.run(main.main, before_amendments, inserts: [old_count], () => {
+  with_old_database(:before_count_amendments, [old_count], () => {
     expect amend_count(scene.signed_in("ann", 2), "/stocktakes/1", "A1", 100).status() == 204
     expect listed(hire_crew(), "/stocktakes/1") == [("A1", 100, 1000)]
   })

@@ -1,12 +1,7 @@
 import keys
-import server/db { Schema }
 import server/scenarios
-import server/test_db
-import ./database
-import ./main
-import ./scene {
-  admin, amend_recount, count_all, department, hire_crew, old_stores, server_keys, with_server,
-}
+import ./old_database { old_stores, with_old_database }
+import ./scene { admin, amend_recount, count_all, department, hire_crew, server_keys, with_server }
 
 with scenarios
 with Keys, keys.KeyChecks = server_keys()
@@ -40,8 +35,7 @@ test "each count is listed with just its own recounts, oldest first, on whicheve
 }
 
 test "a count from before there were amendments is its own first figure, accepted or not" {
-  before_amendments = database.Migrations.steps[..40]
-  test_db.run(main.main, before_amendments, inserts: [old_stores], () => {
+  with_old_database(:before_count_amendments, old_stores(), () => {
     for id in 1..=2 {
       listed = admin().get("/stocktakes/{id}/counts")
       expect List.filled_by(8, i => listed.int_at("items.{i}.first_units")) == List.filled(8, 100)
@@ -50,8 +44,7 @@ test "a count from before there were amendments is its own first figure, accepte
 }
 
 test "a recount from before they could be amended is its own first figure, accepted or not" {
-  before_amendments = database.Migrations.steps[..43]
-  test_db.run(main.main, before_amendments, inserts: [old_stores], () => {
+  with_old_database(:before_found_too_much, old_stores(), () => {
     for id in 1..=2 {
       listed = admin().get("/stocktakes/{id}/counts")
       expect List

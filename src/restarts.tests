@@ -1,11 +1,7 @@
 import keys
-import sql
 import tasks
-import server/db { Schema }
 import server/scenarios { Reply }
-import server/test_db
-import ./database
-import ./main
+import ./old_database { old_stores, with_old_database }
 import ./scene {
   Crew, admin, count_all, department, hire_crew, is_refused, server_keys, with_server,
 }
@@ -186,32 +182,16 @@ test "a restart clears found errors, so the same figures can then pass" {
   })
 }
 
-// Each store's five shelves were counted three times. Store 1 is accepted, and store 2 is far out.
 test "restarts from before they were shown are counted, and double nothing" {
-  before_restarts_showed = database.Migrations.steps[..43]
-  stores: Sql = """
-    insert into stocktake (store, day, client_id, tolerance_percent)
-      select 'High Street', '2027-01-01', 1, 2 from generate_series(1, 2);
-    insert into department (stocktake_id, name, goods, shelves, required_sample)
-      select id, 'A', 'grocery', 5, 2 from stocktake order by id;
-    insert into shelf (stocktake_id, department_id, label)
-      select stocktake_id, id, 'A' || n from department, generate_series(1, 5) n;
-    insert into shelf_count
-      (stocktake_id, department_id, shelf_id, counter_id, units, seconds, is_drawn, is_superseded)
-      select stocktake_id, department_id, id, 1, 100, 60, label in ('A1', 'A2'), round < 3
-      from shelf, generate_series(1, 3) round order by round, id;
-    insert into recount (stocktake_id, count_id, auditor_id, kind, units)
-      select stocktake_id, id, 1, 'random', case when is_superseded or stocktake_id = 2 then 50 else 100 end
-      from shelf_count where is_drawn;
-    update stocktake set accepted_at = now() where id = 1
-    """
-  test_db.run(main.main, before_restarts_showed, inserts: [stores], () => {
+  still_far_out: Sql = "update recount set units = 50 where stocktake_id = 1"
+  stores = old_stores(shelves: 5, tolerance: 2, restarts: 2, before_acceptance: [still_far_out])
+  with_old_database(:before_found_too_much, stores, () => {
     for id in 1..=2 {
       summary = admin().get("/stocktakes/{id}/summary")
       expect effort(summary, "departments.0") == (2, 2) and summary.int_at("restarts") == 2
     }
 
-    expect scene.restart(admin(), "/stocktakes/2", department_id: 2).status() == 204
-    expect effort(admin().get("/stocktakes/2/summary"), "departments.0") == (4, 3)
+    expect scene.restart(admin(), "/stocktakes/1", department_id: 1).status() == 204
+    expect effort(admin().get("/stocktakes/1/summary"), "departments.0") == (4, 3)
   })
 }

@@ -219,22 +219,6 @@ pub fn rows_read(edit tx: Tx) -> Int {
   )
 }
 
-// Rows from before there were margins or amendments. Store 1 is open and store 2 is accepted, and
-// each has eight shelves that were counted as 100.
-pub const old_stores: Sql = """
-  insert into stocktake (store, day, client_id, tolerance_percent)
-    select 'High Street', '2027-01-01', 1, 12.5 from generate_series(1, 2);
-  insert into department (stocktake_id, name, goods, shelves, required_sample)
-    select id, 'A', 'grocery', 8, 2 from stocktake order by id;
-  insert into shelf (stocktake_id, department_id, label)
-    select stocktake_id, id, 'A' || n from department, generate_series(1, 8) n;
-  insert into shelf_count (stocktake_id, department_id, shelf_id, counter_id, units, seconds, is_drawn)
-    select stocktake_id, department_id, id, 1, 100, 60, label in ('A3', 'A6') from shelf;
-  insert into recount (stocktake_id, count_id, auditor_id, kind, units)
-    select stocktake_id, id, 1, 'random', 100 from shelf_count where is_drawn;
-  update stocktake set accepted_at = now() where id = 2
-  """
-
 // Pearson's chi-squared test of 10 or 20 outcomes that should be equally likely. With these limits,
 // a fair draw fails it about once in a million tries.
 pub fn is_even(tallies: [Int]) -> Bool {

@@ -1,14 +1,12 @@
 import keys
 import tasks
-import server/db { Schema }
 import server/scenarios { Reply }
 import server/test_db
 import server/two_worlds
-import ./database
 import ./estimate { Percent }
-import ./main
+import ./old_database { old_stores, with_old_database }
 import ./scene {
-  Crew, admin, count_all, department, hire, hire_crew, is_even, is_refused, old_stores, server_keys,
+  Crew, admin, count_all, department, hire, hire_crew, is_even, is_refused, server_keys,
   with_server,
 }
 
@@ -271,8 +269,7 @@ test "a store without a margin is judged by its estimate, and can't be widened" 
 }
 
 test "a store from before there were margins has none, whether it's open or accepted" {
-  before_margins = database.Migrations.steps[..37]
-  test_db.run(main.main, before_margins, inserts: [old_stores], () => {
+  with_old_database(:before_margins, old_stores(), () => {
     expect_no_margin()
     accepted = admin().get("/stocktakes/2/summary")
     expect accepted.json_at("with_margin") == "false" and accepted.json_at("acceptable") == "true"
