@@ -5,34 +5,13 @@ margin, and is widened until it passes.
 
 Arguments: how many departments the store has, and how many shelves each has.
 """
-import http.client, json, math, os, random, subprocess, sys, threading, time
+import math, random, sys
 from concurrent.futures import ThreadPoolExecutor
 from fractions import Fraction
 
-ADMIN = "the admin's token for this script"
-PORTS = [int(os.environ["PORT"]), int(os.environ["PORT"]) + 1]
-local = threading.local()
+from harness import call, hire, running_server, timed
+
 rng = random.Random(1)
-
-
-def call(token, path, body=None, status=None, **spelling):
-    if not hasattr(local, "connection"):
-        local.connection = http.client.HTTPConnection("127.0.0.1", random.choice(PORTS), timeout=60)
-    local.connection.request(
-        "GET" if body is None else "POST", path, json.dumps(body, **spelling) if body else None,
-        {"authorization": f"Bearer {token}", "content-type": "application/json"})
-    reply = local.connection.getresponse()
-    text = reply.read()
-    assert reply.status == (status or (200 if body is None else 201)), (path, reply.status, text)
-    return json.loads(text, parse_float=Fraction) if text else None
-
-
-def timed(token, path, body=None, status=None, **spelling):
-    vars(local).pop("connection", None)  # The server may have closed it while it was idle.
-    began = time.monotonic()
-    reply = call(token, path, body, status, **spelling)
-    print(f"{time.monotonic() - began:6.2f} s  {path}")
-    return reply
 
 
 def at_once(work, items):
@@ -40,16 +19,11 @@ def at_once(work, items):
         list(pool.map(work, items))
 
 
-def hire(name, role):
-    account = call(ADMIN, "/accounts", {"name": name, "role": role})["id"]
-    return account, call(ADMIN, f"/accounts/{account}/token", {})["token"]
-
-
-def labels(token, path):
-    page = timed(token, path)
+def labels(account, path):
+    page = timed(account, path)
     found = page["items"]
     while page.get("next"):
-        page = call(token, f"{path}&after={page['next']}")
+        page = call(account, f"{path}&after={page['next']}")
         found += page["items"]
     return [shelf["label"] for shelf in found]
 
@@ -110,11 +84,11 @@ def check_largest_layout(supervisor, client_id):
     call(supervisor, "/stocktakes", crowded, 400, separators=(",", ":"))
 
 
-def check_a_night(supervisor, client_id, client, with_margin, department_count, shelf_count):
-    _, auditor = hire("al", "auditor")
+def check_a_night(supervisor, client, with_margin, department_count, shelf_count):
+    auditor = hire("al", "auditor")
     counters = [hire(f"counter {i}", "counter") for i in range(5)]
     departments = [[f"{d}-{s}" for s in range(shelf_count)] for d in range(department_count)]
-    plan = layout(client_id, departments)
+    plan = layout(client.id, departments)
     if with_margin:
         plan.update(with_margin=True, tolerance_percent=0.1)
         for department in plan["departments"]:
@@ -132,12 +106,12 @@ def check_a_night(supervisor, client_id, client, with_margin, department_count, 
         return lambda shelf: call(auditor, f"{path}/recounts", {"shelf": shelf, "kind": kind, "units": actual[shelf]})
 
     def submit(shelf):
-        call(counter[shelf][1], f"{path}/counts", {"shelf": shelf, "units": first[shelf], "seconds": 90})
+        call(counter[shelf], f"{path}/counts", {"shelf": shelf, "units": first[shelf], "seconds": 90})
         if shelf in slips:
             amend(shelf, counted[shelf], 204)
 
     def amend(shelf, units, status):
-        return call(counter[shelf][1], f"{path}/amendments", {"shelf": shelf, "units": units}, status)
+        return call(counter[shelf], f"{path}/amendments", {"shelf": shelf, "units": units}, status)
 
     # Each department's last shelf is held back, since its count ends amendments.
     last = {shelves[-1] for shelves in departments}
@@ -183,7 +157,7 @@ def check_a_night(supervisor, client_id, client, with_margin, department_count, 
     standings = timed(supervisor, f"/standings/{plan['departments'][0]['goods']}")["items"]
     assert len(standings) == len(counters)
     for standing in standings:
-        shelves = [shelf for shelf in actual if counter[shelf][0] == standing["counter_id"]]
+        shelves = [shelf for shelf in actual if counter[shelf].id == standing["counter_id"]]
         sample = drawn.intersection(shelves)
         credited = sum(min(counted[shelf], corrected[shelf]) for shelf in shelves)
         assert standing["units_per_hour"] == credited * 3600 // (90 * len(shelves))
@@ -191,31 +165,8 @@ def check_a_night(supervisor, client_id, client, with_margin, department_count, 
             sum(abs(counted[shelf] - actual[shelf]) for shelf in sample), sum(actual[shelf] for shelf in sample))
 
 
-def wait_until_up(port):
-    for _ in range(600):
-        try:
-            connection = http.client.HTTPConnection("127.0.0.1", port)
-            connection.request("GET", "/healthz")
-            if connection.getresponse().status == 200:
-                return
-        except OSError:
-            pass
-        time.sleep(0.1)
-    sys.exit("The server didn't start.")
-
-
-servers = [
-    subprocess.Popen([os.environ["PROGRAM"]], env=os.environ | {"PORT": str(port), "ADMIN_TOKEN": ADMIN})
-    for port in PORTS]
-try:
-    for port in PORTS:
-        wait_until_up(port)
-    _, supervisor = hire("sue", "supervisor")
-    client_id, client = hire("acme", "client")
-    check_largest_layout(supervisor, client_id)
+with running_server(copies=2):
+    supervisor, client = hire("sue", "supervisor"), hire("acme", "client")
+    check_largest_layout(supervisor, client.id)
     for with_margin in [False, True]:
-        check_a_night(supervisor, client_id, client, with_margin, *map(int, sys.argv[1:] or [20, 23]))
-finally:
-    for server in servers:
-        server.terminate()
-        server.wait()
+        check_a_night(supervisor, client, with_margin, *map(int, sys.argv[1:] or [20, 23]))

@@ -3,26 +3,14 @@
 or the millions that a looping scanner could store before there was one. The largest stores
 are widened, restarted and amended too, beside all of those recounts.
 """
-import http.client, json, os, shutil, subprocess, sys, time
+import subprocess
+from fractions import Fraction
 
-ADMIN = "the admin's token for this script"
-
-
-def call(token, path, body=None, status=200):
-    began = time.monotonic()
-    connection = http.client.HTTPConnection("127.0.0.1", int(os.environ["PORT"]), timeout=60)
-    connection.request(
-        "GET" if body is None else "POST", path, json.dumps(body) if body else None,
-        {"authorization": f"Bearer {token}", "content-type": "application/json"})
-    reply = connection.getresponse()
-    text = reply.read()
-    print(f"{time.monotonic() - began:6.2f} s  {path}")
-    assert reply.status == status, (path, reply.status, text)
-    return json.loads(text) if text else None
+from harness import ADMIN, PSQL, hire, running_server, skip_without_psql, timed
 
 
 def run_sql(statements):
-    subprocess.run(["psql", "-Xq", "-v", "ON_ERROR_STOP=1", os.environ["DATABASE_URL"], "-c", statements], check=True)
+    subprocess.run([*PSQL, "-c", statements], check=True)
 
 
 def add_store(id, departments, shelves, suspicions, sampled=1, with_margin=False):
@@ -61,40 +49,40 @@ def add_store(id, departments, shelves, suspicions, sampled=1, with_margin=False
         end $$""")
 
 
-def check_stuck_scanner(auditor, colleague_id, colleague):
+def check_stuck_scanner(auditor, colleague):
     add_store(1, 20, 100, "select 1, 95 from generate_series(1, 2000000)")
-    run_sql(f"update recount set auditor_id = {colleague_id} where count_id = 1901")
+    run_sql(f"update recount set auditor_id = {colleague.id} where count_id = 1901")
     for _ in ["before Postgres has statistics", "and after"]:
-        summary = call(ADMIN, "/stocktakes/1/summary")
+        summary = timed(ADMIN, "/stocktakes/1/summary")
         assert summary["corrected_units"] == 199_995 and summary["estimate"]["error_units"] == 0
-        assert call(ADMIN, "/stocktakes/1/departments-to-recount")["items"] == []
-        assert call(ADMIN, "/standings/grocery")["items"][0]["units_per_hour"] == 5999
+        assert timed(ADMIN, "/stocktakes/1/departments-to-recount")["items"] == []
+        assert timed(ADMIN, "/standings/grocery")["items"][0]["units_per_hour"] == 5999
 
         recount = {"shelf": "D1-1", "kind": "suspicion", "units": 95}
-        assert call(auditor, "/stocktakes/1/recounts", recount, 201)["id"] == 2_000_020
-        assert call(auditor, "/stocktakes/1/recounts", recount | {"units": 96}, 409)["code"] == "too_many_recounts"
-        call(auditor, "/stocktakes/1/recounts", recount | {"shelf": "D1-2", "units": 100}, 201)
+        assert timed(auditor, "/stocktakes/1/recounts", recount, 201)["id"] == 2_000_020
+        assert timed(auditor, "/stocktakes/1/recounts", recount | {"units": 96}, 409)["code"] == "too_many_recounts"
+        timed(auditor, "/stocktakes/1/recounts", recount | {"shelf": "D1-2", "units": 100}, 201)
 
         # All of the scanner's recounts came after this one, though none is of its shelf or by its auditor.
         for units in [0, 100]:
-            call(colleague, "/stocktakes/1/recount-amendments", {"shelf": "D20-1", "units": units}, 204)
+            timed(colleague, "/stocktakes/1/recount-amendments", {"shelf": "D20-1", "units": units}, 204)
         run_sql("analyze shelf_count, recount")
-    call(ADMIN, "/stocktakes/1/acceptance", {}, 204)
+    timed(ADMIN, "/stocktakes/1/acceptance", {}, 204)
 
 
 def check_largest_store():
     add_store(2, 200, 100, """
         select id, 130 - n from generate_series(1, 20) n, shelf_count where stocktake_id = 2 order by n""")
-    assert call(ADMIN, "/stocktakes/2/summary")["corrected_units"] == 20_000 * 110
-    listed = call(ADMIN, "/stocktakes/2/departments-to-recount")["items"]
+    assert timed(ADMIN, "/stocktakes/2/summary")["corrected_units"] == 20_000 * 110
+    listed = timed(ADMIN, "/stocktakes/2/departments-to-recount")["items"]
     assert [(each["name"], each["found_error_units"]) for each in listed] == [(f"D{n}", 1000) for n in range(1, 201)]
-    assert len(call(ADMIN, "/stocktakes/2/counts?limit=1000")["items"][999]["recounts"]) == 20
+    assert len(timed(ADMIN, "/stocktakes/2/counts?limit=1000")["items"][999]["recounts"]) == 20
 
     # What's been found is 10 in 110, or just over 9.09%.
     run_sql("update stocktake set tolerance_percent = 9.09 where id = 2")
-    assert call(ADMIN, "/stocktakes/2/acceptance", {}, 409)["code"] == "found_too_much"
+    assert timed(ADMIN, "/stocktakes/2/acceptance", {}, 409)["code"] == "found_too_much"
     run_sql("update stocktake set tolerance_percent = 9.1 where id = 2")
-    call(ADMIN, "/stocktakes/2/acceptance", {}, 204)
+    timed(ADMIN, "/stocktakes/2/acceptance", {}, 204)
 
 
 def check_largest_widening(id, departments, shelves):
@@ -102,20 +90,20 @@ def check_largest_widening(id, departments, shelves):
     path = f"/stocktakes/{id}"
     suspicions = f"select id, n from generate_series(99, 100) n, shelf_count where stocktake_id = {id} order by n"
     add_store(id, departments, shelves, suspicions, sampled=shelves // 2, with_margin=True)
-    assert call(ADMIN, f"{path}/summary")["margin"] == {"units": 100, "upper_percent": 0.01}
-    assert call(ADMIN, f"{path}/acceptance", {}, 409)["code"] == "unproven"
-    call(ADMIN, f"{path}/widening", {}, 204)
-    assert call(ADMIN, f"{path}/summary")["obstacles"] == ["short_sample"]
+    assert timed(ADMIN, f"{path}/summary")["margin"] == {"units": 100, "upper_percent": Fraction("0.01")}
+    assert timed(ADMIN, f"{path}/acceptance", {}, 409)["code"] == "unproven"
+    timed(ADMIN, f"{path}/widening", {}, 204)
+    assert timed(ADMIN, f"{path}/summary")["obstacles"] == ["short_sample"]
 
     run_sql(f"""
         insert into recount (stocktake_id, count_id, auditor_id, kind, units)
           select {id}, id, 1, 'random', 100 from shelf_count where stocktake_id = {id} and is_drawn
           on conflict do nothing""")
-    assert call(ADMIN, f"{path}/summary")["margin"] == {"units": 0, "upper_percent": 0}
-    call(ADMIN, f"{path}/acceptance", {}, 204)
+    assert timed(ADMIN, f"{path}/summary")["margin"] == {"units": 0, "upper_percent": 0}
+    timed(ADMIN, f"{path}/acceptance", {}, 204)
 
 
-def check_largest_amendment(id, counter_id, counter):
+def check_largest_amendment(id, counter):
     """All but one of a department's 20,000 shelves are counted, so none is drawn yet."""
     path = f"/stocktakes/{id}"
     run_sql(f"""
@@ -126,56 +114,35 @@ def check_largest_amendment(id, counter_id, counter):
           select stocktake_id, id, name || n from department, generate_series(1, 20000) n
           where stocktake_id = {id} order by n;
         insert into shelf_count (stocktake_id, department_id, shelf_id, counter_id, units, seconds)
-          select stocktake_id, department_id, id, {counter_id}, 100, 60 from shelf
+          select stocktake_id, department_id, id, {counter.id}, 100, 60 from shelf
           where stocktake_id = {id} and label <> 'D20000' order by id""")
     for units in [0, 1_000_000]:  # before Postgres has statistics, and after
-        call(counter, f"{path}/amendments", {"shelf": "D1", "units": units}, 204)
-        first = call(ADMIN, f"{path}/counts?limit=1000")["items"][0]
+        timed(counter, f"{path}/amendments", {"shelf": "D1", "units": units}, 204)
+        first = timed(ADMIN, f"{path}/counts?limit=1000")["items"][0]
         assert (first["shelf"], first["counted_units"], first["first_units"]) == ("D1", units, 100)
         run_sql("analyze shelf_count, recount")
-    call(counter, f"{path}/counts", {"shelf": "D20000", "units": 100, "seconds": 60}, 201)
-    assert call(counter, f"{path}/amendments", {"shelf": "D1", "units": 100}, 409)["code"] == "too_late"
+    timed(counter, f"{path}/counts", {"shelf": "D20000", "units": 100, "seconds": 60}, 201)
+    assert timed(counter, f"{path}/amendments", {"shelf": "D1", "units": 100}, 409)["code"] == "too_late"
 
 
 def check_largest_restart(id):
     """A department of 20,000 shelves is found to be far out, in a store that has the wrong client."""
     path = f"/stocktakes/{id}"
     add_store(id, 1, 20_000, f"select id, 130 from shelf_count where stocktake_id = {id}", sampled=3)
-    client_id = call(ADMIN, "/accounts", {"name": "acme", "role": "client"}, 201)["id"]
-    call(ADMIN, f"{path}/client", {"client_id": client_id}, 204)
-    [listed] = call(ADMIN, f"{path}/departments-to-recount")["items"]
-    call(ADMIN, f"{path}/departments/{listed['id']}/restart", {}, 204)
-    summary = call(ADMIN, f"{path}/summary")
+    client_id = timed(ADMIN, "/accounts", {"name": "acme", "role": "client"}, 201)["id"]
+    timed(ADMIN, f"{path}/client", {"client_id": client_id}, 204)
+    [listed] = timed(ADMIN, f"{path}/departments-to-recount")["items"]
+    timed(ADMIN, f"{path}/departments/{listed['id']}/restart", {}, 204)
+    summary = timed(ADMIN, f"{path}/summary")
     assert (summary["client_id"], summary["restarts"], summary["departments"][0]["required_sample"]) == (client_id, 1, 6)
 
 
-def wait_until_up():
-    for _ in range(600):
-        try:
-            return call(ADMIN, "/accounts")
-        except OSError:
-            time.sleep(0.1)
-    sys.exit("The server didn't start.")
-
-
-if not shutil.which("psql"):
-    with open(os.environ["SKIP_FILE"], "w") as reason:
-        reason.write("It needs psql.")
-    sys.exit()
-
-server = subprocess.Popen([os.environ["PROGRAM"]], env=os.environ | {"ADMIN_TOKEN": ADMIN})
-try:
-    wait_until_up()
-    call(ADMIN, "/accounts", {"name": "al", "role": "auditor"}, 201)
-    call(ADMIN, "/accounts", {"name": "bo", "role": "auditor"}, 201)
-    al, bo = (call(ADMIN, f"/accounts/{id}/token", {}, 201)["token"] for id in [2, 3])
-    check_stuck_scanner(al, 3, bo)
+skip_without_psql()
+with running_server():
+    al, bo, ann = hire("al", "auditor"), hire("bo", "auditor"), hire("ann", "counter")
+    check_stuck_scanner(al, bo)
     check_largest_store()
     check_largest_widening(3, 200, 100)
     check_largest_widening(4, 1, 20_000)
-    call(ADMIN, "/accounts", {"name": "ann", "role": "counter"}, 201)
-    check_largest_amendment(5, 4, call(ADMIN, "/accounts/4/token", {}, 201)["token"])
+    check_largest_amendment(5, ann)
     check_largest_restart(6)
-finally:
-    server.terminate()
-    server.wait()
