@@ -227,8 +227,9 @@ const newest_first: Sql = """
 pub fn Seen.deciding_recounts(self) -> sql.Rows<StoredRecount> {
   """
     select found.* from {@counts()}, lateral (
-      (select {recount_columns} from {Recounts.rows()} {newest_first} limit 1)
-      union select {recount_columns} from {Recounts.rows()}
+      select * from (select {recount_columns} from {Recounts.rows()} {newest_first} limit 1) latest
+        where latest.kind <> 'random'
+      union all select {recount_columns} from {Recounts.rows()}
         where recount.count_id = shelf_count.id and recount.kind = 'random') found
     """
 }

@@ -5,9 +5,9 @@ import server/db { Page, Tx }
 import server/http
 import server/owned
 import server/verbs { Verbs }
-import ./access { Caller, Seen, StoredRecount, Supervisors }
+import ./access { Caller, Seen, Supervisors }
 import ./counting { StoredCount }
-import ./recounts { ByCount }
+import ./recounts { ByCount, RecountedUnits }
 import ./tally { Kind, Units }
 
 pub fn add_routes(edit router: http.Router<Text>) {
@@ -72,7 +72,7 @@ fn list_items(
   })
 }
 
-fn list_item(shelf: Str, count: StoredCount, rows: [StoredRecount]) -> ListedCount {
+fn list_item(shelf: Str, count: StoredCount, rows: [RecountedUnits]) -> ListedCount {
   ListedCount {
     shelf,
     counter_id: count.counter_id,
@@ -82,13 +82,13 @@ fn list_item(shelf: Str, count: StoredCount, rows: [StoredRecount]) -> ListedCou
     recounts: rows.map(row => ListedRecount {
       kind: row.kind,
       units: row.units,
-      first_units: row.first_units else row.units,
+      first_units: row.first_units,
     }),
     corrected_units: recounts.tallied(count.units, rows).total(),
   }
 }
 
-spec fn shows(item: ListedCount, count: StoredCount, rows: [StoredRecount]) -> Bool {
+spec fn shows(item: ListedCount, count: StoredCount, rows: [RecountedUnits]) -> Bool {
   item.counted_units == count.units
     and item.corrected_units == (rows.last()?.units else count.units)
     and item.recounts.size == rows.size

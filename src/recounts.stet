@@ -56,19 +56,25 @@ fn submit_recount(
   Created(added)
 }
 
+// A request may read a million recounts for their figures, so it reads only these columns of each.
+pub data RecountedUnits is Row { count_id: Int, kind: Kind, units: Units, first_units: Units }
+
 // Each count's recounts, oldest first, under the count's id.
-pub type ByCount = Map<Int, List<StoredRecount>>
+pub type ByCount = Map<Int, List<RecountedUnits>>
 
 // Recounts are added under the stocktake's lock, so their ids are in the order that they were made.
 pub fn by_count(edit tx: Tx, rows: sql.Rows<StoredRecount>) -> ByCount {
   claim if succeeds {
-    any Tx.all<StoredRecount>(_, _) returned rows_read { result == group_by_count(rows_read) }
+    any Tx.all<RecountedUnits>(_, _) returned rows_read { result == group_by_count(rows_read) }
   }
 
-  group_by_count(tx.all<StoredRecount>("select * from {rows} stored order by id"))
+  group_by_count(tx.all<RecountedUnits>("""
+    select count_id, kind, units, coalesce(first_units, units) as first_units
+    from {rows} stored order by id
+    """))
 }
 
-fn group_by_count(rows: [StoredRecount]) -> ByCount {
+fn group_by_count(rows: [RecountedUnits]) -> ByCount {
   // Each count gets all of its own recounts, in order, and no others.
   claim every id: Int {
     (result.get(id) else []) == rows.filter(row => row.count_id == id)
@@ -78,6 +84,6 @@ fn group_by_count(rows: [StoredRecount]) -> ByCount {
 }
 
 // A count, as the tally takes it.
-pub fn tallied(units: Units, recounts: [StoredRecount]) -> Count {
+pub fn tallied(units: Units, recounts: [RecountedUnits]) -> Count {
   Count { units, recounts: recounts.map(row => Recount { kind: row.kind, units: row.units }) }
 }
