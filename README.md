@@ -1,52 +1,76 @@
 # Stocktake
 
-An HTTP service for a traveling stocktaking crew, with its data in Postgres. It estimates a store's
-counting error from random recounts, decides whether the count can be accepted, and ranks counters
-on speed and accuracy. Speed goes by the seconds that counters report, which nothing checks, and
-each shelf adds the smaller of the counter's figure and its corrected total. NOTES.md has the open
-questions and the finer rules.
+A traveling crew counts a different store every night, and has to prove its accuracy before it
+leaves. This HTTP service estimates the store's counting error from random recounts, decides whether
+the count can be accepted, and ranks the counters on speed and accuracy. Its data is in Postgres.
 
 1. A **supervisor** sets out the store's departments and shelves, how many shelves each department
-   must have sampled, the error that the client tolerates, and whether it needs a margin.
-2. **Counters** submit each shelf's total, and may amend a slip. A department's last count draws its
-   random sample, which they aren't shown.
+   must have sampled, and the error that the client tolerates.
+2. **Counters** submit each shelf's total. A department's last count draws its random sample, which
+   they aren't shown.
 3. **Auditors** recount the drawn shelves, and any that they suspect, without seeing the first count.
-   They may amend a slip in a random recount.
-4. The supervisor restarts departments that are over the tolerance, which doubles their samples,
-   widens the samples of a store that's unproven, or accepts the store. The **client** reads the
-   summary, which counts every restart and widening.
+4. The supervisor has poor departments counted again, and accepts the store once it passes. The
+   **client** reads the summary.
 
-A random recount stands for `shelves / sampled shelves` of its department. With those weights,
+## Counting a first store
+
+Build the server, and start it on a development database:
+
+```sh
+stet build
+export ADMIN_TOKEN=$(openssl rand -hex 16)
+kit/bin/with-database tmp/main &
+```
+
+Once it says that it's ready, hire a crew, and count and accept a store of two shelves:
+
+```sh
+call() { token=$1 path=$2; shift 2; curl -s "127.0.0.1:8080$path" -H "Authorization: Bearer $token" "$@"; echo; }
+token() { call "$ADMIN_TOKEN" "/accounts/$1/token" -X POST | cut -d'"' -f4; }
+
+for role in client counter auditor supervisor; do
+  call "$ADMIN_TOKEN" /accounts --json "{\"name\": \"A $role\", \"role\": \"$role\"}"
+done
+client=$(token 2) counter=$(token 3) auditor=$(token 4) supervisor=$(token 5)
+
+call "$supervisor" /stocktakes --json '{"store": "High Street", "day": "2027-03-01", "client_id": 2,
+  "tolerance_percent": 1.5,
+  "departments": [{"name": "Tins", "goods": "grocery", "required_sample": 2, "shelves": ["A1", "A2"]}]}'
+call "$counter" /stocktakes/1/counts --json '{"shelf": "A1", "units": 101, "seconds": 90}'
+call "$counter" /stocktakes/1/counts --json '{"shelf": "A2", "units": 99, "seconds": 110}'
+call "$auditor" '/stocktakes/1/shelves?status=to_recount'
+call "$auditor" /stocktakes/1/recounts --json '{"shelf": "A1", "kind": "random", "units": 100}'
+call "$auditor" /stocktakes/1/recounts --json '{"shelf": "A2", "kind": "random", "units": 100}'
+call "$supervisor" /stocktakes/1/acceptance -X POST
+call "$client" /stocktakes/1/summary
+call "$counter" /standings/grocery
+```
+
+The total of 200 was right, but the summary shows an `error_percent` of 1.00, because one shelf's
+overcount never makes up for another's undercount. That's within the tolerance, so the store passed.
+
+To run it for real, give tmp/main an `ADMIN_TOKEN` of 16 bytes or more, and Postgres 14 or later in
+`DATABASE_URL`. It listens on `HOST` and `PORT`, or 127.0.0.1:8080.
+
+## How a store is judged
+
+A store can be accepted once every shelf is counted, every department has its required sample, and
+both its estimated error and its found error are within the tolerance.
+
+**The estimated error** comes from the random recounts alone. Each has a weight of
+`shelves / sampled shelves` in its department.
 
     error_percent = 100 × Σ weight × |counted − recounted| / Σ weight × recounted
 
-Recounts on suspicion stay out of that. What recounts of both kinds have corrected is shown beside
-it, with no weights:
+**The found error** is what recounts of both kinds have corrected, with no weights. A shelf's
+corrected total is its latest recount, and the tolerance is taken as a share of `corrected_units`.
 
     found_error_units = Σ |counted − corrected|
 
-If a department's is more than the tolerance's share of its `corrected_units`, it's sent back. If
-the whole store's is, it can't be accepted or widened, however well its sample agrees. Its obstacle
-is then `found_too_much`, unless it's unfinished or `over_tolerance`.
+Once its whole sample is in, a department is listed to recount if either of its own errors is over
+the tolerance. The supervisor can then restart it, to have every shelf counted again.
 
-## Amending a count
-
-A counter can amend their own count, as often as they like, **until that shelf is recounted on
-suspicion or its department's last shelf is counted.** That last count draws the sample, so it can't
-be amended itself. From then on every shelf in the department is `too_late`, drawn or not, since a
-difference would give the sample away. After a restart, the new counts can be amended.
-
-The new figure is the counter's own in every total, estimate and standing, and the slip is no error.
-The supervisor's list of counts keeps the figure that was first submitted, as `first_units`.
-
-## Amending a recount
-
-An auditor can amend their own random recount, as often as they like, **until that shelf has a later
-recount, or they add a later one in that store.** So a slip has to be put right before they move on.
-The new figure replaces the old one in every total, estimate, margin and standing. Each recount in
-the supervisor's list of counts has its `first_units` too.
-
-## The margin
+### Asking for a margin
 
 A small sample can be lucky, so a layout may have `"with_margin": true`. Each department then has to
 require two recounts or more, unless it has one shelf. Say that a department has N shelves, and that
@@ -63,48 +87,8 @@ the summary's `margin` has two figures, each rounded up:
 
 A store with no other obstacle is `unproven` if `upper_percent` is over the tolerance. A supervisor
 can then widen it, which doubles each department's `required_sample`, up to all of its shelves, and
-draws the extra shelves at random.
-
-**The margin is an allowance, and no guarantee.** A store that passes can still be further out than
-its tolerance, as when a few shelves that weren't drawn hold most of the error.
-
-## Running it
-
-`stet build` writes the server to tmp/main. It needs `ADMIN_TOKEN`, of 16 bytes or more, and
-Postgres 14 or later in `DATABASE_URL`. It listens on `HOST` and `PORT`, or 127.0.0.1:8080. To try
-it on a development database:
-
-```sh
-export ADMIN_TOKEN=$(openssl rand -hex 16)
-kit/bin/with-database tmp/main &
-```
-
-Once it says that it's ready, count a store of two shelves:
-
-```sh
-call() { token=$1 path=$2; shift 2; curl -s "127.0.0.1:8080$path" -H "Authorization: Bearer $token" "$@"; echo; }
-token() { call "$ADMIN_TOKEN" "/accounts/$1/token" -X POST | cut -d'"' -f4; }
-
-for role in client counter auditor supervisor; do
-  call "$ADMIN_TOKEN" /accounts --json "{\"name\": \"A $role\", \"role\": \"$role\"}"
-done
-client=$(token 2) counter=$(token 3) auditor=$(token 4) supervisor=$(token 5)
-
-call "$supervisor" /stocktakes --json '{"store": "High Street", "day": "2027-03-01", "client_id": 2,
-  "tolerance_percent": 1.5,
-  "departments": [{"name": "Tins", "goods": "grocery", "required_sample": 2, "shelves": ["A1", "A2"]}]}'
-call "$counter" /stocktakes/1/counts --json '{"shelf": "A1", "units": 1011, "seconds": 90}'
-call "$counter" /stocktakes/1/amendments --json '{"shelf": "A1", "units": 101}'
-call "$counter" /stocktakes/1/counts --json '{"shelf": "A2", "units": 99, "seconds": 110}'
-call "$auditor" '/stocktakes/1/shelves?status=to_recount'
-call "$auditor" /stocktakes/1/recounts --json '{"shelf": "A1", "kind": "random", "units": 100}'
-call "$auditor" /stocktakes/1/recounts --json '{"shelf": "A2", "kind": "random", "units": 100}'
-call "$supervisor" /stocktakes/1/acceptance -X POST
-call "$client" /stocktakes/1/summary    # The total was right, and the error is still 1.00%.
-call "$counter" /standings/grocery
-```
-
-Then widen a store of eight shelves, on which every count is right:
+draws the extra shelves at random. This goes on from the example above, with a store of eight shelves
+on which every count is right:
 
 ```sh
 audit() {
@@ -128,6 +112,17 @@ audit
 call "$client" /stocktakes/2/summary                 # The margin is down to 100 units, or 12.50%.
 call "$supervisor" /stocktakes/2/acceptance -X POST
 ```
+
+## Amending a slip
+
+A counter can amend their own count until that shelf is recounted on suspicion or its department's
+last shelf is counted. That last count draws the sample, so it can't be amended itself. An auditor
+can amend their own random recount until that shelf has a later recount, or they add a later one in
+that store.
+
+Until then, either can be amended any number of times. The new figure replaces the old one in every
+total, estimate, margin and standing, so the slip is no error. The supervisor's list of counts keeps
+the figure that was first sent, as `first_units`.
 
 ## Routes
 
@@ -159,115 +154,65 @@ A long list has a `next`, to pass as `after`. A write can be retried safely unde
 `Idempotency-Key` header, except on a token. Asking for one always makes a new one, and revoking
 always ends the account's current one, even if that was issued after the first try.
 
-**A late resend without an `Idempotency-Key` counts as new.** So a stuck scanner's old recount or
-amendment can undo a later one, and its old count can take a shelf that has been restarted.
+## What to watch for
 
-**A restart takes a department's found errors out of the store's figures.** The same wrong figures
-can then be sent again and pass, unless those shelves are drawn or suspected again.
-
-**An accepted store's client can't be changed,** so check it before you accept. A wrong client would
-keep seeing that store for good.
+- **A restart takes a department's found errors out of the store's figures.** The same wrong figures
+  can then be sent again and pass, unless those shelves are drawn or suspected again.
+- **The margin is an allowance, and no guarantee.** A store that passes can still be further out than
+  its tolerance, as when a few shelves that weren't drawn hold most of the error.
+- **A late resend without an `Idempotency-Key` counts as new.** So a stuck scanner's old recount or
+  amendment can undo a later one, and its old count can take a shelf that has been restarted.
+- **An accepted store's client can't be changed,** so check it before you accept. A wrong client would
+  keep seeing that store for good.
+- **A counter's speed goes by the seconds that they report,** which nothing checks.
 
 ## What's proved, and what's only tested
 
-The proofs cover what's worked out and decided from the rows that the database returns. Finding the
-right rows, storing a decision, and passing figures on to a reply are only tested. Nor do the proofs
-rule out a panic, which fails that request.
+`stet prove` checks the proofs, and `stet test --scripts` runs the tests. The proofs cover what's
+worked out and decided from the rows that the database returns. They don't rule out a panic, which
+fails that request.
 
-**Proved about the figures:**
-- In a store's figures, each department gets its own counts, and each count its own recounts, with
-  none lost or repeated.
-- A shelf's total is its latest recount of either kind. Only that one and its random one affect a
-  store's figures.
-- Recounts on suspicion never change a department's sample, or a store's estimate or margin. All
-  that they can do to its obstacles is put `found_too_much` in place of `unproven` or of none, or
-  take it away.
-- Overcounts and undercounts add up, in both a department's sampled error and its found error.
-- A found error is zero before any recount, and the store's is the sum of its departments'.
-- A store's `restarts` is the sum of its departments'. Counting those is only tested.
-- The estimate, of a store or of one department, is the exact weighted figure, rounded up once. A
-  store's is at least the sum of the errors in its samples, and is zero only if there are none.
-- The margin's two figures are those of the formulas above. `upper_percent` is never below
-  `error_percent`, and once every shelf is sampled the margin is 0 units and the two are equal.
+**These are proved:**
+- Each department gets just its own counts. Each count gets just its own recounts, in order, both in
+  a store's figures and in the list of counts, and its total is the latest of them.
+- The estimate, the found error and the margin are exactly those of the formulas above, rounded up.
+  Overcounts and undercounts never cancel out, and recounts on suspicion never change an estimate or
+  a margin.
+- When a supervisor asks, an open store is accepted exactly when it passes as described above, with
+  its margin if it has one, and is widened exactly when it's `unproven`. Its summary shows the same
+  verdict.
+- The departments to recount are exactly those described above, with the most miscounted units first,
+  and no other can be restarted.
+- A widening or a restart asks for twice the sample, up to all of the shelves. A draw picks as many
+  new shelves as the sample lacks, from a fresh random seed.
+- A fully counted and sampled store can be accepted, can be widened by at least one shelf, or has a
+  department to recount. This relies on the check of a margin's layout, which is only tested.
+- A count or a random recount can be amended exactly when it's the caller's own, and nothing that
+  makes it too late was found. Finding that draw or later recount is only tested.
+- Accepting, widening, restarting and amending lock the store before they read what they go by.
+- Each counter is listed once in the standings, with their own figures. One who is better on speed or
+  accuracy, and no worse on the other, ranks higher.
 
-**Proved about the decisions:**
-- An open store is acceptable exactly when every shelf is counted, every department has its required
-  random recounts, and the tolerance covers the estimate, the found errors, and `upper_percent` if it
-  has a margin. Each of the first three that fails is listed as an obstacle, in that order. If none
-  does, the first of the other two that fails is listed, as `found_too_much` or `unproven`. The
-  summary has that verdict, or no obstacles once the store is accepted, and each department's totals.
-- When a supervisor asks, an open store is accepted exactly when it's acceptable, and widened exactly
-  when it's `unproven`. So a store whose estimate or found error is over the tolerance is never
-  widened.
-- A widening asks for a draw that doubles each sample, up to all of the department's shelves.
-- A draw picks as many different shelves as the sample lacks, none of them drawn before, and is given
-  a fresh random seed. That a department's last count starts its draw, and that each draw is carried
-  out, are only tested.
-- A department is listed to recount exactly when its whole sample is in, and either its estimate or
-  its found error is over the tolerance. The list is ordered by the larger of those two in units,
-  most first, and then by id.
-- Only a listed department can be restarted, and a restart asks for twice its sample, up to all of
-  its shelves. That each listed one can be restarted is only tested.
-- A fully counted and sampled store can be accepted, can be widened to require at least one more
-  shelf, or has a department to recount. This relies on refusing a layout that has a margin and
-  samples just one of a department's several shelves, which is only tested.
-- If such a store's found errors are over the tolerance, it always has a department to recount.
-- A count can be amended exactly when it's the caller's own, and no recount of it and no drawn shelf
-  in its department was found. Finding those, and keeping `first_units`, are only tested.
-- A random recount can be amended exactly when it's the caller's own, and no later recount was found.
-  Finding the later ones of that shelf or by that auditor, and keeping `first_units`, are only tested.
-- Accepting, widening and restarting lock the store before they read its figures. Amending locks it
-  before looking for a draw or a recount.
+**Postgres checks these on every write,** whichever program sends it:
+- A store is only accepted if it passes, and nothing in it changes afterward.
+- Only a drawn shelf has a random recount, and no row is filed under another store than its parent's.
+- An amendment never loses the first figure. It never changes a count that's drawn or recounted, or a
+  recount unless that's random and its shelf's latest.
 
-**Proved about the standings:**
-- A counter's speed is rounded down and their error up. Each counter is listed once, with their own
-  figures and ranks, best first.
-- The overall rank goes by the sum of the ranks for speed and accuracy, and accuracy wins a tie. It's
-  shared only by counters whose two figures are the same. A counter who is better on one, and no
-  worse on the other, ranks higher.
+Postgres goes by the rows as they stand. Until a store is accepted, another program could still edit
+its tolerance, margin, samples or seconds, delete a count or a recount, or amend someone else's.
 
-**Checked at run time,** by Postgres, whichever route or program writes. It refuses:
-- a random recount of a shelf that wasn't drawn
-- a change to a count's figure once it's drawn or recounted, or one that loses its first figure
-- a change to a recount's figure unless it's random and its shelf's latest, or one that loses its
-  first figure
-- an acceptance while a shelf is uncounted, a sample is short, the found errors are over the
-  tolerance, or the estimate is, with its margin if the store has one
-- any change to an accepted store, or to its departments, shelves, counts or recounts
-- a shelf, count or recount that's filed under another store than its parent's
+**These are only tested:**
+- The SQL finds the right rows and stores each decision, and the replies pass the figures on. That
+  includes starting a draw, counting restarts and adding up each counter's work. Generated nights
+  compare it with the proved code, and test/night.py compares it with a model in exact fractions.
+- The draw is fair. A slight bias in its SQL would pass, such as drawing a shelf 45% of the time and
+  not 40%.
+- Each role sees and does only what it should. No reply shows an auditor a counter's figures, or shows
+  a counter which shelves are still to be recounted or whose the other standings are. The tests leave
+  out timing, and what can be worked out from a supervisor's decisions or from watching the standings.
+- Retries, repeats and simultaneous requests are safe, and a count is held to 20 recounts on suspicion.
+- The largest stores work, even beside millions of recounts, and requests for standings leave room for
+  others. The scripts in slow/ try more of this, and are run by hand.
 
-It goes by the rows as they stand. Until a store is accepted, only this server keeps its tolerance,
-`with_margin`, required samples, draw and `seconds` from being edited, a count or a recount from
-being deleted, anyone but its sender from amending one, and an auditor from amending a recount once
-they've added another.
-
-**Only tested:**
-- The SQL. That includes each counter's sums of errors and units, which the standings work
-  out apart from the proved code. src/main.tests compares the two over generated nights, and checks
-  that no recount lifts a counter's speed above what their own figures give.
-- That the draw is fair. Every two of five counts come up about as often over 100,000 seeds. So do
-  two of five shelves over 600 draws on the server, whenever they were counted and whether or not
-  they were suspected, and a large department's sample is spread evenly. A slight bias in the SQL
-  around the draw would pass, such as a shelf that's drawn 45% of the time and not 40%.
-  A widening's draw is tested over 100,000 seeds too, and over 40 departments on the server.
-- That a widening keeps the earlier draw and its recounts.
-- That no reply to an auditor depends on a counter's figures, and none to a counter on whose the
-  other standings are. Every route is called in two worlds that differ only in that, and has to
-  answer the same. This leaves out timing, and what a supervisor's decision gives away: anyone in
-  the crew can see that a store was accepted or widened, or a department restarted. It also leaves
-  out what a counter can work out by watching the standings change as colleagues work.
-- That no reply to a counter depends on which shelves are still to be recounted, in the same way.
-  That includes the replies to amendments. The standings are live, so they do show when a random
-  recount has been made.
-- Repeats, and the limit of 20 recounts on suspicion. Only one route can add a recount, and Postgres
-  doesn't keep that limit for other programs.
-- That a store's figures and the standings take a few rows for each shelf, however many recounts are
-  stored.
-- That requests for standings take turns, and leave room for other requests.
-- Who may see and do what, even after a change of client.
-- Retries and simultaneous requests.
-
-test/night.py compares two copies of the built server with a model in exact fractions, and
-test/crowd.py floods one with requests for standings. test/runaway.py accepts a store that has 2
-million recounts stored and the largest store with 20 on every shelf, and widens, restarts and amends
-stores of that size. slow/ has more scripts for the largest store.
+NOTES.md has the rules that must always hold, and the finer ones.
