@@ -2,7 +2,7 @@
 // two kinds take the same steps, and differ in when that is.
 import error
 import json { Json }
-import sql { Row }
+import sql
 import server/db { Tx }
 import server/http
 import server/verbs { Verbs }

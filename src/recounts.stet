@@ -5,7 +5,7 @@ import sql { Row }
 import server/db { Tx }
 import server/http { Created }
 import server/verbs { Verbs }
-import ./access { Auditors, Caller, Seen, StoredRecount }
+import ./access { Auditors, Caller, StoredRecount }
 import ./accounts { Added }
 import ./counting
 import ./stocktakes { Label }
